@@ -1,0 +1,54 @@
+// These tests run the real main on a simulated network, disk and clock.
+import server/scenarios { checkpoint, send_sigterm, write_bytes }
+
+with scenarios
+
+fn with_server(scenario: fn()) {
+  scenarios.run(main, settings: ["--port", "8090", "--racks", "10"], scenario)
+}
+
+// Sends a request on the named connection, which stays open. Returns the reply, which is empty if
+// there wasn't one.
+fn send(connection: Str, request: Str) -> Text {
+  write_bytes(connection, "{request}\n", 10s).bytes().utf8_lossy().trim_end()
+}
+
+test "a new freezer is stocked with full racks" {
+  with_server(() => {
+    reply = send("ann", "RACK rack-10")
+    lines = reply.lines()
+    expect lines.size == 98
+    expect lines[0] == "OK 97"
+    expect lines[1] == "rack=rack-10 tubes=96"
+    expect lines[2] == "tube=TB001001 slot=A1 exposure=0 allowance=200000"
+    expect lines[97] == "tube=TB001096 slot=H12 exposure=19400 allowance=20000"
+    expect send("ann", "RACK rack-11") == "ERR missing rack-11"
+    expect send("ann", "RACK") == "ERR args"
+  })
+}
+
+test "a line that isn't a command closes the connection, and the lines after it aren't run" {
+  with_server(() => {
+    reply = write_bytes("stranger", "{each("HELLO", "", "RACK a\tb", "RACK é")}\nRACK x\n", 1s)
+    expect reply.bytes() == "ERR unknown\n"
+    expect reply.is_closed()
+  })
+}
+
+test "a line that's too long closes the connection" {
+  with_server(() => {
+    reply = write_bytes("ann", "RACK {"x".repeat(5_000)}\n", 1s)
+    expect reply.bytes() == "ERR long\n"
+    expect reply.is_closed()
+  })
+}
+
+test "a shutdown doesn't wait for an idle client" {
+  with_server(() => {
+    expect send("ann", "RACK") == "ERR args"
+    since = checkpoint()
+    send_sigterm()
+    expect since.exit_codes() == [0]
+    expect checkpoint().at - since.at < 1000
+  })
+}

@@ -1,0 +1,14 @@
+// Why a request was rejected. A rejected request changes nothing.
+pub type Rejection =
+  | unknown        // There's no such command.
+  | args           // It has the wrong number of arguments.
+  | missing(Text)  // There's nothing by that name.
+
+// Returns what follows "ERR" in the reply.
+pub fn Rejection.words(self) -> Text {
+  match self {
+    :unknown => "unknown"
+    :args => "args"
+    :missing(name) => "missing {name}"
+  }
+}
