@@ -20,10 +20,19 @@ test "a new freezer is stocked with full racks" {
     expect lines.size == 98
     expect lines[0] == "OK 97"
     expect lines[1] == "rack=rack-10 tubes=96"
-    expect lines[2] == "tube=TB001001 slot=A1 exposure=0 allowance=200000"
-    expect lines[97] == "tube=TB001096 slot=H12 exposure=19400 allowance=20000"
+    expect lines[2] == "tube=TB001001 exposure=0 allowance=200000 slot=A1"
+    expect lines[97] == "tube=TB001096 exposure=19400 allowance=20000 slot=H12"
     expect send("ann", "RACK rack-11") == "ERR missing rack-11"
     expect send("ann", "RACK") == "ERR args"
+  })
+}
+
+test "a tube is found by its barcode" {
+  with_server(() => {
+    expect send("ann", "TUBE TB000314")
+      == "OK 1\ntube=TB000314 exposure=0 allowance=50000 place=vault rack=rack-3 slot=B2"
+    expect send("ann", "TUBE TB000397") == "ERR missing TB000397"
+    expect send("ann", "TUBE tb000314") == "ERR bad tb000314"
   })
 }
 

@@ -2,6 +2,7 @@
 pub type Rejection =
   | unknown        // There's no such command.
   | args           // It has the wrong number of arguments.
+  | bad(Text)      // This word is malformed.
   | missing(Text)  // There's nothing by that name.
 
 // Returns what follows "ERR" in the reply.
@@ -9,6 +10,7 @@ pub fn Rejection.words(self) -> Text {
   match self {
     :unknown => "unknown"
     :args => "args"
+    :bad(word) => "bad {word}"
     :missing(name) => "missing {name}"
   }
 }

@@ -3,10 +3,12 @@ import ./protocol { Query }
 import ./racks { RackName, slot_label, slots_per_rack }
 import ./rejection { Rejection }
 import ./state { State }
+import ./tubes { Barcode, Tube }
 
 pub fn answer(state: State, query: Query) -> List<Text> {
   match query {
     :rack(name) => rack_report(state, name)
+    :tube(barcode) => [tube_report(state, barcode)]
   }
 }
 
@@ -15,10 +17,20 @@ fn rack_report(state: State, name: RackName) -> List<Text> {
   var lines: List<Text> = ["rack={name} tubes={rack.tubes.size}"]
   for slot in 0..slots_per_rack {
     tube = rack.tubes.get(slot) else continue
-    lines.push(
-      "tube={tube.barcode} slot={slot_label(slot)} exposure={tube.exposure} allowance={tube.allowance}"
-    )
+    lines.push("{tube_fields(tube)} slot={slot_label(slot)}")
   }
 
   lines
+}
+
+fn tube_report(state: State, barcode: Barcode) -> Text {
+  position = state.positions.get(barcode) else fail Rejection.missing(barcode)
+  tube = state.tube(barcode) else panic("every position leads to its tube")
+  match position {
+    :in_rack(name, slot) => "{tube_fields(tube)} place=vault rack={name} slot={slot_label(slot)}"
+  }
+}
+
+fn tube_fields(tube: Tube) -> Text {
+  "tube={tube.barcode} exposure={tube.exposure} allowance={tube.allowance}"
 }

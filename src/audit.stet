@@ -1,0 +1,39 @@
+// The checks that run after every change to the State. They only look at what changed.
+import ./racks { Rack }
+import ./state { Position, State }
+import ./tubes { Barcode, Tube }
+
+// Each tube in a rack is recorded as being in that slot, and each record leads to its tube. A
+// barcode has one record and a slot holds one tube, so no tube is in two places or shares one.
+pub fn positions_agree(before: State, after: State) -> Bool {
+  racks_are_recorded = after.vault.all_changes(before.vault, (name, _, new_rack) => {
+    rack = new_rack else return true
+    rack.name == name and is_recorded(after, rack)
+  })
+
+  records_lead_to_tubes = after.positions.all_changes(before.positions, (barcode, was, _) => {
+    after.tube(barcode)?.barcode == barcode and not is_still_there(after, barcode, was)
+  })
+
+  racks_are_recorded and records_lead_to_tubes
+}
+
+fn is_recorded(state: State, rack: Rack) -> Bool {
+  rack.tubes.all((slot, tube) => state.positions.get(tube.barcode) == :in_rack(rack.name, slot))
+}
+
+fn is_still_there(state: State, barcode: Barcode, old_position: Position?) -> Bool {
+  some(:in_rack(name, slot)) = old_position else return false
+  state.positions.get(barcode) != old_position
+    and state.vault.get(name)?.tubes.get(slot)?.barcode == barcode
+}
+
+// Each tube can still be found, with the same allowance and at least the exposure that it had.
+pub fn tubes_are_kept(before: State, after: State) -> Bool {
+  after.vault.all_old_rows(before.vault, rack => rack.tubes.all((_, tube) => is_kept(after, tube)))
+}
+
+fn is_kept(after: State, was: Tube) -> Bool {
+  tube = after.tube(was.barcode) else return false
+  tube.barcode == was.barcode and tube.allowance == was.allowance and tube.exposure >= was.exposure
+}

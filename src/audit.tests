@@ -1,0 +1,52 @@
+// These tests break the rules on purpose, which the freezer never does.
+import server/saved_state
+import ./racks { Slot }
+
+fn rack_of(name: Str, tubes: [(Slot, Tube)]) -> Rack { Rack(name, Map.of_pairs(tubes)) }
+
+fn first() -> Tube { Tube("FIRST", 100, 10) }
+fn second() -> Tube { Tube("SECOND", 100, 10) }
+
+// Returns whether the rules allow this edit to a vault whose racks a and b hold one tube each.
+fn is_allowed(make_edit: fn(edit State)) -> Bool {
+  var before = State {}
+  before.stock([rack_of("a", [(0, first())]), rack_of("b", [(0, second())])])
+
+  var after = copy before, tx = saved_state.fake_tx("", Moment.epoch())
+  make_edit(edit after)
+  saved_state.run_rules(before, after, edit tx)
+  tx.broken_rule is none
+}
+
+test "a tube can only move if it leaves its slot, enters another and is recorded there" {
+  (leaves, enters, is_noted) = (each(false, true), each(false, true), each(false, true))
+  allowed = is_allowed(state => {
+    if leaves { state.vault.put("a", rack_of("a", [])) }
+    if enters {
+      state.vault.put("b", rack_of("b", [(0, second()), (1, first())]))
+    }
+
+    if is_noted { state.positions.put("FIRST", :in_rack("b", 1)) }
+  })
+
+  expect allowed == (leaves == enters and enters == is_noted)
+}
+
+test "a tube can't take another's slot, or vanish" {
+  expect not is_allowed(state => {
+    state.vault.put("a", rack_of("a", []))
+    state.vault.put("b", rack_of("b", [(0, first())]))
+    state.positions.put("FIRST", :in_rack("b", 0))
+  })
+
+  expect not is_allowed(state => {
+    state.vault.remove("a")
+    state.positions.remove("FIRST")
+  })
+}
+
+test "exposure can only grow, and an allowance can't change" {
+  expect is_allowed(state => state.vault.put("a", rack_of("a", [(0, Tube("FIRST", 100, 11))])))
+  expect not is_allowed(state => state.vault.put("a", rack_of("a", [(0, Tube("FIRST", 100, 9))])))
+  expect not is_allowed(state => state.vault.put("a", rack_of("a", [(0, Tube("FIRST", 101, 10))])))
+}
