@@ -1,6 +1,6 @@
 // A rack of tubes, in eight rows of twelve slots.
 import server/store
-import ./tubes { Tube }
+import ./tubes { Tube, Warmth }
 
 const row_letters = "ABCDEFGH"
 const slots_per_row = 12
@@ -16,10 +16,37 @@ pub fn slot_label(slot: Slot) -> Text {
 
 expect [0, 11, 12, 95].map(slot => slot_label(slot)) == ["A1", "A12", "B1", "H12"]
 
-pub type Rack { pub readonly name: RackName, pub readonly tubes: Map<Slot, Tube> }
+pub type Rack {
+  pub readonly name: RackName,
+  pub readonly tubes: Map<Slot, Tube>,
+  pub readonly recovered_at: Int = 0,  // When it may next be pulled, on the freezer's clock.
+}
 
 pub Rack is store.Row, Equal
 
 pub fn Rack.new(name: RackName, take tubes: Map<Slot, Tube> = Map()) -> Rack {
   Rack { name, tubes }
 }
+
+pub fn Rack.can_take(self, warmth: Int) -> Bool { @tubes.all((_, tube) => tube.can_take(warmth)) }
+
+pub fn Rack.warm(edit self, warmth: Warmth) {
+  proved require @can_take(warmth)
+  claim is_warmed(old self, self, warmth)
+
+  for _, edit tube in @tubes { tube.warm(warmth) }
+}
+
+// The same tubes are in the same slots, and each has had exactly that much more exposure.
+pub spec fn is_warmed(before: Rack, after: Rack, warmth: Int) -> Bool {
+  after.name == before.name
+    and (every slot, _ in before.tubes { after.tubes.has(slot) })
+    and every slot, tube in after.tubes {
+      before.tubes.get(slot) is some(was)
+        and tube.barcode == was.barcode
+        and tube.allowance == was.allowance
+        and tube.exposure == was.exposure + warmth
+    }
+}
+
+pub fn Rack.recovering_until(take self, recovered_at: Int) -> Rack { Rack { ..self, recovered_at } }

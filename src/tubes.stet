@@ -26,3 +26,15 @@ pub fn Tube.new(barcode: Barcode, allowance: Warmth, exposure: Warmth = 0) -> Tu
 
   Tube { barcode, allowance, exposure }
 }
+
+pub fn Tube.can_take(self, warmth: Int) -> Bool {
+  claim result == (@exposure + warmth <= @allowance)
+
+  warmth <= @allowance - @exposure
+}
+
+pub fn Tube.warm(edit self, warmth: Warmth) {
+  proved require @can_take(warmth)
+
+  @exposure += warmth
+}
