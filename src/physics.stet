@@ -1,14 +1,19 @@
 // How long the machine's moves take, and how much they warm a tube. The spec gives no numbers, so
 // these are made up. Times are in seconds on the freezer's own clock.
 
-// The vault is at -80 °C, and the robot's bench at -60 °C.
+// The vault is at -80 °C, the robot's bench at -60 °C and the hatch at -20 °C.
 pub const bench_degrees = 20
+pub const hatch_degrees = 60
 
-pub const door_seconds = 5        // To carry a rack through the vault door, either way.
-pub const pick_seconds = 2        // To pick one tube.
-pub const recovery_seconds = 120  // How long a rack stays in the vault after it has been out.
+pub const door_seconds = 5          // To carry a rack or a tray through the vault door, either way.
+pub const pick_seconds = 2          // To pick one tube.
+pub const hatch_wait_seconds = 120  // How long a tray waits to be collected.
+pub const recovery_seconds = 120    // How long a rack stays in the vault after it has been out.
 
 pub fn trip_seconds(picks: Size) -> Int { 2 * door_seconds + picks * pick_seconds }
 
 // What a trip adds to the exposure of each tube in the rack, whether it's picked or not.
 pub fn trip_warmth(picks: Size) -> Int { trip_seconds(picks) * bench_degrees }
+
+// The most that a delivery adds, which is when nobody collects the tray.
+pub const delivery_warmth = 2 * door_seconds * bench_degrees + hatch_wait_seconds * hatch_degrees

@@ -1,0 +1,54 @@
+// Decides which tubes a trip can afford to pick.
+import ./physics { delivery_warmth, trip_warmth }
+import ./racks { Rack, Slot }
+import ./tubes { Barcode, Tube }
+
+// Every tube goes on the trip, and a picked one then has to get through its delivery too.
+fn can_afford(tube: Tube, slot: Slot, picks: [Slot]) -> Bool {
+  tube.can_take(trip_warmth(picks.size) + if picks.has(slot) { delivery_warmth } else { 0 })
+}
+
+// Returns a tube that a trip for these picks would put over its allowance.
+pub fn obstacle(rack: Rack, picks: [Slot]) -> Barcode? {
+  claim (result is none) == is_harmless(rack, picks)
+  claim if result is some(barcode) {
+    any slot, tube in rack.tubes { tube.barcode == barcode and is_harmed(tube, slot, picks) }
+  }
+
+  for slot, tube in rack.tubes {
+    if not can_afford(tube, slot, picks) { return tube.barcode }
+  }
+
+  none
+}
+
+// Puts as many of the wanted slots as it can in one trip, and favors those that come first.
+pub fn choose_picks(rack: Rack, wanted: [Slot]) -> List<Slot> {
+  // **Planning.** A trip only picks what's wanted, and harms no tube. There's always a trip if any
+  // of the wanted tubes could be fetched by itself.
+  claim every slot in result { wanted.has(slot) }
+  claim result.is_empty() or is_harmless(rack, result)
+  claim if result.is_empty() {
+    every slot in wanted { not is_harmless(rack, [slot]) }
+  }
+
+  var picks = List<Slot>()
+  for slot in wanted {
+    picks.push(slot)
+    if obstacle(rack, picks) is not none { _ = picks.pop() }
+  }
+
+  picks
+}
+
+// The worst that can happen to a tube, in the README's numbers: 10 seconds in the doorway and 2 for
+// each pick, at 20 degrees, and if it's picked, 10 more at 20 degrees and 120 at 60.
+spec fn is_harmed(tube: Tube, slot: Slot, picks: [Slot]) -> Bool {
+  on_trip = (10 + 2 * picks.size) * 20
+  on_tray = if picks.has(slot) { 10 * 20 + 120 * 60 } else { 0 }
+  tube.exposure + on_trip + on_tray > tube.allowance
+}
+
+spec fn is_harmless(rack: Rack, picks: [Slot]) -> Bool {
+  every slot, tube in rack.tubes { not is_harmed(tube, slot, picks) }
+}

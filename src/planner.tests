@@ -1,0 +1,35 @@
+// Returns a rack whose tubes, T0, T1 and so on, have this much of their allowances left.
+fn rack_with(margins: [Int]) -> Rack {
+  var tubes = Map<Slot, Tube>()
+  for slot, margin in margins {
+    tubes[slot] = Tube(Barcode("T{slot}"), 1_000 + margin, 1_000)
+  }
+
+  Rack("rack", tubes)
+}
+
+test "a neighbor may use up its allowance exactly, but not go over it" {
+  expect obstacle(rack_with([9_000, 240]), [0]) is none
+  expect obstacle(rack_with([9_000, 239]), [0]) == "T1"
+}
+
+test "a picked tube also has to afford the longest wait at the hatch" {
+  expect obstacle(rack_with([7_640]), [0]) is none
+  expect obstacle(rack_with([7_639]), [0]) == "T0"
+}
+
+test "a trip is cut short for a neighbor, and keeps the picks that were wanted first" {
+  expect choose_picks(rack_with([9_000, 9_000, 9_000, 320]), [2, 0, 1]) == [2, 0, 1]
+  expect choose_picks(rack_with([9_000, 9_000, 9_000, 319]), [2, 0, 1]) == [2, 0]
+  expect choose_picks(rack_with([9_000, 9_000, 9_000, 0]), [2, 0, 1]) == []
+}
+
+test "a tube that can't be delivered doesn't hold up the others" {
+  expect choose_picks(rack_with([500, 9_000]), [0, 1]) == [1]
+}
+
+test "a later pick is left out if it would cost an earlier one its delivery" {
+  expect choose_picks(rack_with([7_640, 9_000]), [0, 1]) == [0]
+}
+
+expect choose_picks(rack_with([9_000]), []) == []
