@@ -1,4 +1,5 @@
 // These tests run the real main on a simulated network, disk and clock.
+import tasks
 import server/scenarios { checkpoint, send_sigterm, write_bytes }
 
 with scenarios
@@ -59,5 +60,15 @@ test "a shutdown doesn't wait for an idle client" {
     send_sigterm()
     expect since.exit_codes() == [0]
     expect checkpoint().at - since.at < 1000
+  })
+}
+
+test "when several callers ask for the same tube at once, one gets it" {
+  with_server(() => {
+    simulate(only: [], () => {
+      replies = tasks.map_index(3, i => send("caller-{i}", "PICK list-{i} TB00020{i + 1} TB000101"))
+      expect replies.count(reply => reply.starts_with("OK 3\n")) == 1
+      expect replies.count(reply => reply == "ERR reserved TB000101") == 2
+    })
   })
 }

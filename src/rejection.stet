@@ -1,9 +1,13 @@
 // Why a request was rejected. A rejected request changes nothing.
 pub type Rejection =
-  | unknown        // There's no such command.
-  | args           // It has the wrong number of arguments.
-  | bad(Text)      // This word is malformed.
-  | missing(Text)  // There's nothing by that name.
+  | unknown         // There's no such command.
+  | args            // It has the wrong number of arguments.
+  | bad(Text)       // This word is malformed.
+  | missing(Text)   // There's nothing by that name.
+  | exists(Text)    // A different list already has that name.
+  | repeated(Text)  // The list names this tube twice.
+  | reserved(Text)  // This tube is on another list that isn't finished.
+  | full            // There are too many unfinished lists.
 
 // Returns what follows "ERR" in the reply.
 pub fn Rejection.words(self) -> Text {
@@ -12,5 +16,9 @@ pub fn Rejection.words(self) -> Text {
     :args => "args"
     :bad(word) => "bad {word}"
     :missing(name) => "missing {name}"
+    :exists(name) => "exists {name}"
+    :repeated(barcode) => "repeated {barcode}"
+    :reserved(barcode) => "reserved {barcode}"
+    :full => "full"
   }
 }

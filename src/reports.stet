@@ -1,4 +1,5 @@
 // What callers are told. Each report is a list of lines, made of `key=value` fields.
+import ./lists { Item, ListName }
 import ./protocol { Query }
 import ./racks { RackName, slot_label, slots_per_rack }
 import ./rejection { Rejection }
@@ -9,6 +10,25 @@ pub fn answer(state: State, query: Query) -> List<Text> {
   match query {
     :rack(name) => rack_report(state, name)
     :tube(barcode) => [tube_report(state, barcode)]
+    :status(name) => list_report(state, name)
+  }
+}
+
+pub fn list_report(state: State, name: ListName) -> List<Text> {
+  list = state.lists.get(name) else fail Rejection.missing(name)
+  waiting = list.items.count(item => item.outcome is :waiting)
+  picked = list.items.count(item => item.outcome is :picked)
+  refused = list.items.count(item => item.outcome is :refused(_))
+  summary =
+    "list={name} stage={list.stage.name} waiting={waiting} picked={picked} refused={refused}"
+  [summary] + list.items.map(item => item_line(item))
+}
+
+fn item_line(item: Item) -> Text {
+  match item.outcome {
+    :waiting => "tube={item.barcode} outcome=waiting"
+    :picked => "tube={item.barcode} outcome=picked"
+    :refused(protects) => "tube={item.barcode} outcome=refused protects={protects}"
   }
 }
 

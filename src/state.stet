@@ -2,6 +2,7 @@
 import server/saved_state
 import server/store
 import ./audit
+import ./lists { ListIndexes, ListName, PickList }
 import ./racks { Rack, RackName, Slot }
 import ./tubes { Barcode, Tube }
 
@@ -10,6 +11,8 @@ pub type Position = in_rack(rack: RackName, slot: Slot)
 pub type State {
   pub vault: store.Table<RackName, Rack> = store.Table(),
   pub positions: store.Table<Barcode, Position> = store.Table(),
+  pub lists: store.Table<ListName, PickList, store.InMemory, ListIndexes> = store.Table(),
+  pub lists_submitted: Int = 0,
 }
 
 pub State is store.Tables

@@ -1,7 +1,12 @@
-// Handles one connection: it reads each line, carries it out, and sends the reply.
+// Handles one connection: it reads each line, carries it out, and sends the reply. A write gets
+// its reply only once it's on disk.
+import error
 import net
 import server/listener
+import server/rules
+import ./commands
 import ./protocol
+import ./rejection { Rejection }
 import ./reports
 import ./state { database }
 
@@ -22,8 +27,12 @@ pub fn handle_connection(edit connection: listener.Connection) {
     reply = success(respond(line)) catch e {
       match e {
         // The client may be speaking another protocol, so its later lines mustn't run as commands.
-        :unknown => return connection.send("ERR unknown\n")
-        else => "ERR {e.words()}\n"
+        Rejection(:unknown) => return connection.send("ERR unknown\n")
+        Rejection(reason) => "ERR {reason.words()}\n"
+        error.Error(failure) => {
+          Log.line("can't save a change: {failure}")
+          "ERR down\n"
+        }
       }
     }
 
@@ -42,6 +51,8 @@ pub fn send_goodbye(socket: net.Conn, reason: listener.EndReason) {
 fn respond(line: [u8]) -> List<Text> {
   match protocol.parse(line) {
     :query(query) => reports.answer(database.state(), query)
+    :command(command) =>
+      database.change(rules.no_caller(), (state, _) => commands.run(edit state, command))
   }
 }
 

@@ -1,0 +1,38 @@
+// Helpers for tests that work on a State, with no disk or network. Every change goes through the
+// same rules as a saved one.
+import server/saved_state
+import ./commands
+import ./protocol
+import ./racks { Rack }
+import ./reports
+import ./state { State }
+import ./stock { RackCount }
+
+pub fn freezer_of(racks: [Rack]) -> State {
+  var state = State {}
+  state.stock(racks)
+  state
+}
+
+pub fn stocked(count: RackCount) -> State { freezer_of(stock.made_up_racks(count)) }
+
+// Returns the lines of the reply without the "OK", or the "ERR" line.
+pub fn ask(edit state: State, line: Str) -> Text {
+  var draft = copy state
+  lines = match protocol.parse(line) {
+    :query(query) => reports.answer(draft, query)
+    :command(command) => commands.run(edit draft, command)
+  } catch e {
+    return "ERR {e.words()}"
+  }
+
+  commit(edit state, draft)
+  lines.join("\n")
+}
+
+fn commit(edit state: State, take draft: State) {
+  var after = draft, tx = saved_state.fake_tx("", Moment.epoch())
+  saved_state.run_rules(state, after, edit tx)
+  expect tx.broken_rule is none
+  state = after
+}
