@@ -15,7 +15,10 @@ pub fn positions_agree(before: State, after: State) -> Bool {
     after.tube(barcode)?.barcode == barcode and not is_still_there(after, barcode, was)
   })
 
-  racks_are_recorded and records_lead_to_tubes
+  racks_are_recorded
+    and records_lead_to_tubes
+    and after.machine.racks()
+      .all(rack => is_recorded(after, rack) and not after.vault.has(rack.name))
 }
 
 fn is_recorded(state: State, rack: Rack) -> Bool {
@@ -24,13 +27,17 @@ fn is_recorded(state: State, rack: Rack) -> Bool {
 
 fn is_still_there(state: State, barcode: Barcode, old_position: Position?) -> Bool {
   some(:in_rack(name, slot)) = old_position else return false
-  state.positions.get(barcode) != old_position
-    and state.vault.get(name)?.tubes.get(slot)?.barcode == barcode
+  state.positions.get(barcode) != old_position and state.tube_at(name, slot)?.barcode == barcode
 }
 
 // Each tube can still be found, with the same allowance and at least the exposure that it had.
 pub fn tubes_are_kept(before: State, after: State) -> Bool {
-  after.vault.all_old_rows(before.vault, rack => rack.tubes.all((_, tube) => is_kept(after, tube)))
+  after.vault.all_old_rows(before.vault, rack => are_all_kept(after, rack))
+    and before.machine.racks().all(rack => are_all_kept(after, rack))
+}
+
+fn are_all_kept(after: State, was: Rack) -> Bool {
+  was.tubes.all((_, tube) => is_kept(after, tube))
 }
 
 fn is_kept(after: State, was: Tube) -> Bool {

@@ -6,11 +6,13 @@ fn rack_of(name: Str, tubes: [(Slot, Tube)]) -> Rack { Rack(name, Map.of_pairs(t
 
 fn first() -> Tube { Tube("FIRST", 100, 10) }
 fn second() -> Tube { Tube("SECOND", 100, 10) }
+fn sturdy() -> Tube { Tube("STURDY", 100_000) }
 
-// Returns whether the rules allow this edit to a vault whose racks a and b hold one tube each.
+// Returns whether the rules allow this edit to a vault whose racks a, b and c hold one tube each.
 fn is_allowed(make_edit: fn(edit State)) -> Bool {
   var before = State {}
   before.stock([rack_of("a", [(0, first())]), rack_of("b", [(0, second())])])
+  before.stock([rack_of("c", [(0, sturdy())])])
 
   var after = copy before, tx = saved_state.fake_tx("", Moment.epoch())
   make_edit(edit after)
@@ -49,4 +51,14 @@ test "exposure can only grow, and an allowance can't change" {
   expect is_allowed(state => state.vault.put("a", rack_of("a", [(0, Tube("FIRST", 100, 11))])))
   expect not is_allowed(state => state.vault.put("a", rack_of("a", [(0, Tube("FIRST", 100, 9))])))
   expect not is_allowed(state => state.vault.put("a", rack_of("a", [(0, Tube("FIRST", 101, 10))])))
+}
+
+test "a rack can't be both in the vault and with the robot" {
+  is_removed = each(false, true)
+  allowed = is_allowed(state => {
+    if is_removed { state.vault.remove("c") }
+    state.machine.start_trip(rack_of("c", [(0, sturdy())]), [0])
+  })
+
+  expect allowed == is_removed
 }

@@ -5,6 +5,7 @@ import ./commands
 import ./protocol
 import ./racks { Rack }
 import ./reports
+import ./scheduler
 import ./state { State }
 import ./stock { RackCount }
 
@@ -28,6 +29,14 @@ pub fn ask(edit state: State, line: Str) -> Text {
 
   commit(edit state, draft)
   lines.join("\n")
+}
+
+pub fn run_for(edit state: State, seconds: Int) {
+  for _ in 0..seconds {
+    var draft = copy state
+    scheduler.tick(edit draft)
+    commit(edit state, draft)
+  }
 }
 
 fn commit(edit state: State, take draft: State) {

@@ -30,7 +30,22 @@ pub data Item { barcode: Barcode, rack: RackName, slot: Slot, outcome: Outcome =
 pub data PickList { number: Int, items: List<Item>, stage: Stage = :gathering }
   where 1 <= items.size <= slots_per_rack
 
+pub fn PickList.tray(self) -> RackName { "tray-{@number}" }
+
+pub fn PickList.index_of(self, barcode: Barcode) -> Slot {
+  @items.find_where(item => item.barcode == barcode) else panic("the tube is on the list")
+}
+
+// Records what became of a tube, and ends the gathering if it was the last.
+pub fn PickList.settle(edit self, barcode: Barcode, outcome: Outcome) {
+  @items[@index_of(barcode)].outcome = outcome
+  if @items.any(item => item.outcome is :waiting) { return }
+  @stage = if @items.any(item => item.outcome is :picked) { :ready } else { :refused }
+}
+
 pub data ListIndexes {
+  waiting_for: store.Index<(RackName, Int)>,
+  gathering: store.Index<Int>,
   reserved: store.Index<Barcode>,  // The tubes that no other list may ask for.
   finished: store.Index<Int>,
 }
@@ -38,7 +53,9 @@ pub data ListIndexes {
 pub ListIndexes is store.Indexes<ListName, PickList> {
   fn add_keys(edit self, _name: ListName, list: PickList) {
     if list.stage.is_finished { return @finished.add(list.number) }
+    if list.stage is :gathering { @gathering.add(list.number) }
     for item in list.items {
+      if item.outcome is :waiting { @waiting_for.add((item.rack, list.number)) }
       if item.outcome is not :refused(_) { @reserved.add_unique(item.barcode) }
     }
   }

@@ -2,7 +2,8 @@
 // so nothing can be out without warming.
 import server/store
 import ./physics { bench_degrees, door_seconds, recovery_seconds, trip_seconds, trip_warmth }
-import ./racks { is_warmed, Rack, Slot }
+import ./racks { is_warmed, Rack, RackName, Slot }
+import ./tubes { Tube }
 
 // The robot carries a rack out to its bench, picks from it, and carries it back.
 pub type Trip {
@@ -40,6 +41,15 @@ pub fn Machine.new() -> Machine { Machine {} }
 pub fn Machine.is_vault_door_open(self) -> Bool { @trip is some(trip) and trip.is_in_doorway() }
 
 pub fn Machine.is_robot_free(self) -> Bool { @trip is none }
+
+// Returns the racks that are out of the vault.
+pub fn Machine.racks(self) -> List<Rack> {
+  if @trip is some(trip) { [trip.rack] } else { [] }
+}
+
+pub fn Machine.tube_at(self, name: RackName, slot: Slot) -> Tube? {
+  if @trip is some(trip) and trip.rack.name == name { trip.rack.tubes.get(slot) } else { none }
+}
 
 // This is the only way that a rack is pulled.
 pub fn Machine.start_trip(edit self, take rack: Rack, take picks: List<Slot>) {

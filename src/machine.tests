@@ -1,5 +1,3 @@
-import ./tubes { Tube }
-
 fn small_rack() -> Rack {
   Rack("rack", Map.of_pairs([(0, Tube("A", 50_000)), (7, Tube("B", 50_000, 30))]))
 }

@@ -20,7 +20,7 @@ test "a new freezer is stocked with full racks" {
     lines = reply.lines()
     expect lines.size == 98
     expect lines[0] == "OK 97"
-    expect lines[1] == "rack=rack-10 tubes=96"
+    expect lines[1] == "rack=rack-10 place=vault recovering=0 tubes=96"
     expect lines[2] == "tube=TB001001 exposure=0 allowance=200000 slot=A1"
     expect lines[97] == "tube=TB001096 exposure=19400 allowance=20000 slot=H12"
     expect send("ann", "RACK rack-11") == "ERR missing rack-11"

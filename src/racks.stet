@@ -1,6 +1,6 @@
-// A rack of tubes, in eight rows of twelve slots.
+// A rack of tubes, in eight rows of twelve slots. A tray is a rack that starts empty.
 import server/store
-import ./tubes { Tube, Warmth }
+import ./tubes { Barcode, Tube, Warmth }
 
 const row_letters = "ABCDEFGH"
 const slots_per_row = 12
@@ -50,3 +50,23 @@ pub spec fn is_warmed(before: Rack, after: Rack, warmth: Int) -> Bool {
 }
 
 pub fn Rack.recovering_until(take self, recovered_at: Int) -> Rack { Rack { ..self, recovered_at } }
+
+pub fn Rack.barcode_at(self, slot: Slot) -> Barcode {
+  @tubes.get(slot)?.barcode else panic("the slot holds a tube")
+}
+
+pub fn move_tube(edit from: Rack, from_slot: Slot, edit to: Rack, to_slot: Slot) {
+  require from.tubes.has(from_slot) and not to.tubes.has(to_slot)
+
+  // **Moves.** The tube leaves one slot and enters the other unchanged, and no other tube moves.
+  claim every slot: Slot {
+    from.tubes.get(slot) == if slot == from_slot { none } else { (old from).tubes.get(slot) }
+  }
+
+  claim every slot: Slot {
+    to.tubes.get(slot)
+      == if slot == to_slot { (old from).tubes.get(from_slot) } else { (old to).tubes.get(slot) }
+  }
+
+  to.tubes[to_slot] = from.tubes.swap_remove(from_slot) else panic("the slot holds a tube")
+}

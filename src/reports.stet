@@ -33,8 +33,11 @@ fn item_line(item: Item) -> Text {
 }
 
 fn rack_report(state: State, name: RackName) -> List<Text> {
-  rack = state.vault.get(name) else fail Rejection.missing(name)
-  var lines: List<Text> = ["rack={name} tubes={rack.tubes.size}"]
+  rack = state.rack(name) else fail Rejection.missing(name)
+  recovering = max(rack.recovered_at - state.machine.now, 0)
+  var lines: List<Text> = [
+    "rack={name} place={place(state, name)} recovering={recovering} tubes={rack.tubes.size}",
+  ]
   for slot in 0..slots_per_rack {
     tube = rack.tubes.get(slot) else continue
     lines.push("{tube_fields(tube)} slot={slot_label(slot)}")
@@ -47,10 +50,15 @@ fn tube_report(state: State, barcode: Barcode) -> Text {
   position = state.positions.get(barcode) else fail Rejection.missing(barcode)
   tube = state.tube(barcode) else panic("every position leads to its tube")
   match position {
-    :in_rack(name, slot) => "{tube_fields(tube)} place=vault rack={name} slot={slot_label(slot)}"
+    :in_rack(name, slot) =>
+      "{tube_fields(tube)} place={place(state, name)} rack={name} slot={slot_label(slot)}"
   }
 }
 
 fn tube_fields(tube: Tube) -> Text {
   "tube={tube.barcode} exposure={tube.exposure} allowance={tube.allowance}"
+}
+
+fn place(state: State, rack: RackName) -> Str {
+  if state.vault.has(rack) { "vault" } else { "robot" }
 }

@@ -3,6 +3,7 @@ import server/saved_state
 import server/store
 import ./audit
 import ./lists { ListIndexes, ListName, PickList }
+import ./machine { Machine }
 import ./racks { Rack, RackName, Slot }
 import ./tubes { Barcode, Tube }
 
@@ -10,6 +11,8 @@ pub type Position = in_rack(rack: RackName, slot: Slot)
 
 pub type State {
   pub vault: store.Table<RackName, Rack> = store.Table(),
+  pub machine: Machine = Machine(),
+  pub all_recovered_at: Int = 0,
   pub positions: store.Table<Barcode, Position> = store.Table(),
   pub lists: store.Table<ListName, PickList, store.InMemory, ListIndexes> = store.Table(),
   pub lists_submitted: Int = 0,
@@ -36,9 +39,39 @@ pub fn State.stock(edit self, racks: [Rack]) {
   }
 }
 
+// ## Racks and tubes
+
+pub fn State.rack(self, name: RackName) -> Rack? {
+  @vault.get(name) else @machine.racks().first_where(rack => rack.name == name)
+}
+
+// Puts a rack or a tray in the vault. An empty one isn't kept.
+pub fn State.shelve(edit self, rack: Rack) {
+  if not rack.tubes.is_empty() { @vault.put(rack.name, rack) }
+}
+
+pub fn State.tube_at(self, name: RackName, slot: Slot) -> Tube? {
+  @vault.read(name, rack => rack.tubes.get(slot)) else @machine.tube_at(name, slot)
+}
+
 // Returns the tube that's at the position recorded for this barcode.
 pub fn State.tube(self, barcode: Barcode) -> Tube? {
   match try @positions.get(barcode) {
-    :in_rack(name, slot) => (try @vault.get(name)).tubes.get(slot)
+    :in_rack(name, slot) => @tube_at(name, slot)
   }
+}
+
+// ## Lists
+
+pub fn State.list(self, name: ListName) -> PickList {
+  @lists.get(name) else panic("an unfinished list is never forgotten")
+}
+
+pub fn State.edit_list(edit self, name: ListName, make_edit: fn(edit PickList)) {
+  if not @lists.update(name, make_edit) { panic("an unfinished list is never forgotten") }
+}
+
+pub fn State.list_reserving(self, barcode: Barcode) -> ListName {
+  (name, _) = @lists.find(it => it.reserved, barcode) else panic("a wanted tube is reserved")
+  name
 }

@@ -1,0 +1,87 @@
+// Runs the freezer: it gives the robot its next job, and puts away what the robot brings back.
+import ./machine { FinishedTrip }
+import ./planner
+import ./racks { move_tube, Rack, RackName, Slot }
+import ./state { State }
+
+// Lets one second pass on the freezer's clock.
+pub fn tick(edit state: State) {
+  if state.machine.tick() is some(trip) { finish_trip(edit state, trip) }
+  if state.machine.is_robot_free() { start_next_job(edit state) }
+}
+
+// Whether more time would change nothing, until another list comes.
+pub fn is_at_rest(state: State) -> Bool {
+  state.machine.now >= state.all_recovered_at
+    and state.lists.all_by(it => it.gathering).count() == 0
+}
+
+fn start_next_job(edit state: State) {
+  proved require state.machine.is_robot_free()
+
+  rack = next_rack(state) else return
+  wanted = wanted_slots(state, rack.name)
+  picks = planner.choose_picks(rack, wanted)
+  if picks.is_empty() { return refuse_picks(edit state, rack, wanted) }
+
+  state.vault.remove(rack.name)
+  state.machine.start_trip(rack, picks)
+}
+
+// Returns the first rack that has recovered, of those that the oldest lists are waiting for.
+fn next_rack(state: State) -> Rack? {
+  claim if result is some(rack) { rack.recovered_at <= state.machine.now }
+
+  for row in state.lists.all_by(it => it.gathering) {
+    for item in row.value().items {
+      if item.outcome is not :waiting { continue }
+      rack = state.vault.get(item.rack) else panic("a waiting tube's rack is in the vault")
+      if rack.recovered_at <= state.machine.now { return rack }
+    }
+  }
+
+  none
+}
+
+// Returns what all the lists want from a rack, oldest list first, so that they can share one trip.
+fn wanted_slots(state: State, name: RackName) -> List<Slot> {
+  var slots = List<Slot>()
+  for row in state.lists.all_by(it => it.waiting_for).under(name) {
+    for item in row.value().items {
+      if item.outcome is :waiting and item.rack == name { slots.push(item.slot) }
+    }
+  }
+
+  slots
+}
+
+// A refusal is final, because exposure never goes down.
+fn refuse_picks(edit state: State, rack: Rack, slots: [Slot]) {
+  for slot in slots {
+    protects = planner.obstacle(rack, [slot]) else panic("a harmless pick gets a trip")
+    barcode = rack.barcode_at(slot)
+    state.edit_list(state.list_reserving(barcode), list => list.settle(barcode, :refused(protects)))
+  }
+}
+
+fn finish_trip(edit state: State, trip: FinishedTrip) {
+  var rack = copy trip.rack
+  for slot in trip.picks { move_to_tray(edit state, edit rack, slot) }
+
+  state.all_recovered_at = rack.recovered_at
+  state.shelve(rack)
+}
+
+// A list's tray stays in the vault while it's being filled, and has the tubes in the list's order.
+fn move_to_tray(edit state: State, edit rack: Rack, slot: Slot) {
+  barcode = rack.barcode_at(slot)
+  name = state.list_reserving(barcode)
+  list = state.list(name)
+  tray_slot = list.index_of(barcode)
+
+  var tray = state.vault.get(list.tray()) else Rack(list.tray())
+  move_tube(edit rack, slot, edit tray, tray_slot)
+  state.positions.put(barcode, :in_rack(tray.name, tray_slot))
+  state.shelve(tray)
+  state.edit_list(name, stored => stored.settle(barcode, :picked))
+}

@@ -1,0 +1,67 @@
+import ./helpers { ask, run_for, stocked }
+import ./tubes { Barcode }
+
+fn summary(edit state: State, list: Str) -> Text { ask(edit state, "STATUS {list}").lines()[0] }
+
+fn exposure(state: State, barcode: Str) -> Int? { state.tube(Barcode(barcode))?.exposure }
+
+test "a picked tube goes on its list's tray, and its neighbors warm with it" {
+  var state = stocked(2)
+  _ = ask(edit state, "PICK a TB000201 TB000101")
+  run_for(edit state, 4)
+  expect ask(edit state, "TUBE TB000202")
+    == "tube=TB000202 exposure=60 allowance=50000 place=robot rack=rack-2 slot=A2"
+
+  run_for(edit state, 9)
+  expect summary(edit state, "a") == "list=a stage=gathering waiting=1 picked=1 refused=0"
+  expect ask(edit state, "TUBE TB000201")
+    == "tube=TB000201 exposure=240 allowance=200000 place=vault rack=tray-1 slot=A1"
+  expect ask(edit state, "RACK rack-2")
+    .starts_with("rack=rack-2 place=vault recovering=120 tubes=95\n")
+}
+
+test "lists that want the same rack share one trip" {
+  var state = stocked(2)
+  _ = ask(edit state, "PICK a TB000101 TB000201 TB000102")
+  _ = ask(edit state, "PICK b TB000202 TB000103")
+  run_for(edit state, 300)
+  expect exposure(state, "TB000196") == (10 + 3 * 2) * 20
+  expect exposure(state, "TB000296") == (10 + 2 * 2) * 20
+}
+
+test "while a rack recovers, the robot fetches others" {
+  var state = stocked(2)
+  _ = ask(edit state, "PICK a TB000101")
+  run_for(edit state, 13)
+  _ = ask(edit state, "PICK b TB000102")
+  _ = ask(edit state, "PICK c TB000201")
+  run_for(edit state, 119)
+  expect summary(edit state, "c").ends_with("waiting=0 picked=1 refused=0")
+  expect state.machine.trip is none
+
+  run_for(edit state, 1)
+  expect state.machine.trip?.rack.name == "rack-1"
+}
+
+test "a worn tube limits its rack's trip, and the other picks are refused" {
+  var state = stocked(10)
+  eleven = List.filled_by(11, i => "TB0010{(i + 1).zero_pad(2)}")
+  _ = ask(edit state, "PICK a {eleven[..10].join(" ")}")
+  _ = ask(edit state, "PICK b {eleven[10]}")
+  run_for(edit state, 300)
+  expect summary(edit state, "a").ends_with("waiting=0 picked=10 refused=0")
+  expect ask(edit state, "STATUS b") == """
+    list=b stage=refused waiting=0 picked=0 refused=1
+    tube=TB001011 outcome=refused protects=TB001096
+    """
+  expect exposure(state, "TB001096") == 20_000
+}
+
+test "a rack isn't pulled for a tube that couldn't be delivered" {
+  var state = stocked(10)
+  _ = ask(edit state, "PICK a TB001096")
+  run_for(edit state, 1)
+  expect ask(edit state, "STATUS a").ends_with("outcome=refused protects=TB001096")
+  expect exposure(state, "TB001001") == 0
+  expect is_at_rest(state)
+}
