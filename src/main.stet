@@ -6,6 +6,7 @@ import tasks
 import server/listener
 import server/rules
 import server/saved_state
+import ./pacer { Speed }
 import ./state { database }
 import ./stock { RackCount }
 import ./talk
@@ -15,6 +16,7 @@ data Options is cli.Cli {
   port: net.Port,         // where to listen
   data: cli.File?,        // the folder that holds the freezer (data by default)
   racks: RackCount = 20,  // how many racks a new freezer is stocked with
+  speed: Speed = 1,       // how many times faster than real time it runs
 }
 
 fn stock_if_new(count: RackCount) {
@@ -30,6 +32,7 @@ fn serve(options: Options) {
     port => Console.line("listening on 127.0.0.1:{port}"),
     connection => talk.handle_connection(edit connection),
     talk.send_goodbye,
+    background: () => pacer.run(options.speed),
   )
   if not has_listened { tasks.quit(1) }
 }

@@ -1,6 +1,8 @@
 // These tests run the real main on a simulated network, disk and clock.
 import tasks
-import server/scenarios { checkpoint, send_sigterm, write_bytes }
+import server/scenarios {
+  checkpoint, power_loss, send_sigterm, set_disk_fault, start, wait, write_bytes,
+}
 
 with scenarios
 
@@ -12,6 +14,16 @@ fn with_server(scenario: fn()) {
 // there wasn't one.
 fn send(connection: Str, request: Str) -> Text {
   write_bytes(connection, "{request}\n", 10s).bytes().utf8_lossy().trim_end()
+}
+
+// Returns the value of the first field with this key.
+fn field(reply: Str, key: Str) -> Text {
+  word = reply.words().first_where(word => word.starts_with("{key}="))
+  (word else panic("there's no {key} in {reply}")).trim_prefix("{key}=")
+}
+
+fn exposure(connection: Str, barcode: Str) -> Int {
+  field(send(connection, "TUBE {barcode}"), "exposure").to_int() else panic("it's a number")
 }
 
 test "a new freezer is stocked with full racks" {
@@ -70,5 +82,40 @@ test "when several callers ask for the same tube at once, one gets it" {
       expect replies.count(reply => reply.starts_with("OK 3\n")) == 1
       expect replies.count(reply => reply == "ERR reserved TB000101") == 2
     })
+  })
+}
+
+test "after a power failure, the robot finishes the trip that it was on" {
+  with_server(() => {
+    expect field(send("before", "PICK a TB000101"), "stage") == "gathering"
+    wait(7s)
+    seen = exposure("before", "TB000102")
+    expect 0 < seen < 240
+
+    power_loss()
+    wait(1m)
+    start([])
+    expect seen <= exposure("after", "TB000102") < 240
+    wait(10s)
+    expect exposure("after", "TB000102") == 240
+    expect field(send("after", "STATUS a"), "picked") == "1"
+  })
+}
+
+test "the freezer stands still while it can't save, and then carries on" {
+  with_server(() => {
+    expect field(send("ann", "PICK a TB000101"), "stage") == "gathering"
+    wait(4s)
+    set_disk_fault(:full)
+    wait(1s)
+    seen = exposure("ann", "TB000102")
+    wait(20s)
+    expect exposure("ann", "TB000102") == seen
+    expect send("ann", "PICK b TB000201") == "ERR down"
+
+    set_disk_fault(:ok)
+    wait(20s)
+    expect exposure("ann", "TB000102") == 240
+    expect send("ann", "STATUS b") == "ERR missing b"
   })
 }
