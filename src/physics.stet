@@ -8,6 +8,7 @@ pub const hatch_degrees = 60
 pub const door_seconds = 5          // To carry a rack or a tray through the vault door, either way.
 pub const pick_seconds = 2          // To pick one tube.
 pub const hatch_wait_seconds = 120  // How long a tray waits to be collected.
+pub const hatch_open_seconds = 5    // How long the outer hatch opens to hand a tray over.
 pub const recovery_seconds = 120    // How long a rack stays in the vault after it has been out.
 
 pub fn trip_seconds(picks: Size) -> Int { 2 * door_seconds + picks * pick_seconds }

@@ -6,7 +6,7 @@ import ./state { State }
 
 // Lets one second pass on the freezer's clock.
 pub fn tick(edit state: State) {
-  if state.machine.tick() is some(trip) { finish_trip(edit state, trip) }
+  if state.machine.tick().trip is some(trip) { finish_trip(edit state, trip) }
   if state.machine.is_robot_free() { start_next_job(edit state) }
 }
 
@@ -23,6 +23,9 @@ fn start_next_job(edit state: State) {
   wanted = wanted_slots(state, rack.name)
   picks = planner.choose_picks(rack, wanted)
   if picks.is_empty() { return refuse_picks(edit state, rack, wanted) }
+
+  // Shorter trips mustn't go ahead meanwhile, or their trays could keep a long one waiting forever.
+  if not state.machine.has_time_for_trip(picks.size) { return }
 
   state.vault.remove(rack.name)
   state.machine.start_trip(rack, picks)
