@@ -15,10 +15,16 @@ pub fn positions_agree(before: State, after: State) -> Bool {
     after.tube(barcode)?.barcode == barcode and not is_still_there(after, barcode, was)
   })
 
-  racks_are_recorded
-    and records_lead_to_tubes
-    and after.machine.racks()
-      .all(rack => is_recorded(after, rack) and not after.vault.has(rack.name))
+  racks_are_recorded and records_lead_to_tubes and racks_out_are_recorded(after)
+}
+
+fn racks_out_are_recorded(state: State) -> Bool {
+  racks = state.machine.racks()
+  racks.all(rack => {
+    is_only_one =
+      not state.vault.has(rack.name) and racks.count(other => other.name == rack.name) == 1
+    is_only_one and is_recorded(state, rack)
+  })
 }
 
 fn is_recorded(state: State, rack: Rack) -> Bool {
@@ -30,10 +36,12 @@ fn is_still_there(state: State, barcode: Barcode, old_position: Position?) -> Bo
   state.positions.get(barcode) != old_position and state.tube_at(name, slot)?.barcode == barcode
 }
 
-// Each tube can still be found, with the same allowance and at least the exposure that it had.
+// Each tube can still be found, with the same allowance and at least the exposure that it had. The
+// record of a collected tube never changes.
 pub fn tubes_are_kept(before: State, after: State) -> Bool {
   after.vault.all_old_rows(before.vault, rack => are_all_kept(after, rack))
     and before.machine.racks().all(rack => are_all_kept(after, rack))
+    and after.positions.all_old_rows(before.positions, position => position is not :collected(_))
 }
 
 fn are_all_kept(after: State, was: Rack) -> Bool {

@@ -62,3 +62,13 @@ test "a rack can't be both in the vault and with the robot" {
 
   expect allowed == is_removed
 }
+
+test "a tube can't be both collected and in its rack" {
+  is_removed = each(false, true)
+  allowed = is_allowed(state => {
+    if is_removed { state.vault.remove("a") }
+    state.positions.put("FIRST", :collected(first()))
+  })
+
+  expect allowed == is_removed
+}

@@ -17,6 +17,10 @@ pub fn run(edit state: State, command: Command) -> List<Text> {
       submit(edit state, name, barcodes, max_lists)
       reports.list_report(state, name)
     }
+    :collect(name) => {
+      collect(edit state, name)
+      reports.list_report(state, name)
+    }
   }
 }
 
@@ -43,10 +47,17 @@ fn item_for(state: State, barcode: Barcode) -> Item {
   position = state.positions.get(barcode) else fail Rejection.missing(barcode)
   match position {
     :in_rack(rack, slot) => Item { barcode, rack, slot }
+    :collected(_) => fail Rejection.gone(barcode)
   }
 }
 
 fn forget_oldest_finished(edit state: State) {
   [oldest] = state.lists.all_by(it => it.finished).limit(1).keys() else fail Rejection.full
   state.lists.remove(oldest)
+}
+
+fn collect(edit state: State, name: ListName) {
+  list = state.lists.get(name) else fail Rejection.missing(name)
+  if list.stage is :collected { return }  // This may be a retry.
+  if not state.machine.call_for(name) { fail Rejection.away(name) }
 }

@@ -36,6 +36,8 @@ pub fn Delivery.seconds_to_collect(self) -> Int { @seconds_left - door_seconds }
 // Otherwise it's in the vault's doorway.
 pub fn Delivery.is_at_hatch(self) -> Bool { 0 < @seconds_to_collect() <= hatch_wait_seconds }
 
+pub fn Delivery.is_returning(self) -> Bool { @seconds_to_collect() <= 0 }
+
 pub fn Delivery.pass_second(edit self) {
   proved require @seconds_left > 0
   claim is_warmed(old @tray, @tray, if old @is_at_hatch() { hatch_degrees } else { bench_degrees })

@@ -46,6 +46,7 @@ pub fn PickList.settle(edit self, barcode: Barcode, outcome: Outcome) {
 pub data ListIndexes {
   waiting_for: store.Index<(RackName, Int)>,
   gathering: store.Index<Int>,
+  ready: store.Index<Int>,
   reserved: store.Index<Barcode>,  // The tubes that no other list may ask for.
   finished: store.Index<Int>,
 }
@@ -54,6 +55,7 @@ pub ListIndexes is store.Indexes<ListName, PickList> {
   fn add_keys(edit self, _name: ListName, list: PickList) {
     if list.stage.is_finished { return @finished.add(list.number) }
     if list.stage is :gathering { @gathering.add(list.number) }
+    if list.stage is :ready { @ready.add(list.number) }
     for item in list.items {
       if item.outcome is :waiting { @waiting_for.add((item.rack, list.number)) }
       if item.outcome is not :refused(_) { @reserved.add_unique(item.barcode) }

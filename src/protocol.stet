@@ -8,7 +8,7 @@ pub type Request = query(Query) | command(Command)
 
 pub type Query = rack(RackName) | tube(Barcode) | status(ListName)
 
-pub type Command = pick(ListName, List<Barcode>)
+pub type Command = pick(ListName, List<Barcode>) | collect(ListName)
 
 pub fn parse(line: [u8]) -> Request {
   // Replies repeat words of the request, so a line with a control character isn't a command.
@@ -19,10 +19,11 @@ pub fn parse(line: [u8]) -> Request {
   match words[..] {
     ["PICK", name, _, ..] if words.size - 2 <= slots_per_rack =>
       :command(:pick(parse_name(name), words[2..].map(word => parse_barcode(word))))
+    ["COLLECT", name] => :command(:collect(parse_name(name)))
     ["STATUS", name] => :query(:status(parse_name(name)))
     ["RACK", name] => :query(:rack(name))
     ["TUBE", barcode] => :query(:tube(parse_barcode(barcode)))
-    ["PICK" | "STATUS" | "RACK" | "TUBE", ..] => fail Rejection.args
+    ["PICK" | "COLLECT" | "STATUS" | "RACK" | "TUBE", ..] => fail Rejection.args
     else => fail Rejection.unknown
   }
 }

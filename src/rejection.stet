@@ -7,6 +7,8 @@ pub type Rejection =
   | exists(Text)    // A different list already has that name.
   | repeated(Text)  // The list names this tube twice.
   | reserved(Text)  // This tube is on another list that isn't finished.
+  | gone(Text)      // This tube has been collected.
+  | away(Text)      // This list's tray isn't at the hatch.
   | full            // There are too many unfinished lists.
 
 // Returns what follows "ERR" in the reply.
@@ -19,6 +21,8 @@ pub fn Rejection.words(self) -> Text {
     :exists(name) => "exists {name}"
     :repeated(barcode) => "repeated {barcode}"
     :reserved(barcode) => "reserved {barcode}"
+    :gone(barcode) => "gone {barcode}"
+    :away(name) => "away {name}"
     :full => "full"
   }
 }

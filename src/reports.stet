@@ -1,5 +1,5 @@
 // What callers are told. Each report is a list of lines, made of `key=value` fields.
-import ./lists { Item, ListName }
+import ./lists { Item, ListName, PickList }
 import ./protocol { Query }
 import ./racks { RackName, slot_label, slots_per_rack }
 import ./rejection { Rejection }
@@ -20,8 +20,19 @@ pub fn list_report(state: State, name: ListName) -> List<Text> {
   picked = list.items.count(item => item.outcome is :picked)
   refused = list.items.count(item => item.outcome is :refused(_))
   summary =
-    "list={name} stage={list.stage.name} waiting={waiting} picked={picked} refused={refused}"
+    "list={name} {stage_fields(state, list)} waiting={waiting} picked={picked} refused={refused}"
   [summary] + list.items.map(item => item_line(item))
+}
+
+fn stage_fields(state: State, list: PickList) -> Text {
+  if list.stage is not :delivering { return "stage={list.stage.name}" }
+  delivery = state.machine.delivery else panic("the machine has the tray that's being delivered")
+  if delivery.is_called_for { return "stage=handing_over" }
+  if delivery.is_at_hatch() {
+    return "stage=at_hatch seconds_left={delivery.seconds_to_collect()}"
+  }
+
+  if delivery.is_returning() { "stage=returning" } else { "stage=delivering" }
 }
 
 fn item_line(item: Item) -> Text {
@@ -52,6 +63,7 @@ fn tube_report(state: State, barcode: Barcode) -> Text {
   match position {
     :in_rack(name, slot) =>
       "{tube_fields(tube)} place={place(state, name)} rack={name} slot={slot_label(slot)}"
+    :collected(_) => "{tube_fields(tube)} place=collected"
   }
 }
 
@@ -60,5 +72,7 @@ fn tube_fields(tube: Tube) -> Text {
 }
 
 fn place(state: State, rack: RackName) -> Str {
-  if state.vault.has(rack) { "vault" } else { "robot" }
+  if state.vault.has(rack) { return "vault" }
+  is_at_hatch = state.machine.delivery is some(out) and out.tray.name == rack and out.is_at_hatch()
+  if is_at_hatch { "hatch" } else { "robot" }
 }

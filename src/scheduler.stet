@@ -1,22 +1,51 @@
 // Runs the freezer: it gives the robot its next job, and puts away what the robot brings back.
-import ./machine { FinishedTrip }
+import ./lists { ListName }
+import ./machine { FinishedDelivery, FinishedTrip }
 import ./planner
 import ./racks { move_tube, Rack, RackName, Slot }
 import ./state { State }
 
 // Lets one second pass on the freezer's clock.
 pub fn tick(edit state: State) {
-  if state.machine.tick().trip is some(trip) { finish_trip(edit state, trip) }
+  finished = state.machine.tick()
+  if finished.trip is some(trip) { finish_trip(edit state, trip) }
+  if finished.delivery is some(delivery) { finish_delivery(edit state, delivery) }
   if state.machine.is_robot_free() { start_next_job(edit state) }
 }
 
 // Whether more time would change nothing, until another list comes.
 pub fn is_at_rest(state: State) -> Bool {
   state.machine.now >= state.all_recovered_at
-    and state.lists.all_by(it => it.gathering).count() == 0
+    and not state.machine.is_hatch_open()
+    and state.lists.all_by(it => it.finished).count() == state.lists.size()
 }
 
+// ## Starting a job
+
 fn start_next_job(edit state: State) {
+  proved require state.machine.is_robot_free()
+
+  if state.machine.delivery is none and next_ready_list(state) is some(name) {
+    start_delivery(edit state, name)
+  } else {
+    start_next_trip(edit state)
+  }
+}
+
+fn next_ready_list(state: State) -> ListName? {
+  state.lists.all_by(it => it.ready).limit(1).keys().first()
+}
+
+fn start_delivery(edit state: State, name: ListName) {
+  proved require state.machine.is_robot_free() and state.machine.delivery is none
+
+  tray = state.vault.get(state.list(name).tray()) else panic("a ready list's tray is in the vault")
+  state.vault.remove(tray.name)
+  state.machine.start_delivery(name, tray)
+  state.edit_list(name, list => { list.stage = :delivering })
+}
+
+fn start_next_trip(edit state: State) {
   proved require state.machine.is_robot_free()
 
   rack = next_rack(state) else return
@@ -67,6 +96,8 @@ fn refuse_picks(edit state: State, rack: Rack, slots: [Slot]) {
   }
 }
 
+// ## Finishing a job
+
 fn finish_trip(edit state: State, trip: FinishedTrip) {
   var rack = copy trip.rack
   for slot in trip.picks { move_to_tray(edit state, edit rack, slot) }
@@ -87,4 +118,16 @@ fn move_to_tray(edit state: State, edit rack: Rack, slot: Slot) {
   state.positions.put(barcode, :in_rack(tray.name, tray_slot))
   state.shelve(tray)
   state.edit_list(name, stored => stored.settle(barcode, :picked))
+}
+
+fn finish_delivery(edit state: State, delivery: FinishedDelivery) {
+  if delivery.was_collected {
+    for _, tube in delivery.tray.tubes { state.positions.put(tube.barcode, :collected(tube)) }
+    state.edit_list(delivery.list, list => { list.stage = :collected })
+  } else {
+    // From now on it's a rack like any other, and a new list can ask for its tubes.
+    state.all_recovered_at = delivery.tray.recovered_at
+    state.shelve(delivery.tray)
+    state.edit_list(delivery.list, list => { list.stage = :returned })
+  }
 }

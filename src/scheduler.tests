@@ -35,7 +35,9 @@ test "while a rack recovers, the robot fetches others" {
   run_for(edit state, 13)
   _ = ask(edit state, "PICK b TB000102")
   _ = ask(edit state, "PICK c TB000201")
-  run_for(edit state, 119)
+  run_for(edit state, 5)
+  _ = ask(edit state, "COLLECT a")
+  run_for(edit state, 114)
   expect summary(edit state, "c").ends_with("waiting=0 picked=1 refused=0")
   expect state.machine.trip is none
 
@@ -64,4 +66,60 @@ test "a rack isn't pulled for a tube that couldn't be delivered" {
   expect ask(edit state, "STATUS a").ends_with("outcome=refused protects=TB001096")
   expect exposure(state, "TB001001") == 0
   expect is_at_rest(state)
+}
+
+test "a tray comes to the hatch, and is handed over" {
+  var state = stocked(1)
+  _ = ask(edit state, "PICK a TB000101")
+  run_for(edit state, 17)
+  expect summary(edit state, "a").starts_with("list=a stage=delivering ")
+  expect ask(edit state, "COLLECT a") == "ERR away a"
+
+  run_for(edit state, 1)
+  expect summary(edit state, "a").starts_with("list=a stage=at_hatch seconds_left=120 ")
+  expect ask(edit state, "TUBE TB000101").ends_with("place=hatch rack=tray-1 slot=A1")
+  expect ask(edit state, "COLLECT b") == "ERR missing b"
+  expect ask(edit state, "COLLECT a").starts_with("list=a stage=handing_over ")
+
+  run_for(edit state, 1)
+  expect ask(edit state, "COLLECT a").starts_with("list=a stage=collected ")
+  expect ask(edit state, "TUBE TB000101")
+    == "tube=TB000101 exposure=400 allowance=200000 place=collected"
+  expect ask(edit state, "PICK b TB000101") == "ERR gone TB000101"
+}
+
+test "an uncollected tray is shelved, and its tubes can be asked for once it has recovered" {
+  var state = stocked(1)
+  _ = ask(edit state, "PICK a TB000101")
+  run_for(edit state, 138)
+  expect summary(edit state, "a").starts_with("list=a stage=returning ")
+  expect ask(edit state, "COLLECT a") == "ERR away a"
+  expect ask(edit state, "PICK b TB000101") == "ERR reserved TB000101"
+
+  run_for(edit state, 5)
+  expect summary(edit state, "a").starts_with("list=a stage=returned ")
+  expect ask(edit state, "RACK tray-1") == """
+    rack=tray-1 place=vault recovering=120 tubes=1
+    tube=TB000101 exposure=7640 allowance=200000 slot=A1
+    """
+
+  _ = ask(edit state, "PICK b TB000101")
+  run_for(edit state, 120 + 12 + 5)
+  expect summary(edit state, "b").starts_with("list=b stage=at_hatch seconds_left=120 ")
+  expect ask(edit state, "RACK tray-1") == "ERR missing tray-1"
+}
+
+test "a trip that's longer than a tray's wait goes first once the hatch is clear" {
+  var state = stocked(3)
+  _ = ask(edit state, "PICK a TB000101")
+  _ = ask(
+    edit state,
+    "PICK long {List.filled_by(96, i => "TB0002{(i + 1).zero_pad(2)}").join(" ")}",
+  )
+  _ = ask(edit state, "PICK short TB000301")
+  run_for(edit state, 142)
+  expect exposure(state, "TB000201") == 0 and exposure(state, "TB000301") == 0
+
+  run_for(edit state, 1)
+  expect state.machine.trip?.picks.size == 96
 }

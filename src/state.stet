@@ -7,7 +7,9 @@ import ./machine { Machine }
 import ./racks { Rack, RackName, Slot }
 import ./tubes { Barcode, Tube }
 
-pub type Position = in_rack(rack: RackName, slot: Slot)
+pub type Position =
+  | in_rack(rack: RackName, slot: Slot)
+  | collected(Tube)  // It has left the freezer, and this is how it was then.
 
 pub type State {
   pub vault: store.Table<RackName, Rack> = store.Table(),
@@ -58,6 +60,7 @@ pub fn State.tube_at(self, name: RackName, slot: Slot) -> Tube? {
 pub fn State.tube(self, barcode: Barcode) -> Tube? {
   match try @positions.get(barcode) {
     :in_rack(name, slot) => @tube_at(name, slot)
+    :collected(tube) => tube
   }
 }
 
