@@ -6,7 +6,7 @@ import ./tubes { Barcode }
 
 pub type Request = query(Query) | command(Command)
 
-pub type Query = rack(RackName) | tube(Barcode) | status(ListName)
+pub type Query = rack(RackName) | tube(Barcode) | status(ListName) | freezer
 
 pub type Command = pick(ListName, List<Barcode>) | collect(ListName)
 
@@ -23,7 +23,8 @@ pub fn parse(line: [u8]) -> Request {
     ["STATUS", name] => :query(:status(parse_name(name)))
     ["RACK", name] => :query(:rack(name))
     ["TUBE", barcode] => :query(:tube(parse_barcode(barcode)))
-    ["PICK" | "COLLECT" | "STATUS" | "RACK" | "TUBE", ..] => fail Rejection.args
+    ["FREEZER"] => :query(:freezer)
+    ["PICK" | "COLLECT" | "STATUS" | "RACK" | "TUBE" | "FREEZER", ..] => fail Rejection.args
     else => fail Rejection.unknown
   }
 }

@@ -11,7 +11,24 @@ pub fn answer(state: State, query: Query) -> List<Text> {
     :rack(name) => rack_report(state, name)
     :tube(barcode) => [tube_report(state, barcode)]
     :status(name) => list_report(state, name)
+    :freezer => [freezer_report(state)]
   }
+}
+
+fn freezer_report(state: State) -> Text {
+  fields: List<Text> = [
+    "vault_door={open_or_shut(state.machine.is_vault_door_open())}",
+    "outer_hatch={open_or_shut(state.machine.is_hatch_open())}",
+    "rack_out={state.machine.trip?.rack.name else "none"}",
+    "tray_out={state.machine.delivery?.tray.name else "none"}",
+    "racks_in_vault={state.vault.size()}",
+    "unfinished_lists={state.unfinished_lists()}",
+  ]
+  fields.join(" ")
+}
+
+fn open_or_shut(is_open: Bool) -> Str {
+  if is_open { "open" } else { "shut" }
 }
 
 pub fn list_report(state: State, name: ListName) -> List<Text> {

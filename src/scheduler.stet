@@ -17,7 +17,7 @@ pub fn tick(edit state: State) {
 pub fn is_at_rest(state: State) -> Bool {
   state.machine.now >= state.all_recovered_at
     and not state.machine.is_hatch_open()
-    and state.lists.all_by(it => it.finished).count() == state.lists.size()
+    and state.unfinished_lists() == 0
 }
 
 // ## Starting a job

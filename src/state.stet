@@ -66,6 +66,10 @@ pub fn State.tube(self, barcode: Barcode) -> Tube? {
 
 // ## Lists
 
+pub fn State.unfinished_lists(self) -> Int {
+  @lists.size() - @lists.all_by(it => it.finished).count()
+}
+
 pub fn State.list(self, name: ListName) -> PickList {
   @lists.get(name) else panic("an unfinished list is never forgotten")
 }
