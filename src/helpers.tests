@@ -39,6 +39,12 @@ pub fn run_for(edit state: State, seconds: Int) {
   }
 }
 
+// Returns the value of the first field with this key.
+pub fn field(reply: Str, key: Str) -> Text {
+  word = reply.words().first_where(word => word.starts_with("{key}="))
+  (word else panic("there's no {key} in {reply}")).trim_prefix("{key}=")
+}
+
 fn commit(edit state: State, take draft: State) {
   var after = draft, tx = saved_state.fake_tx("", Moment.epoch())
   saved_state.run_rules(state, after, edit tx)

@@ -3,6 +3,7 @@ import tasks
 import server/scenarios {
   checkpoint, power_loss, send_sigterm, set_disk_fault, start, wait, write_bytes,
 }
+import ./helpers { field }
 
 with scenarios
 
@@ -14,12 +15,6 @@ fn with_server(scenario: fn()) {
 // there wasn't one.
 fn send(connection: Str, request: Str) -> Text {
   write_bytes(connection, "{request}\n", 10s).bytes().utf8_lossy().trim_end()
-}
-
-// Returns the value of the first field with this key.
-fn field(reply: Str, key: Str) -> Text {
-  word = reply.words().first_where(word => word.starts_with("{key}="))
-  (word else panic("there's no {key} in {reply}")).trim_prefix("{key}=")
 }
 
 fn exposure(connection: Str, barcode: Str) -> Int {

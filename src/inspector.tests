@@ -1,0 +1,178 @@
+// An inspector watches a small, busy freezer through the protocol alone, and checks the rules in
+// NOTES.md every second. Its numbers come from README.md, and it shares no logic with the freezer.
+import ./helpers { ask, field, freezer_of, run_for }
+import ./racks { Rack, Slot }
+import ./state { State }
+import ./tubes { Barcode, Tube }
+
+const rack_count = 3
+const tubes_per_rack = 4
+
+type TubeNumber = Int where 0 <= it < rack_count * tubes_per_rack
+type Seconds = Int where 1 <= it <= 150
+
+// These are around what a trip, a few trips and a whole delivery cost.
+table Hardiness  | allowance: Int {
+  sturdy         | 100_000
+  hardy          | 16_000
+  two_deliveries | 15_280
+  just_enough    | 7_640
+  short          | 7_639
+  few_trips      | 520
+}
+
+type Step = pick(TubeNumber, TubeNumber, TubeNumber) | wait(Seconds) | attend(Seconds)
+
+data Sighting { place: Text, rack: Text, exposure: Int }
+
+type Inspector {
+  state: State,
+  now: Int = 0,
+  last_seen: Map<Text, Sighting> = Map(),
+  came_back_at: Map<Text, Int> = Map(),  // For each rack or tray.
+  lists: Map<Text, List<Text>> = Map(),
+  called_for: Set<Text> = Set(),
+}
+
+fn freezer_with(hardiness: [Hardiness]) -> State {
+  freezer_of(List.filled_by(rack_count, rack => {
+    var tubes = Map<Slot, Tube>()
+    for slot in 0..tubes_per_rack {
+      number = rack * tubes_per_rack + slot
+      tubes[slot] = Tube(Barcode("T{number}"), hardiness[number].allowance)
+    }
+
+    Rack("rack-{rack}", tubes)
+  }))
+}
+
+fn number(reply: Str, key: Str) -> Int { field(reply, key).to_int() else panic("it's a number") }
+
+fn Inspector.ask(edit self, line: Str) -> Text { ask(edit @state, line) }
+
+fn Inspector.pick(edit self, numbers: [TubeNumber]) {
+  name = "list-{@lists.size}"
+  barcodes = Set.of(numbers.map(n => "T{n}")).keys()
+  reply = @ask("PICK {name} {barcodes.join(" ")}")
+  if reply.starts_with("list=") {
+    @lists[name] = barcodes
+  } else {
+    expect reply.starts_with("ERR reserved ") or reply.starts_with("ERR gone ")
+  }
+}
+
+// If `attends` is true, callers come for their trays.
+fn Inspector.watch(edit self, seconds: Int, attends: Bool) {
+  for _ in 0..seconds {
+    if attends { @call_for_trays() }
+    run_for(edit @state, 1)
+    @now += 1
+    doors = @ask("FREEZER")
+    expect field(doors, "vault_door") == "shut" or field(doors, "outer_hatch") == "shut"
+    @inspect_tubes(doors)
+  }
+}
+
+fn Inspector.call_for_trays(edit self) {
+  for name in @lists.keys() {
+    if field(@ask("STATUS {name}"), "stage") != "at_hatch" { continue }
+    expect field(@ask("COLLECT {name}"), "stage") == "handing_over"
+    @called_for.add(name)
+  }
+}
+
+fn Inspector.inspect_tubes(edit self, doors: Str) {
+  var positions = Set<Text>()
+  for n in 0..rack_count * tubes_per_rack {
+    reply = @ask("TUBE T{n}")
+    place = field(reply, "place")
+    rack: Text = if place == "collected" { "" } else { field(reply, "rack") }
+    seen = Sighting { place, rack, exposure: number(reply, "exposure") }
+    expect seen.exposure <= number(reply, "allowance")
+    if place != "collected" { expect positions.add("{rack} {field(reply, "slot")}") }
+
+    was = @last_seen.get("T{n}") else Sighting { place: "vault", rack, exposure: 0 }
+    @compare(was, seen, doors)
+    @last_seen["T{n}"] = seen
+  }
+}
+
+// Checks what one second did to a tube.
+fn Inspector.compare(edit self, was: Sighting, seen: Sighting, doors: Str) {
+  degrees = match was.place {
+    "robot" => 20
+    "hatch" => 60
+    else => 0
+  }
+
+  expect seen.exposure == was.exposure + degrees
+
+  if was.place == "robot" and seen.place == "vault" and was.rack == seen.rack {
+    @came_back_at[seen.rack] = @now
+  }
+
+  if was.place == "vault" and seen.place != "vault" {
+    expect field(doors, "vault_door") == "open"
+    if @came_back_at.get(seen.rack) is some(then) { expect @now - then >= 120 }
+  }
+
+  if was.place != "collected" and seen.place == "collected" {
+    expect field(doors, "outer_hatch") == "open"
+  }
+}
+
+// Each list has ended in a way that fits what its caller did, and only their tubes have left.
+fn Inspector.check_lists(edit self) {
+  var handed_over = Set<Text>()
+  for name, barcodes in copy @lists {
+    reply = @ask("STATUS {name}")
+    items = reply.lines()[1..].map(line => copy line)
+    expect items.map(item => field(item, "tube")) == barcodes
+    picked =
+      items.filter(item => field(item, "outcome") == "picked").map(item => field(item, "tube"))
+    for item in items.filter(item => field(item, "outcome") != "picked") { @check_refusal(item) }
+
+    stage = if picked.is_empty() {
+      "refused"
+    } else if @called_for.has(name) {
+      "collected"
+    } else {
+      "returned"
+    }
+
+    expect field(reply, "stage") == stage
+    if stage == "collected" { handed_over.extend(picked) }
+  }
+
+  expect @last_seen.all((barcode, seen) => (seen.place == "collected") == handed_over.has(barcode))
+}
+
+fn Inspector.check_refusal(edit self, item: Str) {
+  (wanted, protected) = (field(item, "tube"), field(item, "protects"))
+  reply = @ask("TUBE {protected}")
+  cost = if protected == wanted { 240 + 7_400 } else { 240 }
+  expect number(reply, "exposure") + cost > number(reply, "allowance")
+}
+
+test "the rules hold in every second, whatever callers do" (
+  hardiness: [Hardiness; 12],
+  steps: [Step; 12],
+) {
+  set_time_limit(120s)
+  var inspector = Inspector { state: freezer_with(hardiness) }
+  for step in steps {
+    match step {
+      :pick(a, b, c) => inspector.pick([a, b, c])
+      :wait(seconds) => inspector.watch(seconds, attends: false)
+      :attend(seconds) => inspector.watch(seconds, attends: true)
+    }
+  }
+
+  // Even if nobody comes again, every list ends.
+  while number(inspector.ask("FREEZER"), "unfinished_lists") > 0 {
+    expect inspector.now < 10_000
+    inspector.watch(10, attends: false)
+  }
+
+  inspector.check_lists()
+}
