@@ -17,6 +17,15 @@ fn send(connection: Str, request: Str) -> Text {
   write_bytes(connection, "{request}\n", 10s).bytes().utf8_lossy().trim_end()
 }
 
+fn stage(connection: Str, list: Str) -> Text { field(send(connection, "STATUS {list}"), "stage") }
+
+// Polls until the list's tray is at the hatch, and then collects it.
+fn collect(connection: Str, list: Str) {
+  while stage(connection, list) != "at_hatch" { wait(2s) }
+  expect send(connection, "COLLECT {list}").starts_with("OK ")
+  while stage(connection, list) != "collected" { wait(2s) }
+}
+
 fn exposure(connection: Str, barcode: Str) -> Int {
   field(send(connection, "TUBE {barcode}"), "exposure").to_int() else panic("it's a number")
 }
@@ -112,5 +121,87 @@ test "the freezer stands still while it can't save, and then carries on" {
     wait(20s)
     expect exposure("ann", "TB000102") == 240
     expect send("ann", "STATUS b") == "ERR missing b"
+  })
+}
+
+test "callers who work at the same time each get their own tubes" {
+  with_server(() => {
+    simulate(only: [], () => {
+      _ = tasks.map_index(3, i => {
+        expect send("caller-{i}", "PICK list-{i} TB00010{i + 1} TB00020{i + 1}").starts_with("OK ")
+        collect("caller-{i}", "list-{i}")
+      })
+    })
+
+    for barcode in ["TB000101", "TB000102", "TB000103", "TB000201", "TB000202", "TB000203"] {
+      expect field(send("ann", "TUBE {barcode}"), "place") == "collected"
+    }
+
+    expect field(send("ann", "RACK rack-1"), "tubes") == "93"
+    expect exposure("ann", "TB000196") == (10 + 3 * 2) * 20
+  })
+}
+
+test "a COLLECT that races the tray's return either gets the tray or is told that it's away" {
+  scenarios.run(main, settings: ["--port", "8090", "--racks", "1", "--speed", "5"], () => {
+    expect send("ann", "PICK a TB000101").starts_with("OK ")
+    wait(26s)
+    while field(send("ann", "STATUS a"), "seconds_left") != "2" {}
+
+    // The last of these waits is just too long.
+    wait(each(0ms, 100ms, 200ms, 300ms))
+    replies = simulate(only: [], () => tasks.map(["ann", "bob"], name => send(name, "COLLECT a")))
+
+    was_accepted = replies.any(reply => reply.starts_with("OK "))
+    if not was_accepted { expect replies == ["ERR away a", "ERR away a"] }
+    wait(2s)
+    expect stage("ann", "a") == if was_accepted { "collected" } else { "returned" }
+  })
+}
+
+// This runs many times, each with a different fault inside `simulate`: a crash, a power loss, a
+// full disk or a failed sync.
+test "whatever fails, a confirmed list is kept, and its rack makes exactly one trip" {
+  with_server(() => {
+    reply = simulate(() => {
+      first_reply = send("before", "PICK a TB000101")
+      wait(3s)
+      first_reply
+    })
+
+    if reply.starts_with("OK ") { expect send("after", "STATUS a").starts_with("OK ") }
+    expect send("after", "PICK a TB000101").starts_with("OK ")
+    wait(15s)
+    expect field(send("after", "STATUS a"), "picked") == "1"
+    expect exposure("after", "TB000102") == 240
+  })
+}
+
+test "whatever fails, a confirmed COLLECT hands the tray over" {
+  with_server(() => {
+    expect send("before", "PICK a TB000101").starts_with("OK ")
+    wait(20s)
+    reply = simulate(() => {
+      first_reply = send("before", "COLLECT a")
+      wait(2s)
+      first_reply
+    })
+
+    if not reply.starts_with("OK ") { expect send("after", "COLLECT a").starts_with("OK ") }
+    wait(3s)
+    expect stage("after", "a") == "collected"
+    expect field(send("after", "TUBE TB000101"), "place") == "collected"
+  })
+}
+
+test "a freezer that has been emptied isn't stocked again" {
+  scenarios.run(main, settings: ["--port", "8090", "--racks", "1", "--speed", "10"], () => {
+    whole_rack = List.filled_by(96, i => "TB0001{(i + 1).zero_pad(2)}").join(" ")
+    expect send("before", "PICK a {whole_rack}").starts_with("OK 97\n")
+    collect("before", "a")
+
+    send_sigterm()
+    start([])
+    expect field(send("after", "FREEZER"), "racks_in_vault") == "0"
   })
 }
