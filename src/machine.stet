@@ -116,6 +116,7 @@ pub fn Machine.start_trip(edit self, take rack: Rack, take picks: List<Slot>) {
   proved require rack.recovered_at <= @now
   proved require rack.can_take(trip_warmth(picks.size))
   proved require @is_robot_free() and @has_time_for_trip(picks.size)
+  claim @is_vault_door_open()
 
   seconds_left = trip_seconds(picks.size)
   @trip = Trip { rack, picks, seconds_left }
@@ -123,6 +124,7 @@ pub fn Machine.start_trip(edit self, take rack: Rack, take picks: List<Slot>) {
 
 pub fn Machine.start_delivery(edit self, list: ListName, take tray: Rack) {
   proved require @is_robot_free() and @delivery is none
+  claim @is_vault_door_open()
 
   @delivery = Delivery(list, tray)
 }
@@ -168,6 +170,14 @@ pub fn Machine.tick(edit self) -> Finished {
   // A tray is only handed over to a caller who came for it, through the open hatch.
   claim if result.delivery is some(finished) and finished.was_collected {
     old @delivery is some(was) and was.is_called_for and @is_hatch_open()
+  }
+
+  // A caller who has come isn't forgotten.
+  claim if old @delivery is some(was) and was.is_called_for {
+    match result.delivery {
+      none => @delivery is some(delivery) and delivery.is_called_for
+      some(finished) => finished.was_collected
+    }
   }
 
   @now += 1
