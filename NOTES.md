@@ -15,3 +15,17 @@
 5. A rack gets its full time to recover before it's pulled again.
 6. My tray holds only tubes that I asked for. If I come for it in time I get it, and otherwise it goes back to the cold.
 7. A list that was accepted isn't lost, and each of its tubes ends up picked or refused with a reason.
+
+## Other rules
+- The freezer's clock stands still while the server is down or can't save. Nothing warms, recovers or times out meanwhile.
+- `--racks` is ignored once a freezer has been stocked, even if it has since been emptied.
+- A PICK that's rejected for one tube is rejected whole. Allowances are only judged later, when the rack's turn comes.
+- When the hatch is free, the oldest ready tray goes first. Otherwise the robot fetches the first recovered rack of the oldest list that has one, and picks from it for every list.
+- If a rack can't afford all of its picks, the trip takes those that fit, oldest list first. A pick is refused only when a trip for it alone would put a tube over its allowance.
+- A picked tube is warmed for the whole trip, like its neighbors. It then waits on its list's tray, in the vault, in the slot that matches its place in the list.
+- The hatch holds one tray. While it waits, the robot only starts a trip that will end before the tray has to go back, and doesn't skip ahead to a shorter one.
+- After a COLLECT, the robot starts nothing until the tray has been handed over and the hatch has shut.
+- A tray is named `tray-N`, for the Nth list. A rack or a tray that has been emptied is removed.
+- A refused tube is free for another list at once, and a tube on an uncollected tray once the tray is back in the vault.
+- The server remembers 10,000 lists, and forgets the oldest finished one to make room, which frees its name. It never forgets a tube.
+- A connection that's silent for five minutes is closed.
