@@ -28,4 +28,4 @@
 - A tray is named `tray-N`, for the Nth list. A rack or a tray that has been emptied is removed.
 - A refused tube is free for another list at once, and a tube on an uncollected tray once the tray is back in the vault.
 - The server remembers 10,000 lists, and forgets the oldest finished one to make room, which frees its name. It never forgets a tube.
-- A connection that's silent for five minutes is closed.
+- A connection is closed if it's silent for five minutes, or takes over 30 seconds to send one line.

@@ -60,3 +60,15 @@ test "only finished lists are forgotten to make room, and the oldest goes first"
   submit(edit state, "w", ["TB000104"], 3)
   expect state.lists.all().keys() == ["w", "x", "z"]
 }
+
+test "the server remembers 10,000 lists, and is full if none of them has finished" {
+  set_time_limit(120s)
+  var state = stocked(105)
+  for n in 0..10_000 {
+    barcode = Barcode("TB{(n / 96 + 1).zero_pad(4)}{(n % 96 + 1).zero_pad(2)}")
+    _ = run(edit state, :pick(ListName("list-{n}"), [barcode]))
+  }
+
+  expect ask(edit state, "PICK one-more TB010596") == "ERR full"
+  expect ask(edit state, "PICK list-0 TB000101").starts_with("list=list-0 ")
+}

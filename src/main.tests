@@ -63,9 +63,33 @@ test "a line that isn't a command closes the connection, and the lines after it 
 
 test "a line that's too long closes the connection" {
   with_server(() => {
-    reply = write_bytes("ann", "RACK {"x".repeat(5_000)}\n", 1s)
+    expect send("ann", "RACK x".pad_end(4_096)) == "ERR missing x"
+    reply = write_bytes("ann", "{"RACK x".pad_end(each(4_097, 5_005))}\n", 1s)
     expect reply.bytes() == "ERR long\n"
     expect reply.is_closed()
+  })
+}
+
+// An empty write only listens.
+fn is_closed(connection: Str) -> Bool { write_bytes(connection, "", 100ms).is_closed() }
+
+test "a connection that's silent for five minutes is closed" {
+  with_server(() => {
+    expect send("ann", "RACK") == "ERR args"
+    wait(299s)
+    expect not is_closed("ann")
+    wait(2s)
+    expect is_closed("ann")
+  })
+}
+
+test "a line that takes over 30 seconds to arrive closes the connection" {
+  with_server(() => {
+    expect write_bytes("ann", "RA", 20s).bytes().is_empty()
+    expect write_bytes("ann", "CK", 9s).bytes().is_empty()
+    expect not is_closed("ann")
+    wait(2s)
+    expect is_closed("ann")
   })
 }
 
@@ -203,5 +227,17 @@ test "a freezer that has been emptied isn't stocked again" {
     send_sigterm()
     start([])
     expect field(send("after", "FREEZER"), "racks_in_vault") == "0"
+  })
+}
+
+test "in an idle freezer, the last rack or tray to come back still finishes recovering" {
+  (comes_for_it, rack) = each((true, "rack-1"), (false, "tray-1"))
+  with_server(() => {
+    expect send("ann", "PICK a TB000101").starts_with("OK ")
+    if comes_for_it { collect("ann", "a") } else { wait(145s) }
+    expect field(send("ann", "FREEZER"), "unfinished_lists") == "0"
+    expect field(send("ann", "RACK {rack}"), "recovering") != "0"
+    wait(2m)
+    expect field(send("ann", "RACK {rack}"), "recovering") == "0"
   })
 }

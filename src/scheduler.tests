@@ -123,3 +123,21 @@ test "a trip that's longer than a tray's wait goes first once the hatch is clear
   run_for(edit state, 1)
   expect state.machine.trip?.picks.size == 96
 }
+
+test "of the trays that are ready, the oldest list's goes to the hatch first" {
+  var state = stocked(3)
+  _ = ask(edit state, "PICK first TB000101")
+  run_for(edit state, 13)
+
+  // This order isn't that of their names, or of when they get ready: `m` waits for rack-1.
+  _ = ask(edit state, "PICK m TB000102")
+  _ = ask(edit state, "PICK z TB000201")
+  _ = ask(edit state, "PICK a TB000301")
+  var delivered = List<Text>()
+  while state.unfinished_lists() > 0 {
+    if state.machine.delivery is some(delivery) { delivered.push_unique(delivery.list) }
+    run_for(edit state, 1)
+  }
+
+  expect delivered == ["first", "z", "m", "a"]
+}
