@@ -1,0 +1,312 @@
+// A plain model of the freezer, written from README.md and NOTES.md, which says just what the robot
+// does in each second. It shares no logic with the real one, and the two have to agree.
+import ./helpers { ask, field, freezer_of, run_for }
+import ./racks { Rack, Slot }
+import ./state { State }
+import ./tubes { Barcode, Tube }
+
+// ## The model
+
+// A collected tube has no rack.
+data PlainTube { barcode: Text, allowance: Int, exposure: Int = 0, rack: Text, slot: Int }
+data Wish { tube: Int, outcome: Text = "waiting" }
+data PlainList { wishes: List<Wish>, stage: Text = "gathering" }
+data PlainTrip { rack: Text, picks: List<Int>, began: Int, ends: Int }
+data PlainDelivery { list: Int, began: Int, is_called_for: Bool = false }
+
+// Tubes and lists are known by their places here.
+type Model {
+  tubes: List<PlainTube>,
+  lists: List<PlainList> = [],
+  now: Int = 0,
+  trip: PlainTrip? = none,
+  delivery: PlainDelivery? = none,
+  hatch_shuts_at: Int = 0,
+  rested_at: Map<Text, Int> = Map(),
+}
+
+fn tray_name(list: Int) -> Text { "tray-{list + 1}" }
+
+fn Model.is_free(self, tube: Int) -> Bool {
+  @tubes[tube].rack != "" and not @lists.any(list => {
+    list.stage is "gathering" | "ready" | "delivering"
+      and list.wishes.any(wish => wish.tube == tube and wish.outcome != "refused")
+  })
+}
+
+fn Model.is_tray_at_hatch(self) -> Bool {
+  @delivery is some(delivery) and 5 <= @now - delivery.began < 125
+}
+
+// Whether a trip has the vault door open at any time in the next so many seconds.
+fn Model.trip_needs_door(self, seconds: Int) -> Bool {
+  @trip is some(trip) and (@now < trip.began + 5 or @now + seconds > trip.ends - 5)
+}
+
+fn Model.warm(edit self, rack: Str, degrees: Int) {
+  for edit tube in @tubes {
+    if tube.rack == rack { tube.exposure += degrees }
+  }
+}
+
+fn Model.tick(edit self) {
+  if @trip is some(trip) { @warm(trip.rack, 20) }
+  if @delivery is some(out) {
+    @warm(tray_name(out.list), if @is_tray_at_hatch() { 60 } else { 20 })
+  }
+
+  @now += 1
+
+  if copy @trip is some(trip) and trip.ends == @now {
+    for tube in trip.picks { @settle(tube, "picked") }
+    @rested_at[trip.rack] = @now + 120
+    @trip = none
+  }
+
+  @end_delivery_if_due()
+  if @trip is not none or @now < @hatch_shuts_at { return }
+  if @delivery is some(out) and (out.is_called_for or not @is_tray_at_hatch()) { return }
+  if @delivery is none and @lists.find_where(list => list.stage == "ready") is some(oldest) {
+    @lists[oldest].stage = "delivering"
+    @delivery = PlainDelivery { list: oldest, began: @now }
+  } else {
+    @start_trip()
+  }
+}
+
+fn Model.end_delivery_if_due(edit self) {
+  out = @delivery else return
+  if out.is_called_for and not @trip_needs_door(5) {
+    for edit tube in @tubes {
+      if tube.rack == tray_name(out.list) { tube.rack = "" }
+    }
+
+    @lists[out.list].stage = "collected"
+    @hatch_shuts_at = @now + 5
+    @delivery = none
+  } else if @now == out.began + 130 {
+    @lists[out.list].stage = "returned"
+    @rested_at[tray_name(out.list)] = @now + 120
+    @delivery = none
+  }
+}
+
+fn Model.start_trip(edit self) {
+  wishes = @lists.flat_map(list => list.wishes.filter(wish => wish.outcome == "waiting"))
+  waiting = wishes.map(wish => wish.tube)
+  first =
+    waiting.first_where(tube => (@rested_at.get(@tubes[tube].rack) else 0) <= @now) else return
+  rack = @tubes[first].rack
+  wanted = waiting.filter(tube => @tubes[tube].rack == rack)
+
+  var picks = List<Int>()
+  for tube in wanted {
+    if @is_harmless(rack, picks + [tube]) { picks.push(tube) }
+  }
+
+  ends = @now + 10 + 2 * picks.size
+  if picks.is_empty() {
+    for tube in wanted { @settle(tube, "refused") }
+  } else if not (@delivery is some(out) and ends > out.began + 125) {
+    @trip = PlainTrip { rack, picks, began: @now, ends }
+  }
+}
+
+fn Model.is_harmless(self, rack: Str, picks: [Int]) -> Bool {
+  on_trip = (10 + 2 * picks.size) * 20
+  @tubes.all(tube => tube.rack != rack or tube.exposure + on_trip <= tube.allowance)
+    and picks.all(tube => @tubes[tube].exposure + on_trip + 7_400 <= @tubes[tube].allowance)
+}
+
+fn Model.settle(edit self, tube: Int, outcome: Str) {
+  for number, edit list in @lists {
+    at = list.wishes.find(Wish { tube }) else continue
+    list.wishes[at].outcome = outcome
+    if outcome == "picked" {
+      @tubes[tube].rack = tray_name(number)
+      @tubes[tube].slot = at
+    }
+
+    if list.wishes.all(wish => wish.outcome == "refused") {
+      list.stage = "refused"
+    } else if list.wishes.all(wish => wish.outcome != "waiting") {
+      list.stage = "ready"
+    }
+  }
+}
+
+// ## What it expects to be told
+
+fn Model.freezer_line(self) -> Text {
+  is_door_open = @trip_needs_door(1) or (@delivery is not none and not @is_tray_at_hatch())
+  "vault_door={if is_door_open { "open" } else { "shut" }}"
+    + " outer_hatch={if @now < @hatch_shuts_at { "open" } else { "shut" }}"
+    + " rack_out={@trip?.rack else "none"}"
+    + " tray_out={@delivery.map(out => tray_name(out.list)) else "none"} "
+}
+
+fn Model.stage(self, list: Int) -> Text {
+  if @delivery is some(out) and out.list == list {
+    if out.is_called_for { return "handing_over" }
+    if @is_tray_at_hatch() { return "at_hatch" }
+    if @now >= out.began + 125 { return "returning" }
+  }
+
+  @lists[list].stage
+}
+
+fn Model.tube_line(self, tube: PlainTube) -> Text {
+  fields = "tube={tube.barcode} exposure={tube.exposure} allowance={tube.allowance}"
+  if tube.rack == "" { return "{fields} place=collected" }
+  is_delivered = @delivery is some(out) and tray_name(out.list) == tube.rack
+  is_out = is_delivered or @trip?.rack == tube.rack
+  place = if is_delivered and @is_tray_at_hatch() {
+    "hatch"
+  } else if is_out {
+    "robot"
+  } else {
+    "vault"
+  }
+
+  slot = "{Char("ABCDEFGH"[tube.slot / 12])}{tube.slot % 12 + 1}"
+  "{fields} place={place} rack={tube.rack} slot={slot}"
+}
+
+// ## The two side by side
+
+// Three small racks, and a large one. A trip for 55 tubes just fits in a tray's wait at the hatch.
+const small_tubes = 9
+const large_tubes = 60
+
+table Hardiness | allowance: Int {
+  sturdy        | 100_000
+  hardy         | 16_000
+  three_picks   | 7_720
+  one_pick      | 7_640
+  few_trips     | 2_500
+}
+
+table Batch | tubes: Int {
+  too_long  | 56
+  just_fits | 55
+  half      | 30
+}
+
+// The last of these is the large rack's first.
+type TubeNumber = Int where 0 <= it <= small_tubes
+type Seconds = Int where 1 <= it <= 150
+type Step = pick(TubeNumber, TubeNumber) | pick_many(Batch) | wait(Seconds) | attend(Seconds)
+
+type Pair { state: State, model: Model }
+
+// Lists' names sort in the opposite order to their ages.
+fn list_name(list: Int) -> Text { "list-{99 - list}" }
+
+fn Pair.new(hardiness: [Hardiness]) -> Pair {
+  var plain = List<PlainTube>(), racks = Map<Text, Map<Slot, Tube>>()
+  for n in 0..small_tubes + large_tubes {
+    (rack, slot) = if n < small_tubes {
+      ("small-{n / 3}", n % 3)
+    } else {
+      ("large", n - small_tubes)
+    }
+
+    allowance = (hardiness.get(n) else Hardiness.sturdy).allowance
+    plain.push(PlainTube { barcode: "T{n}", allowance, rack, slot })
+    racks.get_or_insert(rack, Map())[slot] = Tube(Barcode("T{n}"), allowance)
+  }
+
+  Pair {
+    state: freezer_of(racks.map((name, tubes) => Rack(name, tubes))),
+    model: Model { tubes: plain },
+  }
+}
+
+fn Pair.pick(edit self, tubes: [Int]) {
+  barcodes = tubes.map(n => "T{n}").join(" ")
+  reply = ask(edit @state, "PICK {list_name(@model.lists.size)} {barcodes}")
+  is_valid = not tubes.is_empty() and tubes.all(tube => @model.is_free(tube))
+  expect reply.starts_with("list=") == is_valid
+  if is_valid {
+    @model.lists.push(PlainList { wishes: tubes.map(tube => Wish { tube }) })
+  }
+}
+
+fn Pair.run(edit self, seconds: Int, attends: Bool) {
+  for _ in 0..seconds {
+    if attends and @model.is_tray_at_hatch() and edit @model.delivery is some(out) {
+      expect ask(edit @state, "COLLECT {list_name(out.list)}").starts_with("list=")
+      out.is_called_for = true
+    }
+
+    run_for(edit @state, 1)
+    @model.tick()
+    expect ask(edit @state, "FREEZER").cut_text("racks_in_vault").0 == @model.freezer_line()
+  }
+}
+
+fn Pair.compare_lists_and_tubes(edit self) {
+  for number, list in @model.lists {
+    reply = ask(edit @state, "STATUS {list_name(number)}")
+    expect field(reply, "stage") == @model.stage(number)
+    expect reply.lines()[1..].map(line => field(line, "outcome"))
+      == list.wishes.map(wish => wish.outcome)
+  }
+
+  for tube in @model.tubes {
+    expect ask(edit @state, "TUBE {tube.barcode}") == @model.tube_line(tube)
+  }
+}
+
+fn compare(hardiness: [Hardiness], steps: [Step]) {
+  var pair = Pair(hardiness)
+  for step in steps {
+    match step {
+      :pick(a, b) => pair.pick(if a == b { [a] } else { [a, b] })
+      :pick_many(batch) => {
+        large = List.filled_by(large_tubes, n => small_tubes + n).reversed()
+        pair.pick(large.filter(tube => pair.model.is_free(tube)).first_items(batch.tubes))
+      }
+      :wait(seconds) => pair.run(seconds, attends: false)
+      :attend(seconds) => pair.run(seconds, attends: true)
+    }
+
+    pair.compare_lists_and_tubes()
+  }
+
+  while pair.state.unfinished_lists() > 0 {
+    expect pair.model.now < 10_000
+    pair.run(10, attends: false)
+  }
+
+  pair.compare_lists_and_tubes()
+}
+
+test "the robot does the same work as the model, in the same order" (
+  hardiness: [Hardiness; 10],
+  steps: [Step; 10],
+) {
+  set_time_limit(120s)
+  compare(hardiness, steps)
+}
+
+test "they agree on a long trip that's wanted while a tray waits, with short ones behind it" {
+  compare(
+    [],
+    [
+      :pick(0, 0),
+      :pick_many(each(Batch.too_long, :just_fits)),
+      :pick(3, 1),
+      :pick(6, 4),
+      :wait(each(16, 30, 137)),
+      :attend(150),
+    ],
+  )
+}
+
+test "they agree on which list is served first, when a rack can't afford them all" {
+  compare(
+    [:three_picks, :sturdy, :sturdy, :sturdy, :one_pick],
+    [:pick(6, 4), :pick(3, 2), :pick(5, 0), :pick(1, 7), :attend(each(1, 150))],
+  )
+}
