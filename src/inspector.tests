@@ -6,9 +6,9 @@ import ./state { State }
 import ./tubes { Barcode, Tube }
 
 const rack_count = 3
-const tubes_per_rack = 4
+const small_rack = 4
 
-type TubeNumber = Int where 0 <= it < rack_count * tubes_per_rack
+type TubeNumber = Int where 0 <= it < rack_count * small_rack
 type Seconds = Int where 1 <= it <= 150
 
 // These are around what a trip, a few trips and a whole delivery cost.
@@ -27,6 +27,7 @@ data Sighting { place: Text, rack: Text, exposure: Int }
 
 type Inspector {
   state: State,
+  watched: List<Int>,  // The tubes that it looks at.
   now: Int = 0,
   last_seen: Map<Text, Sighting> = Map(),
   came_back_at: Map<Text, Int> = Map(),  // For each rack or tray.
@@ -34,8 +35,10 @@ type Inspector {
   called_for: Set<Text> = Set(),
 }
 
-fn freezer_with(hardiness: [Hardiness]) -> State {
-  freezer_of(List.filled_by(rack_count, rack => {
+// The tubes are shared equally among the racks.
+fn Inspector.new(hardiness: [Hardiness], watched: [Int]) -> Inspector {
+  tubes_per_rack = hardiness.size / rack_count
+  state = freezer_of(List.filled_by(rack_count, rack => {
     var tubes = Map<Slot, Tube>()
     for slot in 0..tubes_per_rack {
       number = rack * tubes_per_rack + slot
@@ -44,13 +47,15 @@ fn freezer_with(hardiness: [Hardiness]) -> State {
 
     Rack("rack-{rack}", tubes)
   }))
+
+  Inspector { state, watched }
 }
 
 fn number(reply: Str, key: Str) -> Int { field(reply, key).to_int() else panic("it's a number") }
 
 fn Inspector.ask(edit self, line: Str) -> Text { ask(edit @state, line) }
 
-fn Inspector.pick(edit self, numbers: [TubeNumber]) {
+fn Inspector.pick(edit self, numbers: [Int]) {
   name = "list-{@lists.size}"
   barcodes = Set.of(numbers.map(n => "T{n}")).keys()
   reply = @ask("PICK {name} {barcodes.join(" ")}")
@@ -83,7 +88,7 @@ fn Inspector.call_for_trays(edit self) {
 
 fn Inspector.inspect_tubes(edit self, doors: Str) {
   var positions = Set<Text>()
-  for n in 0..rack_count * tubes_per_rack {
+  for n in copy @watched {
     reply = @ask("TUBE T{n}")
     place = field(reply, "place")
     rack: Text = if place == "collected" { "" } else { field(reply, "rack") }
@@ -119,6 +124,16 @@ fn Inspector.compare(edit self, was: Sighting, seen: Sighting, doors: Str) {
   if was.place != "collected" and seen.place == "collected" {
     expect field(doors, "outer_hatch") == "open"
   }
+}
+
+// Even if nobody comes again, every list ends.
+fn Inspector.see_lists_end(edit self) {
+  while number(@ask("FREEZER"), "unfinished_lists") > 0 {
+    expect @now < 10_000
+    @watch(10, attends: false)
+  }
+
+  @check_lists()
 }
 
 // Each list has ended in a way that fits what its caller did, and only their tubes have left.
@@ -159,7 +174,7 @@ test "the rules hold in every second, whatever callers do" (
   steps: [Step; 12],
 ) {
   set_time_limit(120s)
-  var inspector = Inspector { state: freezer_with(hardiness) }
+  var inspector = Inspector(hardiness, watched: List.filled_by(hardiness.size, n => n))
   for step in steps {
     match step {
       :pick(a, b, c) => inspector.pick([a, b, c])
@@ -168,11 +183,17 @@ test "the rules hold in every second, whatever callers do" (
     }
   }
 
-  // Even if nobody comes again, every list ends.
-  while number(inspector.ask("FREEZER"), "unfinished_lists") > 0 {
-    expect inspector.now < 10_000
-    inspector.watch(10, attends: false)
-  }
+  inspector.see_lists_end()
+}
 
-  inspector.check_lists()
+test "the rules hold when a trip takes as long as a tray's wait at the hatch, or longer" {
+  set_time_limit(120s)
+  hardiness = List.filled(rack_count * 56, Hardiness.hardy)
+  var inspector = Inspector(hardiness, watched: [0, 1, 2, 56, 110, 111, 112, 113])
+  inspector.pick([0])
+  inspector.pick(List.filled_by(each(55, 56), n => 56 + n))
+  inspector.pick([112, 1])
+  inspector.watch(30, attends: false)
+  inspector.watch(20, attends: each(false, true))
+  inspector.see_lists_end()
 }
