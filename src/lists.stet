@@ -30,14 +30,48 @@ pub data Item { barcode: Barcode, rack: RackName, slot: Slot, outcome: Outcome =
 pub data PickList { number: Int, items: List<Item>, stage: Stage = :gathering }
   where 1 <= items.size <= slots_per_rack
 
-pub fn PickList.tray(self) -> RackName { "tray-{@number}" }
+pub fn PickList.tray(self) -> RackName {
+  // So lists with different numbers never share a tray.
+  claim tray_number(result) == @number
+
+  "tray-{@number}"
+}
+
+// The number of the list that a rack of this name would be the tray of.
+pub spec fn tray_number(name: RackName) -> Int? {
+  opaque
+  if name.starts_with("tray-") { parsed_int(name.bytes[5..]) } else { none }
+}
+
+// No other list may ask for a tube that this one reserves.
+pub spec fn PickList.reserves(self, barcode: Barcode) -> Bool {
+  not @stage.is_finished
+    and any item in @items { item.barcode == barcode and item.outcome is not :refused(_) }
+}
 
 pub fn PickList.index_of(self, barcode: Barcode) -> Slot {
+  claim result < @items.size and @items[result].barcode == barcode
+
   @items.find_where(item => item.barcode == barcode) else panic("the tube is on the list")
 }
 
 // Records what became of a tube, and ends the gathering if it was the last.
 pub fn PickList.settle(edit self, barcode: Barcode, outcome: Outcome) {
+  claim @number == old @number and @items.size == old @items.size
+  claim every i in 0..@items.size {
+    was = (old @items)[i]
+    @items[i] == if i == old @index_of(barcode) { Item { ..was, outcome } } else { was }
+  }
+
+  claim @stage
+    == if any item in @items { item.outcome is :waiting } {
+      old @stage
+    } else if any item in @items { item.outcome is :picked } {
+      :ready
+    } else {
+      :refused
+    }
+
   @items[@index_of(barcode)].outcome = outcome
   if @items.any(item => item.outcome is :waiting) { return }
   @stage = if @items.any(item => item.outcome is :picked) { :ready } else { :refused }
@@ -53,6 +87,10 @@ pub data ListIndexes {
 
 pub ListIndexes is store.Indexes<ListName, PickList> {
   fn add_keys(edit self, _name: ListName, list: PickList) {
+    claim every barcode: Barcode {
+      @reserved.has(barcode) == ((old @reserved).has(barcode) or list.reserves(barcode))
+    }
+
     if list.stage.is_finished { return @finished.add(list.number) }
     if list.stage is :gathering { @gathering.add(list.number) }
     if list.stage is :ready { @ready.add(list.number) }

@@ -79,6 +79,8 @@ pub fn State.edit_list(edit self, name: ListName, make_edit: fn(edit PickList)) 
 }
 
 pub fn State.list_reserving(self, barcode: Barcode) -> ListName {
+  claim @lists.row(result) is some(list) and list.reserves(barcode)
+
   (name, _) = @lists.find(it => it.reserved, barcode) else panic("a wanted tube is reserved")
   name
 }
