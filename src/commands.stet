@@ -6,12 +6,15 @@ import ./rejection { Rejection }
 import ./reports
 import ./state { State }
 import ./tubes { Barcode }
+import ./validity { has_no_repeated_tube, is_reserved_by, is_valid, load_of, rack_named }
 
 // Finished lists are forgotten to stay within this, oldest first.
 const max_lists = 10_000
 
 // Returns the lines of the reply.
 pub fn run(edit state: State, command: Command) -> List<Text> {
+  claim if is_valid(old state) and succeeds { is_valid(state) }
+
   match command {
     :pick(name, barcodes) => {
       submit(edit state, name, barcodes, max_lists)
@@ -25,10 +28,45 @@ pub fn run(edit state: State, command: Command) -> List<Text> {
 }
 
 fn submit(edit state: State, name: ListName, barcodes: [Barcode], list_limit: Size) {
+  claim if is_valid(old state) and succeeds { is_valid(state) }
+
   if state.lists.get(name) is some(list) {
     // A caller that lost the reply can safely send the same list again.
     if list.items.map(item => item.barcode) == barcodes { return }
     fail Rejection.exists(name)
+  }
+
+  items = items_for(state, barcodes)
+  if state.lists.size() >= list_limit { forget_oldest_finished(edit state) }
+  add_list(edit state, name, items)
+}
+
+fn add_list(edit state: State, name: ListName, take items: List<Item>) {
+  claim if is_valid(old state)
+      and has_no_repeated_tube(items)
+      and (every item in items { is_new_item(old state, item) }) {
+    is_valid(state)
+  }
+
+  list = PickList { number: state.lists_submitted + 1, items }
+  prove list.items.size > 0
+  prove if (every item in list.items { is_new_item(state, item) }) {
+    list.items[0].outcome is :waiting
+  }
+
+  prove if is_valid(state) {
+    rack_named(state, load_of(state.machine), list.tray()) is none
+  }
+
+  state.lists_submitted += 1
+  state.lists.insert(name, list)
+}
+
+fn items_for(state: State, barcodes: [Barcode]) -> List<Item> {
+  claim if succeeds {
+    result.size == barcodes.size
+      and has_no_repeated_tube(result)
+      and every i, item in result { item.barcode == barcodes[i] and is_new_item(state, item) }
   }
 
   var items = List<Item>()
@@ -37,12 +75,18 @@ fn submit(edit state: State, name: ListName, barcodes: [Barcode], list_limit: Si
     items.push(item_for(state, barcode))
   }
 
-  if state.lists.size() >= list_limit { forget_oldest_finished(edit state) }
-  state.lists_submitted += 1
-  state.lists.insert(name, PickList { number: state.lists_submitted, items })
+  items
+}
+
+spec fn is_new_item(state: State, item: Item) -> Bool {
+  item.outcome is :waiting
+    and state.positions.row(item.barcode) == :in_rack(item.rack, item.slot)
+    and every name: ListName { not is_reserved_by(state, name, item.barcode) }
 }
 
 fn item_for(state: State, barcode: Barcode) -> Item {
+  claim if succeeds { result.barcode == barcode and is_new_item(state, result) }
+
   if state.lists.find(it => it.reserved, barcode) is not none { fail Rejection.reserved(barcode) }
   position = state.positions.get(barcode) else fail Rejection.missing(barcode)
   match position {
@@ -52,11 +96,21 @@ fn item_for(state: State, barcode: Barcode) -> Item {
 }
 
 fn forget_oldest_finished(edit state: State) {
+  // **Forgetting.** Only a finished list is forgotten.
+  claim every name: ListName {
+    state.lists.row(name) == (old state).lists.row(name)
+      or (state.lists.row(name) is none and (old state).lists.row(name)?.stage.is_finished == true)
+  }
+
+  claim if is_valid(old state) and succeeds { is_valid(state) }
+
   [oldest] = state.lists.all_by(it => it.finished).limit(1).keys() else fail Rejection.full
   state.lists.remove(oldest)
 }
 
 fn collect(edit state: State, name: ListName) {
+  claim if is_valid(old state) { is_valid(state) }
+
   list = state.lists.get(name) else fail Rejection.missing(name)
   if list.stage is :collected { return }  // This may be a retry.
   if not state.machine.call_for(name) { fail Rejection.away(name) }

@@ -45,8 +45,11 @@ pub spec fn tray_number(name: RackName) -> Int? {
 
 // No other list may ask for a tube that this one reserves.
 pub spec fn PickList.reserves(self, barcode: Barcode) -> Bool {
-  not @stage.is_finished
-    and any item in @items { item.barcode == barcode and item.outcome is not :refused(_) }
+  not @stage.is_finished and has_unrefused(@items, barcode)
+}
+
+spec fn has_unrefused(items: [Item], barcode: Barcode) -> Bool {
+  any item in items { item.barcode == barcode and item.outcome is not :refused(_) }
 }
 
 pub fn PickList.index_of(self, barcode: Barcode) -> Slot {
@@ -85,18 +88,29 @@ pub data ListIndexes {
   finished: store.Index<Int>,
 }
 
+// The loops are in helpers, or else a proof wouldn't know which lists `all_by` finds.
 pub ListIndexes is store.Indexes<ListName, PickList> {
   fn add_keys(edit self, _name: ListName, list: PickList) {
-    claim every barcode: Barcode {
-      @reserved.has(barcode) == ((old @reserved).has(barcode) or list.reserves(barcode))
-    }
-
     if list.stage.is_finished { return @finished.add(list.number) }
     if list.stage is :gathering { @gathering.add(list.number) }
     if list.stage is :ready { @ready.add(list.number) }
-    for item in list.items {
-      if item.outcome is :waiting { @waiting_for.add((item.rack, list.number)) }
-      if item.outcome is not :refused(_) { @reserved.add_unique(item.barcode) }
-    }
+    add_racks(edit @waiting_for, list)
+    add_tubes(edit @reserved, list.items)
+  }
+}
+
+fn add_racks(edit waiting_for: store.Index<(RackName, Int)>, list: PickList) {
+  for item in list.items {
+    if item.outcome is :waiting { waiting_for.add((item.rack, list.number)) }
+  }
+}
+
+fn add_tubes(edit reserved: store.Index<Barcode>, items: [Item]) {
+  claim every barcode: Barcode {
+    reserved.has(barcode) == ((old reserved).has(barcode) or has_unrefused(items, barcode))
+  }
+
+  for item in items {
+    if item.outcome is not :refused(_) { reserved.add_unique(item.barcode) }
   }
 }

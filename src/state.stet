@@ -2,10 +2,11 @@
 import server/saved_state
 import server/store
 import ./audit
-import ./lists { ListIndexes, ListName, PickList }
+import ./lists { ListIndexes, ListName, PickList, tray_number }
 import ./machine { Machine }
 import ./racks { Rack, RackName, Slot }
 import ./tubes { Barcode, Tube }
+import ./validity { is_valid }
 
 pub type Position =
   | in_rack(rack: RackName, slot: Slot)
@@ -35,10 +36,31 @@ pub State is saved_state.Stored {
 pub fn State.is_stocked(self) -> Bool { @positions.size() > 0 }
 
 pub fn State.stock(edit self, racks: [Rack]) {
-  for rack in racks {
-    @vault.insert(rack.name, rack)
-    for slot, tube in rack.tubes { @positions.insert(tube.barcode, :in_rack(rack.name, slot)) }
+  claim if is_valid(old self) and (every rack in racks { tray_number(rack.name) is none }) {
+    is_valid(self)
   }
+
+  for rack in racks { @add_rack(rack) }
+}
+
+fn State.add_rack(edit self, rack: Rack) {
+  // `insert` refuses a name that's in use, but wouldn't see that of a rack that's out.
+  require @machine.trip is none
+  claim if is_valid(old self) and tray_number(rack.name) is none { is_valid(self) }
+
+  @vault.insert(rack.name, rack)
+  record_new_tubes(edit @positions, rack)
+}
+
+fn record_new_tubes(edit positions: store.Table<Barcode, Position>, rack: Rack) {
+  claim every slot, tube in rack.tubes { positions.row(tube.barcode) == :in_rack(rack.name, slot) }
+  claim every barcode: Barcode {
+    positions.row(barcode) == (old positions).row(barcode)
+      or ((old positions).row(barcode) is none
+        and any _, tube in rack.tubes { tube.barcode == barcode })
+  }
+
+  for slot, tube in rack.tubes { positions.insert(tube.barcode, :in_rack(rack.name, slot)) }
 }
 
 // ## Racks and tubes

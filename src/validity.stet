@@ -1,0 +1,213 @@
+// What's true of every State that the server saves. None of this runs: it's only for proofs.
+import ./lists { Item, ListName, tray_number }
+import ./machine { Machine }
+import ./physics { bench_degrees, delivery_warmth }
+import ./planner { has_no_repeats }
+import ./racks { Rack, RackName, Slot }
+import ./state { State }
+import ./tubes { Barcode, Tube }
+
+// What's out of the vault. The machine has it, until the scheduler puts it away.
+pub spec data Load { trip: TripLoad?, delivery: DeliveryLoad? }
+pub spec data TripLoad { rack: Rack, picks: List<Slot>, seconds_left: Int }
+pub spec data DeliveryLoad { list: ListName, tray: Rack }
+
+pub spec fn load_of(machine: Machine) -> Load {
+  Load {
+    trip: if machine.trip is some(trip) {
+      TripLoad { rack: trip.rack, picks: trip.picks, seconds_left: trip.seconds_left }
+    } else {
+      none
+    },
+    delivery: if machine.delivery is some(out) {
+      DeliveryLoad { list: out.list, tray: out.tray }
+    } else {
+      none
+    },
+  }
+}
+
+pub spec fn is_valid(state: State) -> Bool { is_valid_with(state, load_of(state.machine)) }
+
+pub spec fn is_valid_with(state: State, load: Load) -> Bool {
+  racks_are_apart(state, load)
+    and tubes_are_recorded(state, load)
+    and records_lead_to_tubes(state, load)
+    and lists_are_numbered(state)
+    and trays_are_numbered(state, load)
+    and tubes_are_reserved_once(state)
+    and items_are_in_place(state)
+    and stages_fit_items(state)
+    and trays_hold_their_picks(state, load)
+    and delivery_fits_its_list(state, load)
+    and trip_fits_the_lists(state, load)
+}
+
+pub proof fn new_state_is_valid() { claim is_valid(State {}) }
+
+// ## Positions
+
+pub spec fn rack_named(state: State, load: Load, name: RackName) -> Rack? {
+  if load.trip is some(trip) and trip.rack.name == name { return trip.rack }
+  if load.delivery is some(out) and out.tray.name == name { return out.tray }
+  state.vault.row(name)
+}
+
+pub spec fn tube_in(state: State, load: Load, name: RackName, slot: Slot) -> Tube? {
+  if rack_named(state, load, name) is some(rack) { rack.tubes.get(slot) } else { none }
+}
+
+// A name stands for just one rack, which is in just one place.
+spec fn racks_are_apart(state: State, load: Load) -> Bool {
+  (every name: RackName {
+    if state.vault.row(name) is some(rack) { rack.name == name }
+  })
+    and (if load.trip is some(trip) { state.vault.row(trip.rack.name) is none })
+    and (if load.delivery is some(out) { state.vault.row(out.tray.name) is none })
+    and if load.trip is some(trip) and load.delivery is some(out) {
+      trip.rack.name != out.tray.name
+    }
+}
+
+// A barcode has one record, so this means that no tube is in two slots, or in one and collected.
+spec fn tubes_are_recorded(state: State, load: Load) -> Bool {
+  every name: RackName {
+    every slot: Slot {
+      if tube_in(state, load, name, slot) is some(tube) {
+        state.positions.row(tube.barcode) == :in_rack(name, slot)
+      }
+    }
+  }
+}
+
+// A slot holds one tube, so this means that no two tubes are recorded in the same one.
+spec fn records_lead_to_tubes(state: State, load: Load) -> Bool {
+  every barcode: Barcode {
+    match state.positions.row(barcode) {
+      some(:in_rack(name, slot)) =>
+        tube_in(state, load, name, slot) is some(tube) and tube.barcode == barcode
+      some(:collected(tube)) => tube.barcode == barcode
+      none => true
+    }
+  }
+}
+
+// ## Lists
+
+// Each list has a number of its own, and so a tray of its own.
+spec fn lists_are_numbered(state: State) -> Bool {
+  every name: ListName {
+    if state.lists.row(name) is some(list) {
+      list.number <= state.lists_submitted and every other: ListName {
+        other == name or state.lists.row(other)?.number != list.number
+      }
+    }
+  }
+}
+
+// No rack has the name of a future list's tray.
+spec fn trays_are_numbered(state: State, load: Load) -> Bool {
+  every name: RackName {
+    if rack_named(state, load, name) is not none and tray_number(name) is some(number) {
+      number <= state.lists_submitted
+    }
+  }
+}
+
+// No list names a tube twice, and no two lists reserve the same one.
+spec fn tubes_are_reserved_once(state: State) -> Bool {
+  every name: ListName {
+    if state.lists.row(name) is some(list) {
+      has_no_repeated_tube(list.items) and every other: ListName {
+        every barcode: Barcode {
+          if list.reserves(barcode) and is_reserved_by(state, other, barcode) { other == name }
+        }
+      }
+    }
+  }
+}
+
+pub spec fn is_reserved_by(state: State, name: ListName, barcode: Barcode) -> Bool {
+  state.lists.row(name) is some(list) and list.reserves(barcode)
+}
+
+pub spec fn has_no_repeated_tube(items: [Item]) -> Bool {
+  every j in 0..items.size {
+    every i in 0..j { items[i].barcode != items[j].barcode }
+  }
+}
+
+// A tube is where it was when it was asked for until it's picked, and then it's on the list's tray.
+spec fn items_are_in_place(state: State) -> Bool {
+  every name: ListName {
+    if state.lists.row(name) is some(list) and not list.stage.is_finished {
+      every i, item in list.items {
+        match item.outcome {
+          :waiting => state.positions.row(item.barcode) == :in_rack(item.rack, item.slot)
+          :picked => state.positions.row(item.barcode) is some(:in_rack(rack, slot))
+            and rack == list.tray()
+            and slot == i
+          :refused(_) => true
+        }
+      }
+    }
+  }
+}
+
+spec fn stages_fit_items(state: State) -> Bool {
+  every name: ListName {
+    if state.lists.row(name) is some(list) {
+      (list.stage is :gathering) == (any item in list.items { item.outcome is :waiting })
+        and if list.stage is not :gathering {
+          (list.stage is :refused) != (any item in list.items { item.outcome is :picked })
+        }
+    }
+  }
+}
+
+// A list's tray holds nothing but its picks, and until it leaves, each can afford the delivery.
+spec fn trays_hold_their_picks(state: State, load: Load) -> Bool {
+  every name: ListName {
+    if state.lists.row(name) is some(list) and not list.stage.is_finished {
+      every slot: Slot {
+        if tube_in(state, load, list.tray(), slot) is some(tube) {
+          list.items.get(slot) is some(item)
+            and item.barcode == tube.barcode
+            and item.outcome is :picked
+            and (list.stage is :delivering or tube.exposure + delivery_warmth <= tube.allowance)
+        }
+      }
+    }
+  }
+}
+
+// The tray that's out is that of the one list that's being delivered.
+spec fn delivery_fits_its_list(state: State, load: Load) -> Bool {
+  (if load.delivery is some(out) {
+    state.lists.row(out.list) is some(list)
+      and list.stage is :delivering
+      and list.tray() == out.tray.name
+  })
+    and every name: ListName {
+      if state.lists.row(name) is some(list) and list.stage is :delivering {
+        load.delivery is some(out) and out.list == name
+      }
+    }
+}
+
+// The rack that's out is no unfinished list's tray. Each pick is a tube that a list has reserved,
+// and that can afford the rest of the trip and then a delivery.
+spec fn trip_fits_the_lists(state: State, load: Load) -> Bool {
+  trip = load.trip else return true
+  has_no_repeats(trip.picks)
+    and (every name: ListName {
+      if state.lists.row(name) is some(list) and not list.stage.is_finished {
+        list.tray() != trip.rack.name
+      }
+    })
+    and every slot in trip.picks {
+      trip.rack.tubes.get(slot) is some(tube)
+        and tube.exposure + trip.seconds_left * bench_degrees + delivery_warmth <= tube.allowance
+        and any name: ListName { is_reserved_by(state, name, tube.barcode) }
+    }
+}
