@@ -57,6 +57,6 @@ spec fn is_harmed(tube: Tube, slot: Slot, picks: [Slot]) -> Bool {
   tube.exposure + on_trip + on_tray > tube.allowance
 }
 
-spec fn is_harmless(rack: Rack, picks: [Slot]) -> Bool {
+pub spec fn is_harmless(rack: Rack, picks: [Slot]) -> Bool {
   every slot, tube in rack.tubes { not is_harmed(tube, slot, picks) }
 }

@@ -4,6 +4,7 @@ import ./machine { FinishedDelivery, FinishedTrip }
 import ./planner
 import ./racks { move_tube, Rack, RackName, Slot }
 import ./state { State }
+import ./validity { can_be_picked, is_tray_in_use, is_valid, is_wanted, wanted_tube_is_there }
 
 // Lets one second pass on the freezer's clock.
 pub fn tick(edit state: State) {
@@ -24,6 +25,7 @@ pub fn is_at_rest(state: State) -> Bool {
 
 fn start_next_job(edit state: State) {
   proved require state.machine.is_robot_free()
+  claim if is_valid(old state) { is_valid(state) }
 
   if state.machine.delivery is none and next_ready_list(state) is some(name) {
     start_delivery(edit state, name)
@@ -33,11 +35,24 @@ fn start_next_job(edit state: State) {
 }
 
 fn next_ready_list(state: State) -> ListName? {
+  claim if result is some(name) { state.lists.row(name)?.stage == :ready }
+
+  // **Order.** Of the trays that are ready, the oldest list's goes first.
+  claim every name: ListName {
+    if state.lists.row(name) is some(list) and list.stage is :ready {
+      result is some(first)
+        and state.lists.row(first) is some(oldest)
+        and oldest.number <= list.number
+    }
+  }
+
   state.lists.all_by(it => it.ready).limit(1).keys().first()
 }
 
 fn start_delivery(edit state: State, name: ListName) {
   proved require state.machine.is_robot_free() and state.machine.delivery is none
+  proved require state.lists.row(name)?.stage == :ready
+  claim if is_valid(old state) { is_valid(state) }
 
   tray = state.vault.get(state.list(name).tray()) else panic("a ready list's tray is in the vault")
   state.vault.remove(tray.name)
@@ -47,14 +62,34 @@ fn start_delivery(edit state: State, name: ListName) {
 
 fn start_next_trip(edit state: State) {
   proved require state.machine.is_robot_free()
+  claim if is_valid(old state) { is_valid(state) }
 
   rack = next_rack(state) else return
   wanted = wanted_slots(state, rack.name)
+  prove every slot in wanted {
+    if is_valid(state) { can_be_picked(state, rack.name, slot) }
+  } by {
+    wanted_tube_is_there(state, rack.name, slot)
+  }
+
   picks = planner.choose_picks(rack, wanted)
   if picks.is_empty() { return refuse_picks(edit state, rack, wanted) }
 
   // Shorter trips mustn't go ahead meanwhile, or their trays could keep a long one waiting forever.
   if not state.machine.has_time_for_trip(picks.size) { return }
+
+  pull_rack(edit state, rack, picks)
+}
+
+fn pull_rack(edit state: State, take rack: Rack, take picks: List<Slot>) {
+  proved require state.machine.is_robot_free() and state.machine.has_time_for_trip(picks.size)
+  proved require rack.recovered_at <= state.machine.now
+  proved require planner.is_harmless(rack, picks) and planner.has_no_repeats(picks)
+  proved require if is_valid(state) {
+    can_be_pulled(state, rack) and every slot in picks { can_be_picked(state, rack.name, slot) }
+  }
+
+  claim if is_valid(old state) { is_valid(state) }
 
   state.vault.remove(rack.name)
   state.machine.start_trip(rack, picks)
@@ -63,6 +98,9 @@ fn start_next_trip(edit state: State) {
 // Returns the first rack that has recovered, of those that the oldest lists are waiting for.
 fn next_rack(state: State) -> Rack? {
   claim if result is some(rack) { rack.recovered_at <= state.machine.now }
+  claim if is_valid(state) and result is some(rack) {
+    identical(state.vault.row(rack.name), some(rack))
+  }
 
   for row in state.lists.all_by(it => it.gathering) {
     for item in row.value().items {
@@ -77,6 +115,8 @@ fn next_rack(state: State) -> Rack? {
 
 // Returns what all the lists want from a rack, oldest list first, so that they can share one trip.
 fn wanted_slots(state: State, name: RackName) -> List<Slot> {
+  claim every slot in result { is_wanted(state, name, slot) }
+
   var slots = List<Slot>()
   for row in state.lists.all_by(it => it.waiting_for).under(name) {
     for item in row.value().items {
@@ -89,11 +129,27 @@ fn wanted_slots(state: State, name: RackName) -> List<Slot> {
 
 // A refusal is final, because exposure never goes down.
 fn refuse_picks(edit state: State, rack: Rack, slots: [Slot]) {
-  for slot in slots {
-    protects = planner.obstacle(rack, [slot]) else panic("a harmless pick gets a trip")
-    barcode = rack.barcode_at(slot)
-    state.edit_list(state.list_reserving(barcode), list => list.settle(barcode, :refused(protects)))
+  claim if is_valid(old state) and (slots.is_empty() or can_be_pulled(old state, rack)) {
+    is_valid(state)
   }
+
+  for slot in slots { refuse_pick(edit state, rack, slot) }
+}
+
+// The rack is in the vault, and isn't a tray that's in use.
+spec fn can_be_pulled(state: State, rack: Rack) -> Bool {
+  is_valid(state)
+    and state.machine.trip is none
+    and identical(state.vault.row(rack.name), some(rack))
+    and not is_tray_in_use(state, rack.name)
+}
+
+fn refuse_pick(edit state: State, rack: Rack, slot: Slot) {
+  claim if can_be_pulled(old state, rack) { can_be_pulled(state, rack) }
+
+  protects = planner.obstacle(rack, [slot]) else panic("a harmless pick gets a trip")
+  barcode = rack.barcode_at(slot)
+  state.edit_list(state.list_reserving(barcode), list => list.settle(barcode, :refused(protects)))
 }
 
 // ## Finishing a job

@@ -199,15 +199,41 @@ spec fn delivery_fits_its_list(state: State, load: Load) -> Bool {
 // and that can afford the rest of the trip and then a delivery.
 spec fn trip_fits_the_lists(state: State, load: Load) -> Bool {
   trip = load.trip else return true
-  has_no_repeats(trip.picks)
-    and (every name: ListName {
-      if state.lists.row(name) is some(list) and not list.stage.is_finished {
-        list.tray() != trip.rack.name
-      }
-    })
+  not is_tray_in_use(state, trip.rack.name)
+    and has_no_repeats(trip.picks)
     and every slot in trip.picks {
       trip.rack.tubes.get(slot) is some(tube)
         and tube.exposure + trip.seconds_left * bench_degrees + delivery_warmth <= tube.allowance
-        and any name: ListName { is_reserved_by(state, name, tube.barcode) }
+        and is_reserved(state, tube.barcode)
     }
+}
+
+pub spec fn is_reserved(state: State, barcode: Barcode) -> Bool {
+  any name: ListName { is_reserved_by(state, name, barcode) }
+}
+
+pub spec fn is_tray_in_use(state: State, rack: RackName) -> Bool {
+  any name: ListName {
+    state.lists.row(name) is some(list) and not list.stage.is_finished and list.tray() == rack
+  }
+}
+
+// Whether a list is waiting for the tube that was in this slot.
+pub spec fn is_wanted(state: State, rack: RackName, slot: Slot) -> Bool {
+  any name: ListName {
+    state.lists.row(name) is some(list) and any item in list.items {
+      item.outcome is :waiting and item.rack == rack and item.slot == slot
+    }
+  }
+}
+
+// The slot holds a tube that a list has reserved, and isn't in a tray that's in use.
+pub spec fn can_be_picked(state: State, rack: RackName, slot: Slot) -> Bool {
+  not is_tray_in_use(state, rack)
+    and tube_in(state, load_of(state.machine), rack, slot) is some(tube)
+    and is_reserved(state, tube.barcode)
+}
+
+pub proof fn wanted_tube_is_there(state: State, rack: RackName, slot: Slot) {
+  claim if is_valid(state) and is_wanted(state, rack, slot) { can_be_picked(state, rack, slot) }
 }
