@@ -1,17 +1,37 @@
 // Runs the freezer: it gives the robot its next job, and puts away what the robot brings back.
+import server/store
+import ./tubes { Barcode }
 import ./lists { ListName }
-import ./machine { FinishedDelivery, FinishedTrip }
+import ./machine { Finished, FinishedDelivery, FinishedTrip }
 import ./planner
 import ./racks { move_tube, Rack, RackName, Slot }
-import ./state { State }
-import ./validity { can_be_picked, is_tray_in_use, is_valid, is_wanted, wanted_tube_is_there }
+import ./state { Position, State }
+import ./validity {
+  can_be_picked, is_tray_in_use, is_valid, is_wanted, wanted_tube_is_there, is_valid_with,
+  load_after, load_of, Load, TripLoad, DeliveryLoad, warming_keeps_it_valid, pick_is_awaited,
+  is_picked, picking_keeps_it_valid,
+}
 
 // Lets one second pass on the freezer's clock.
 pub fn tick(edit state: State) {
-  finished = state.machine.tick()
-  if finished.trip is some(trip) { finish_trip(edit state, trip) }
+  claim if is_valid(old state) { is_valid(state) }
+
+  finished = run_machine(edit state)
+  spec delivery_load = load_after(state.machine, finished).delivery
+  if finished.trip is some(trip) { finish_trip(edit state, trip, proof_only(delivery_load)) }
   if finished.delivery is some(delivery) { finish_delivery(edit state, delivery) }
   if state.machine.is_robot_free() { start_next_job(edit state) }
+}
+
+fn run_machine(edit state: State) -> Finished {
+  claim if is_valid(old state) { is_valid_with(state, load_after(state.machine, result)) }
+  claim if result.trip is not none { state.machine.trip is none }
+  claim if result.delivery is not none { state.machine.delivery is none }
+
+  spec before = state
+  finished = state.machine.tick()
+  proof warming_keeps_it_valid(before, state, load_after(state.machine, finished))
+  finished
 }
 
 // Whether more time would change nothing, until another list comes.
@@ -154,31 +174,85 @@ fn refuse_pick(edit state: State, rack: Rack, slot: Slot) {
 
 // ## Finishing a job
 
-fn finish_trip(edit state: State, trip: FinishedTrip) {
+fn finish_trip(edit state: State, trip: FinishedTrip, delivery: ProofOnly<DeliveryLoad?>) {
+  claim identical(state.machine, old state.machine)
+  claim if is_valid_with(old state, unloading(trip.rack, trip.picks, delivery)) {
+    is_valid_with(state, Load { trip: none, delivery })
+  }
+
+  spec was_valid = is_valid_with(state, unloading(trip.rack, trip.picks, delivery))
   var rack = copy trip.rack
-  for slot in trip.picks { move_to_tray(edit state, edit rack, slot) }
+  for done, slot in trip.picks {
+    invariant if was_valid {
+      is_valid_with(state, unloading(rack, trip.picks[done..], delivery))
+    }
+
+    move_to_tray(edit state, edit rack, slot, proof_only(trip.picks[done..]), delivery)
+  }
 
   state.all_recovered_at = rack.recovered_at
   state.shelve(rack)
 }
 
+spec fn unloading(rack: Rack, picks: [Slot], delivery: DeliveryLoad?) -> Load {
+  Load { trip: TripLoad { rack, picks, seconds_left: 0 }, delivery }
+}
+
 // A list's tray stays in the vault while it's being filled, and has the tubes in the list's order.
-fn move_to_tray(edit state: State, edit rack: Rack, slot: Slot) {
+fn move_to_tray(
+  edit state: State,
+  edit rack: Rack,
+  slot: Slot,
+  picks: ProofOnly<List<Slot>>,
+  delivery: ProofOnly<DeliveryLoad?>,
+) {
+  proved require picks.first() == slot
+  claim identical(state.machine, old state.machine)
+  claim if is_valid_with(old state, unloading(old rack, picks, delivery)) {
+    is_valid_with(state, unloading(rack, picks[1..], delivery))
+  }
+
+  spec before = state
+  spec load = unloading(rack, picks, delivery)
+  spec was_valid = is_valid_with(state, load)
+
   barcode = rack.barcode_at(slot)
   name = state.list_reserving(barcode)
   list = state.list(name)
   tray_slot = list.index_of(barcode)
+  proof pick_is_awaited(state, load, name, tray_slot)
 
   var tray = state.vault.get(list.tray()) else Rack(list.tray())
   move_tube(edit rack, slot, edit tray, tray_slot)
   state.positions.put(barcode, :in_rack(tray.name, tray_slot))
+  prove tray.tubes.has(tray_slot)
   state.shelve(tray)
   state.edit_list(name, stored => stored.settle(barcode, :picked))
+  prove if was_valid {
+    is_picked(before, load, state, unloading(rack, picks[1..], delivery), name, tray_slot)
+  }
+
+  proof picking_keeps_it_valid(
+    before,
+    load,
+    state,
+    unloading(rack, picks[1..], delivery),
+    name,
+    tray_slot,
+  )
 }
 
 fn finish_delivery(edit state: State, delivery: FinishedDelivery) {
+  claim identical(state.machine, old state.machine)
+  claim if is_valid_with(old state, Load {
+    trip: load_of(state.machine).trip,
+    delivery: DeliveryLoad { list: delivery.list, tray: delivery.tray },
+  }) {
+    is_valid_with(state, Load { trip: load_of(state.machine).trip, delivery: none })
+  }
+
   if delivery.was_collected {
-    for _, tube in delivery.tray.tubes { state.positions.put(tube.barcode, :collected(tube)) }
+    record_collected(edit state.positions, delivery.tray)
     state.edit_list(delivery.list, list => { list.stage = :collected })
   } else {
     // From now on it's a rack like any other, and a new list can ask for its tubes.
@@ -186,4 +260,18 @@ fn finish_delivery(edit state: State, delivery: FinishedDelivery) {
     state.shelve(delivery.tray)
     state.edit_list(delivery.list, list => { list.stage = :returned })
   }
+}
+
+fn record_collected(edit positions: store.Table<Barcode, Position>, tray: Rack) {
+  claim every barcode: Barcode {
+    if any _, tube in tray.tubes { tube.barcode == barcode } {
+      any _, tube in tray.tubes {
+        tube.barcode == barcode and positions.row(barcode) == :collected(tube)
+      }
+    } else {
+      positions.row(barcode) == (old positions).row(barcode)
+    }
+  }
+
+  for _, tube in tray.tubes { positions.put(tube.barcode, :collected(tube)) }
 }

@@ -30,6 +30,12 @@ pub State is saved_state.Stored {
   fn rules(before: State, after: State, edit tx: saved_state.Tx) {
     tx.guard_rule("every tube is in exactly one position", audit.positions_agree(before, after))
     tx.guard_rule("no tube or exposure is lost", audit.tubes_are_kept(before, after))
+
+    // Only a test that breaks a rule on purpose skips these.
+    if not tx.skips_proof {
+      // **Validity.** Every change keeps the State valid, including any that's added later.
+      proved require if is_valid(before) { is_valid(after) }
+    }
   }
 }
 

@@ -1,9 +1,11 @@
 // What's true of every State that the server saves. None of this runs: it's only for proofs.
+part validity_lemmas
+
 import ./lists { Item, ListName, tray_number }
-import ./machine { Machine }
-import ./physics { bench_degrees, delivery_warmth }
+import ./machine { Finished, Machine }
+import ./physics { bench_degrees, delivery_warmth, hatch_degrees }
 import ./planner { has_no_repeats }
-import ./racks { Rack, RackName, Slot }
+import ./racks { is_warmed, Rack, RackName, Slot }
 import ./state { State }
 import ./tubes { Barcode, Tube }
 
@@ -23,6 +25,22 @@ pub spec fn load_of(machine: Machine) -> Load {
       DeliveryLoad { list: out.list, tray: out.tray }
     } else {
       none
+    },
+  }
+}
+
+// The load just after a tick, when what has come back hasn't yet been put away.
+pub spec fn load_after(machine: Machine, finished: Finished) -> Load {
+  Load {
+    trip: if finished.trip is some(trip) {
+      TripLoad { rack: trip.rack, picks: trip.picks, seconds_left: 0 }
+    } else {
+      load_of(machine).trip
+    },
+    delivery: if finished.delivery is some(out) {
+      DeliveryLoad { list: out.list, tray: out.tray }
+    } else {
+      load_of(machine).delivery
     },
   }
 }
@@ -232,8 +250,4 @@ pub spec fn can_be_picked(state: State, rack: RackName, slot: Slot) -> Bool {
   not is_tray_in_use(state, rack)
     and tube_in(state, load_of(state.machine), rack, slot) is some(tube)
     and is_reserved(state, tube.barcode)
-}
-
-pub proof fn wanted_tube_is_there(state: State, rack: RackName, slot: Slot) {
-  claim if is_valid(state) and is_wanted(state, rack, slot) { can_be_picked(state, rack, slot) }
 }
