@@ -1,20 +1,20 @@
 // Runs the freezer: it gives the robot its next job, and puts away what the robot brings back.
 import server/store
-import ./tubes { Barcode }
 import ./lists { ListName }
 import ./machine { Finished, FinishedDelivery, FinishedTrip }
 import ./planner
+import ./promises { counts_exposure, is_safe_step, is_safe_step_with, warms_tubes }
 import ./racks { move_tube, Rack, RackName, Slot }
 import ./state { Position, State }
+import ./tubes { Barcode }
 import ./validity {
-  can_be_picked, is_tray_in_use, is_valid, is_wanted, wanted_tube_is_there, is_valid_with,
-  load_after, load_of, Load, TripLoad, DeliveryLoad, warming_keeps_it_valid, pick_is_awaited,
-  is_picked, picking_keeps_it_valid,
+  can_be_picked, DeliveryLoad, is_tray_in_use, is_valid, is_valid_with, is_wanted, Load, load_after,
+  load_of, TripLoad,
 }
 
 // Lets one second pass on the freezer's clock.
 pub fn tick(edit state: State) {
-  claim if is_valid(old state) { is_valid(state) }
+  claim if is_valid(old state) { is_valid(state) and counts_exposure(old state, state) }
 
   finished = run_machine(edit state)
   spec delivery_load = load_after(state.machine, finished).delivery
@@ -25,12 +25,17 @@ pub fn tick(edit state: State) {
 
 fn run_machine(edit state: State) -> Finished {
   claim if is_valid(old state) { is_valid_with(state, load_after(state.machine, result)) }
+  claim if is_valid(old state) {
+    warms_tubes(old state, state, load_after(state.machine, result))
+  }
+
+  claim state.machine.now == old state.machine.now + 1
   claim if result.trip is not none { state.machine.trip is none }
   claim if result.delivery is not none { state.machine.delivery is none }
 
   spec before = state
   finished = state.machine.tick()
-  proof warming_keeps_it_valid(before, state, load_after(state.machine, finished))
+  proof validity.warming_keeps_it_valid(before, state, load_after(state.machine, finished))
   finished
 }
 
@@ -45,7 +50,7 @@ pub fn is_at_rest(state: State) -> Bool {
 
 fn start_next_job(edit state: State) {
   proved require state.machine.is_robot_free()
-  claim if is_valid(old state) { is_valid(state) }
+  claim is_safe_step(old state, state)
 
   if state.machine.delivery is none and next_ready_list(state) is some(name) {
     start_delivery(edit state, name)
@@ -72,7 +77,7 @@ fn next_ready_list(state: State) -> ListName? {
 fn start_delivery(edit state: State, name: ListName) {
   proved require state.machine.is_robot_free() and state.machine.delivery is none
   proved require state.lists.row(name)?.stage == :ready
-  claim if is_valid(old state) { is_valid(state) }
+  claim is_safe_step(old state, state)
 
   tray = state.vault.get(state.list(name).tray()) else panic("a ready list's tray is in the vault")
   state.vault.remove(tray.name)
@@ -82,14 +87,14 @@ fn start_delivery(edit state: State, name: ListName) {
 
 fn start_next_trip(edit state: State) {
   proved require state.machine.is_robot_free()
-  claim if is_valid(old state) { is_valid(state) }
+  claim is_safe_step(old state, state)
 
   rack = next_rack(state) else return
   wanted = wanted_slots(state, rack.name)
   prove every slot in wanted {
     if is_valid(state) { can_be_picked(state, rack.name, slot) }
   } by {
-    wanted_tube_is_there(state, rack.name, slot)
+    validity.wanted_tube_is_there(state, rack.name, slot)
   }
 
   picks = planner.choose_picks(rack, wanted)
@@ -109,7 +114,7 @@ fn pull_rack(edit state: State, take rack: Rack, take picks: List<Slot>) {
     can_be_pulled(state, rack) and every slot in picks { can_be_picked(state, rack.name, slot) }
   }
 
-  claim if is_valid(old state) { is_valid(state) }
+  claim is_safe_step(old state, state)
 
   state.vault.remove(rack.name)
   state.machine.start_trip(rack, picks)
@@ -149,9 +154,8 @@ fn wanted_slots(state: State, name: RackName) -> List<Slot> {
 
 // A refusal is final, because exposure never goes down.
 fn refuse_picks(edit state: State, rack: Rack, slots: [Slot]) {
-  claim if is_valid(old state) and (slots.is_empty() or can_be_pulled(old state, rack)) {
-    is_valid(state)
-  }
+  proved require if is_valid(state) and not slots.is_empty() { can_be_pulled(state, rack) }
+  claim is_safe_step(old state, state)
 
   for slot in slots { refuse_pick(edit state, rack, slot) }
 }
@@ -165,7 +169,11 @@ spec fn can_be_pulled(state: State, rack: Rack) -> Bool {
 }
 
 fn refuse_pick(edit state: State, rack: Rack, slot: Slot) {
-  claim if can_be_pulled(old state, rack) { can_be_pulled(state, rack) }
+  claim if can_be_pulled(old state, rack) {
+    can_be_pulled(state, rack) and is_safe_step(old state, state)
+  }
+
+  claim identical(state.machine, old state.machine)
 
   protects = planner.obstacle(rack, [slot]) else panic("a harmless pick gets a trip")
   barcode = rack.barcode_at(slot)
@@ -176,16 +184,17 @@ fn refuse_pick(edit state: State, rack: Rack, slot: Slot) {
 
 fn finish_trip(edit state: State, trip: FinishedTrip, delivery: ProofOnly<DeliveryLoad?>) {
   claim identical(state.machine, old state.machine)
-  claim if is_valid_with(old state, unloading(trip.rack, trip.picks, delivery)) {
-    is_valid_with(state, Load { trip: none, delivery })
-  }
+  spec load = unloading(trip.rack, trip.picks, delivery)
+  claim is_safe_step_with(old state, load, state, Load { trip: none, delivery })
 
-  spec was_valid = is_valid_with(state, unloading(trip.rack, trip.picks, delivery))
   var rack = copy trip.rack
   for done, slot in trip.picks {
-    invariant if was_valid {
-      is_valid_with(state, unloading(rack, trip.picks[done..], delivery))
-    }
+    invariant is_safe_step_with(
+      old state,
+      load,
+      state,
+      unloading(rack, trip.picks[done..], delivery),
+    )
 
     move_to_tray(edit state, edit rack, slot, proof_only(trip.picks[done..]), delivery)
   }
@@ -208,19 +217,19 @@ fn move_to_tray(
 ) {
   proved require picks.first() == slot
   claim identical(state.machine, old state.machine)
-  claim if is_valid_with(old state, unloading(old rack, picks, delivery)) {
-    is_valid_with(state, unloading(rack, picks[1..], delivery))
-  }
+  claim is_safe_step_with(
+    old state,
+    unloading(old rack, picks, delivery),
+    state,
+    unloading(rack, picks[1..], delivery),
+  )
 
-  spec before = state
-  spec load = unloading(rack, picks, delivery)
-  spec was_valid = is_valid_with(state, load)
-
+  spec was = unloading(rack, picks, delivery)
   barcode = rack.barcode_at(slot)
   name = state.list_reserving(barcode)
   list = state.list(name)
   tray_slot = list.index_of(barcode)
-  proof pick_is_awaited(state, load, name, tray_slot)
+  proof validity.pick_is_awaited(state, was, name, tray_slot)
 
   var tray = state.vault.get(list.tray()) else Rack(list.tray())
   move_tube(edit rack, slot, edit tray, tray_slot)
@@ -228,28 +237,24 @@ fn move_to_tray(
   prove tray.tubes.has(tray_slot)
   state.shelve(tray)
   state.edit_list(name, stored => stored.settle(barcode, :picked))
-  prove if was_valid {
-    is_picked(before, load, state, unloading(rack, picks[1..], delivery), name, tray_slot)
+
+  spec load = unloading(rack, picks[1..], delivery)
+  prove if is_valid_with(old state, was) {
+    validity.is_picked(old state, was, state, load, name, tray_slot)
   }
 
-  proof picking_keeps_it_valid(
-    before,
-    load,
-    state,
-    unloading(rack, picks[1..], delivery),
-    name,
-    tray_slot,
-  )
+  proof validity.picking_keeps_it_valid(old state, was, state, load, name, tray_slot)
+  proof promises.picking_keeps_promises(old state, was, state, load, name, tray_slot)
 }
 
 fn finish_delivery(edit state: State, delivery: FinishedDelivery) {
+  spec trip = load_of(old state.machine).trip
+  spec out = DeliveryLoad { list: delivery.list, tray: delivery.tray }
   claim identical(state.machine, old state.machine)
-  claim if is_valid_with(old state, Load {
-    trip: load_of(state.machine).trip,
-    delivery: DeliveryLoad { list: delivery.list, tray: delivery.tray },
-  }) {
-    is_valid_with(state, Load { trip: load_of(state.machine).trip, delivery: none })
-  }
+  claim is_safe_step_with(old state, Load { trip, delivery: out }, state, Load {
+    trip,
+    delivery: none,
+  })
 
   if delivery.was_collected {
     record_collected(edit state.positions, delivery.tray)

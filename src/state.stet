@@ -4,6 +4,7 @@ import server/store
 import ./audit
 import ./lists { ListIndexes, ListName, PickList, tray_number }
 import ./machine { Machine }
+import ./promises { counts_exposure, is_safe_step }
 import ./racks { Rack, RackName, Slot }
 import ./tubes { Barcode, Tube }
 import ./validity { is_valid }
@@ -28,13 +29,21 @@ pub const database = saved_state.Database<State>.new()
 pub State is saved_state.Stored {
   // This runs after every change, and nothing is saved if a rule is broken.
   fn rules(before: State, after: State, edit tx: saved_state.Tx) {
-    tx.guard_rule("every tube is in exactly one position", audit.positions_agree(before, after))
-    tx.guard_rule("no tube or exposure is lost", audit.tubes_are_kept(before, after))
+    positions_agree = audit.positions_agree(before, after)
+    tubes_are_kept = audit.tubes_are_kept(before, after)
+    tx.guard_rule("every tube is in exactly one position", positions_agree)
+    tx.guard_rule("no tube or exposure is lost", tubes_are_kept)
 
     // Only a test that breaks a rule on purpose skips these.
     if not tx.skips_proof {
       // **Validity.** Every change keeps the State valid, including any that's added later.
       proved require if is_valid(before) { is_valid(after) }
+
+      // **Exposure.** Each tube gets the warmth of where it is, for each second that passes.
+      proved require if is_valid(before) { counts_exposure(before, after) }
+
+      // **Audit.** So the checks above never refuse a change, which would stop the clock for good.
+      proved require if is_valid(before) { positions_agree and tubes_are_kept }
     }
   }
 }
@@ -42,9 +51,7 @@ pub State is saved_state.Stored {
 pub fn State.is_stocked(self) -> Bool { @positions.size() > 0 }
 
 pub fn State.stock(edit self, racks: [Rack]) {
-  claim if is_valid(old self) and (every rack in racks { tray_number(rack.name) is none }) {
-    is_valid(self)
-  }
+  claim if (every rack in racks { tray_number(rack.name) is none }) { is_safe_step(old self, self) }
 
   for rack in racks { @add_rack(rack) }
 }
@@ -52,7 +59,7 @@ pub fn State.stock(edit self, racks: [Rack]) {
 fn State.add_rack(edit self, rack: Rack) {
   // `insert` refuses a name that's in use, but wouldn't see that of a rack that's out.
   require @machine.trip is none
-  claim if is_valid(old self) and tray_number(rack.name) is none { is_valid(self) }
+  claim if tray_number(rack.name) is none { is_safe_step(old self, self) }
 
   @vault.insert(rack.name, rack)
   record_new_tubes(edit @positions, rack)

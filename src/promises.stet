@@ -1,0 +1,93 @@
+// What the freezer promises of every change, in terms of the States before and after it.
+// `State.rules` has each change prove these. None of this runs.
+import ./lists { ListName }
+import ./racks { Slot }
+import ./state { State }
+import ./tubes { Barcode, Tube }
+import ./validity { is_valid_with, Load, load_of, tube_in }
+
+// The tube that this barcode's record leads to.
+pub spec fn tube_of(state: State, load: Load, barcode: Barcode) -> Tube? {
+  match state.positions.row(barcode) {
+    some(:in_rack(name, slot)) => tube_in(state, load, name, slot)
+    some(:collected(tube)) => tube
+    none => none
+  }
+}
+
+// How much warmer than the vault it is where the tube is, in the README's numbers.
+spec fn degrees_at(state: State, barcode: Barcode) -> Int {
+  some(:in_rack(name, _)) = state.positions.row(barcode) else return 0
+  if state.vault.row(name) is not none { return 0 }
+  if state.machine.delivery is some(out) and out.tray.name == name and 5 < out.seconds_left <= 125 {
+    60
+  } else {
+    20
+  }
+}
+
+// At most a second passes. No tube is lost, and each gets just that second's warmth. The record of
+// a collected tube never changes.
+pub spec fn counts_exposure(before: State, after: State) -> Bool {
+  if after.machine.now == before.machine.now {
+    keeps_tubes(before, load_of(before.machine), after, load_of(after.machine))
+  } else {
+    after.machine.now == before.machine.now + 1
+      and warms_tubes(before, after, load_of(after.machine))
+  }
+}
+
+pub spec fn warms_tubes(before: State, after: State, load: Load) -> Bool {
+  keeps_collected(before, after) and every barcode: Barcode {
+    if tube_of(before, load_of(before.machine), barcode) is some(was) {
+      tube_of(after, load, barcode) is some(tube)
+        and tube.allowance == was.allowance
+        and tube.exposure == was.exposure + degrees_at(before, barcode)
+    }
+  }
+}
+
+spec fn keeps_collected(before: State, after: State) -> Bool {
+  every barcode: Barcode {
+    if before.positions.row(barcode) is some(:collected(tube)) {
+      after.positions.row(barcode) == :collected(tube)
+    }
+  }
+}
+
+// ## Steps that take no time
+
+// Tubes may have been moved, but each is just as it was.
+pub spec fn keeps_tubes(before: State, was: Load, after: State, load: Load) -> Bool {
+  keeps_collected(before, after) and every barcode: Barcode {
+    if tube_of(before, was, barcode) is some(tube) { tube_of(after, load, barcode) == tube }
+  }
+}
+
+// A step from a valid State leads to a valid one, and breaks no promise.
+pub spec fn is_safe_step_with(before: State, was: Load, after: State, load: Load) -> Bool {
+  after.machine.now == before.machine.now
+    and if is_valid_with(before, was) {
+      is_valid_with(after, load) and keeps_tubes(before, was, after, load)
+    }
+}
+
+pub spec fn is_safe_step(before: State, after: State) -> Bool {
+  is_safe_step_with(before, load_of(before.machine), after, load_of(after.machine))
+}
+
+pub proof fn picking_keeps_promises(
+  before: State,
+  was: Load,
+  after: State,
+  load: Load,
+  name: ListName,
+  index: Slot,
+) {
+  claim if is_valid_with(before, was)
+      and validity.is_picked(before, was, after, load, name, index) {
+    keeps_tubes(before, was, after, load)
+  }
+
+  validity.pick_is_awaited(before, was, name, index)
+}
