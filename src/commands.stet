@@ -1,7 +1,7 @@
 // The commands that write. Each one edits a draft of the State, which is discarded if the command
 // is rejected.
 import ./lists { Item, ListName, PickList }
-import ./promises { counts_exposure }
+import ./promises { keeps_promises }
 import ./protocol { Command }
 import ./rejection { Rejection }
 import ./reports
@@ -14,9 +14,7 @@ const max_lists = 10_000
 
 // Returns the lines of the reply.
 pub fn run(edit state: State, command: Command) -> List<Text> {
-  claim if is_valid(old state) and succeeds {
-    is_valid(state) and counts_exposure(old state, state)
-  }
+  claim if is_valid(old state) and succeeds { is_valid(state) and keeps_promises(old state, state) }
 
   match command {
     :pick(name, barcodes) => {

@@ -1,10 +1,20 @@
 // What the freezer promises of every change, in terms of the States before and after it.
 // `State.rules` has each change prove these. None of this runs.
-import ./lists { ListName }
-import ./racks { Slot }
-import ./state { State }
+part promises_lemmas
+
+import server/store
+import ./lists { ListName, PickList }
+import ./machine { Finished, Machine }
+import ./racks { Rack, RackName, Slot }
+import ./state { Position, State }
 import ./tubes { Barcode, Tube }
-import ./validity { is_valid_with, Load, load_of, tube_in }
+import ./validity {
+  DeliveryLoad, is_valid, is_valid_with, Load, load_after, load_of, TripLoad, tube_in,
+}
+
+pub spec fn keeps_promises(before: State, after: State) -> Bool {
+  counts_exposure(before, after) and rests_racks(before, after)
+}
 
 // The tube that this barcode's record leads to.
 pub spec fn tube_of(state: State, load: Load, barcode: Barcode) -> Tube? {
@@ -55,6 +65,50 @@ spec fn keeps_collected(before: State, after: State) -> Bool {
   }
 }
 
+// A rack or a tray that comes back is marked as recovering for 120 seconds, and stays in the vault
+// with that mark until they've passed.
+pub spec fn rests_racks(before: State, after: State) -> Bool {
+  keeps_marks(before, after)
+    and marks_rack_on_return(before, after)
+    and marks_tray_on_return(before, after)
+}
+
+pub spec fn keeps_marks(before: State, after: State) -> Bool {
+  every name: RackName {
+    if before.vault.row(name) is some(rack) and rack.recovered_at > after.machine.now {
+      after.vault.row(name)?.recovered_at == rack.recovered_at
+    }
+  }
+}
+
+// A rack that has had every tube picked isn't kept.
+spec fn marks_rack_on_return(before: State, after: State) -> Bool {
+  was = before.machine.trip else return true
+  is_still_out = after.machine.trip is some(trip)
+    and trip.rack.name == was.rack.name
+    and trip.seconds_left == was.seconds_left - (after.machine.now - before.machine.now)
+  is_still_out or is_emptied(was.rack, was.picks) or is_just_back(after, was.rack.name)
+}
+
+spec fn marks_tray_on_return(before: State, after: State) -> Bool {
+  was = before.machine.delivery else return true
+  is_still_out = after.machine.delivery is some(out)
+    and out.tray.name == was.tray.name
+    and out.seconds_left == was.seconds_left - (after.machine.now - before.machine.now)
+  is_still_out
+    or was.is_called_for
+    or was.tray.tubes.is_empty()
+    or is_just_back(after, was.tray.name)
+}
+
+pub spec fn is_emptied(rack: Rack, picks: [Slot]) -> Bool {
+  every slot, _ in rack.tubes { picks.has(slot) }
+}
+
+pub spec fn is_just_back(state: State, name: RackName) -> Bool {
+  state.vault.row(name) is some(rack) and rack.recovered_at == state.machine.now + 120
+}
+
 // ## Steps that take no time
 
 // Tubes may have been moved, but each is just as it was.
@@ -68,26 +122,12 @@ pub spec fn keeps_tubes(before: State, was: Load, after: State, load: Load) -> B
 pub spec fn is_safe_step_with(before: State, was: Load, after: State, load: Load) -> Bool {
   after.machine.now == before.machine.now
     and if is_valid_with(before, was) {
-      is_valid_with(after, load) and keeps_tubes(before, was, after, load)
+      is_valid_with(after, load)
+        and keeps_tubes(before, was, after, load)
+        and keeps_marks(before, after)
     }
 }
 
 pub spec fn is_safe_step(before: State, after: State) -> Bool {
   is_safe_step_with(before, load_of(before.machine), after, load_of(after.machine))
-}
-
-pub proof fn picking_keeps_promises(
-  before: State,
-  was: Load,
-  after: State,
-  load: Load,
-  name: ListName,
-  index: Slot,
-) {
-  claim if is_valid_with(before, was)
-      and validity.is_picked(before, was, after, load, name, index) {
-    keeps_tubes(before, was, after, load)
-  }
-
-  validity.pick_is_awaited(before, was, name, index)
 }

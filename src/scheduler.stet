@@ -2,8 +2,12 @@
 import server/store
 import ./lists { ListName }
 import ./machine { Finished, FinishedDelivery, FinishedTrip }
+import ./physics { recovery_seconds }
 import ./planner
-import ./promises { counts_exposure, is_safe_step, is_safe_step_with, warms_tubes }
+import ./promises {
+  is_emptied, is_fresh_from, is_just_back, is_put_away, is_safe_step, is_safe_step_with,
+  keeps_promises,
+}
 import ./racks { move_tube, Rack, RackName, Slot }
 import ./state { Position, State }
 import ./tubes { Barcode }
@@ -14,33 +18,35 @@ import ./validity {
 
 // Lets one second pass on the freezer's clock.
 pub fn tick(edit state: State) {
-  claim if is_valid(old state) { is_valid(state) and counts_exposure(old state, state) }
+  claim if is_valid(old state) { is_valid(state) and keeps_promises(old state, state) }
 
-  finished = run_machine(edit state)
-  spec delivery_load = load_after(state.machine, finished).delivery
-  if finished.trip is some(trip) { finish_trip(edit state, trip, proof_only(delivery_load)) }
-  if finished.delivery is some(delivery) { finish_delivery(edit state, delivery) }
-  if state.machine.is_robot_free() { start_next_job(edit state) }
+  pass_second(edit state)
+  spec middle = state
+  if state.machine.is_robot_free() {
+    start_next_job(edit state)
+    proof promises.starting_a_job_keeps_them(old state, middle, state)
+  }
 }
 
-fn run_machine(edit state: State) -> Finished {
-  claim if is_valid(old state) { is_valid_with(state, load_after(state.machine, result)) }
-  claim if is_valid(old state) {
-    warms_tubes(old state, state, load_after(state.machine, result))
-  }
+fn pass_second(edit state: State) {
+  claim if is_valid(old state) { is_valid(state) and keeps_promises(old state, state) }
 
-  claim state.machine.now == old state.machine.now + 1
-  claim if result.trip is not none { state.machine.trip is none }
-  claim if result.delivery is not none { state.machine.delivery is none }
-
-  spec before = state
   finished = state.machine.tick()
-  proof validity.warming_keeps_it_valid(before, state, load_after(state.machine, finished))
-  finished
+  spec ticked = state
+  proof validity.warming_keeps_it_valid(old state, ticked, load_after(state.machine, finished))
+  put_away(edit state, finished)
+  proof promises.a_second_keeps_them(old state, ticked, finished, state)
 }
 
 // Whether more time would change nothing, until another list comes.
 pub fn is_at_rest(state: State) -> Bool {
+  // **Rest.** The clock doesn't stop while a rack is recovering.
+  claim if is_valid(state) and result {
+    every name: RackName {
+      if state.vault.row(name) is some(rack) { rack.recovered_at <= state.machine.now }
+    }
+  }
+
   state.machine.now >= state.all_recovered_at
     and not state.machine.is_hatch_open()
     and state.unfinished_lists() == 0
@@ -50,6 +56,7 @@ pub fn is_at_rest(state: State) -> Bool {
 
 fn start_next_job(edit state: State) {
   proved require state.machine.is_robot_free()
+  claim if old state.machine.delivery is some(was) { identical(state.machine.delivery, some(was)) }
   claim is_safe_step(old state, state)
 
   if state.machine.delivery is none and next_ready_list(state) is some(name) {
@@ -182,13 +189,28 @@ fn refuse_pick(edit state: State, rack: Rack, slot: Slot) {
 
 // ## Finishing a job
 
+fn put_away(edit state: State, finished: Finished) {
+  proved require is_fresh_from(state.machine, finished)
+  claim is_put_away(old state, finished, state)
+
+  spec delivery = load_after(state.machine, finished).delivery
+  if finished.trip is some(trip) { finish_trip(edit state, trip, proof_only(delivery)) }
+  if finished.delivery is some(out) {
+    if out.was_collected { hand_over(edit state, out) } else { shelve_tray(edit state, out) }
+  }
+}
+
 fn finish_trip(edit state: State, trip: FinishedTrip, delivery: ProofOnly<DeliveryLoad?>) {
   claim identical(state.machine, old state.machine)
   spec load = unloading(trip.rack, trip.picks, delivery)
+  proved require trip.rack.recovered_at == state.machine.now + recovery_seconds
+  claim is_emptied(trip.rack, trip.picks) or is_just_back(state, trip.rack.name)
   claim is_safe_step_with(old state, load, state, Load { trip: none, delivery })
 
   var rack = copy trip.rack
   for done, slot in trip.picks {
+    invariant rack.name == trip.rack.name and rack.recovered_at == trip.rack.recovered_at
+    invariant every other, _ in trip.rack.tubes { trip.picks.has(other) or rack.tubes.has(other) }
     invariant is_safe_step_with(
       old state,
       load,
@@ -247,36 +269,40 @@ fn move_to_tray(
   proof promises.picking_keeps_promises(old state, was, state, load, name, tray_slot)
 }
 
-fn finish_delivery(edit state: State, delivery: FinishedDelivery) {
-  spec trip = load_of(old state.machine).trip
-  spec out = DeliveryLoad { list: delivery.list, tray: delivery.tray }
-  claim identical(state.machine, old state.machine)
-  claim is_safe_step_with(old state, Load { trip, delivery: out }, state, Load {
-    trip,
-    delivery: none,
-  })
+fn hand_over(edit state: State, delivery: FinishedDelivery) {
+  claim ends_delivery(old state, state, delivery)
 
-  if delivery.was_collected {
-    record_collected(edit state.positions, delivery.tray)
-    state.edit_list(delivery.list, list => { list.stage = :collected })
-  } else {
-    // From now on it's a rack like any other, and a new list can ask for its tubes.
-    state.all_recovered_at = delivery.tray.recovered_at
-    state.shelve(delivery.tray)
-    state.edit_list(delivery.list, list => { list.stage = :returned })
-  }
+  record_collected(edit state.positions, delivery.tray)
+  state.edit_list(delivery.list, list => { list.stage = :collected })
+  proof promises.handing_over_is_safe(old state, state, load_of(state.machine).trip, DeliveryLoad {
+    list: delivery.list,
+    tray: delivery.tray,
+  })
+}
+
+// From now on it's a rack like any other, and a new list can ask for its tubes.
+fn shelve_tray(edit state: State, delivery: FinishedDelivery) {
+  proved require delivery.tray.recovered_at == state.machine.now + recovery_seconds
+  claim ends_delivery(old state, state, delivery)
+  claim delivery.tray.tubes.is_empty() or is_just_back(state, delivery.tray.name)
+
+  state.all_recovered_at = delivery.tray.recovered_at
+  state.shelve(delivery.tray)
+  state.edit_list(delivery.list, list => { list.stage = :returned })
+}
+
+spec fn ends_delivery(before: State, after: State, delivery: FinishedDelivery) -> Bool {
+  trip = load_of(before.machine).trip
+  out = DeliveryLoad { list: delivery.list, tray: delivery.tray }
+  identical(after.machine, before.machine)
+    and is_safe_step_with(before, Load { trip, delivery: out }, after, Load {
+      trip,
+      delivery: none,
+    })
 }
 
 fn record_collected(edit positions: store.Table<Barcode, Position>, tray: Rack) {
-  claim every barcode: Barcode {
-    if any _, tube in tray.tubes { tube.barcode == barcode } {
-      any _, tube in tray.tubes {
-        tube.barcode == barcode and positions.row(barcode) == :collected(tube)
-      }
-    } else {
-      positions.row(barcode) == (old positions).row(barcode)
-    }
-  }
+  claim promises.records_collection(old positions, positions, tray)
 
   for _, tube in tray.tubes { positions.put(tube.barcode, :collected(tube)) }
 }

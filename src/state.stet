@@ -4,7 +4,7 @@ import server/store
 import ./audit
 import ./lists { ListIndexes, ListName, PickList, tray_number }
 import ./machine { Machine }
-import ./promises { counts_exposure, is_safe_step }
+import ./promises { counts_exposure, is_safe_step, rests_racks }
 import ./racks { Rack, RackName, Slot }
 import ./tubes { Barcode, Tube }
 import ./validity { is_valid }
@@ -42,6 +42,9 @@ pub State is saved_state.Stored {
       // **Exposure.** Each tube gets the warmth of where it is, for each second that passes.
       proved require if is_valid(before) { counts_exposure(before, after) }
 
+      // **Recovery.** A rack gets its full time in the vault before it goes out again.
+      proved require if is_valid(before) { rests_racks(before, after) }
+
       // **Audit.** So the checks above never refuse a change, which would stop the clock for good.
       proved require if is_valid(before) { positions_agree and tubes_are_kept }
     }
@@ -50,8 +53,13 @@ pub State is saved_state.Stored {
 
 pub fn State.is_stocked(self) -> Bool { @positions.size() > 0 }
 
+// It has never been out, and doesn't have a tray's name.
+pub spec fn is_new_rack(rack: Rack) -> Bool {
+  rack.recovered_at == 0 and tray_number(rack.name) is none
+}
+
 pub fn State.stock(edit self, racks: [Rack]) {
-  claim if (every rack in racks { tray_number(rack.name) is none }) { is_safe_step(old self, self) }
+  claim if (every rack in racks { is_new_rack(rack) }) { is_safe_step(old self, self) }
 
   for rack in racks { @add_rack(rack) }
 }
@@ -59,7 +67,7 @@ pub fn State.stock(edit self, racks: [Rack]) {
 fn State.add_rack(edit self, rack: Rack) {
   // `insert` refuses a name that's in use, but wouldn't see that of a rack that's out.
   require @machine.trip is none
-  claim if tray_number(rack.name) is none { is_safe_step(old self, self) }
+  claim if is_new_rack(rack) { is_safe_step(old self, self) }
 
   @vault.insert(rack.name, rack)
   record_new_tubes(edit @positions, rack)

@@ -1,6 +1,6 @@
 // Makes up the tubes that a new freezer holds.
-import ./lists { tray_number }
 import ./racks { Rack, Slot, slots_per_rack }
+import ./state { is_new_rack }
 import ./tubes { Barcode, Tube, Warmth }
 
 pub type RackCount = Int where 1 <= it <= 1_000
@@ -13,7 +13,7 @@ const allowances: [Warmth; 3] = [200_000, 50_000, 20_000]
 const worn_tube_margin = 600
 
 pub fn made_up_racks(count: RackCount) -> List<Rack> {
-  claim every rack in result { tray_number(rack.name) is none }
+  claim every rack in result { is_new_rack(rack) }
 
   List.filled_by(count, index => made_up_rack(index + 1))
 }

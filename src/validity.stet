@@ -3,7 +3,7 @@ part validity_lemmas
 
 import ./lists { Item, ListName, tray_number }
 import ./machine { Finished, Machine }
-import ./physics { bench_degrees, delivery_warmth, hatch_degrees }
+import ./physics { bench_degrees, delivery_warmth, hatch_degrees, recovery_seconds }
 import ./planner { has_no_repeats }
 import ./racks { is_warmed, Rack, RackName, Slot }
 import ./state { State }
@@ -59,6 +59,7 @@ pub spec fn is_valid_with(state: State, load: Load) -> Bool {
     and trays_hold_their_picks(state, load)
     and delivery_fits_its_list(state, load)
     and trip_fits_the_lists(state, load)
+    and marks_are_in_range(state)
 }
 
 pub proof fn new_state_is_valid() { claim is_valid(State {}) }
@@ -108,6 +109,21 @@ spec fn records_lead_to_tubes(state: State, load: Load) -> Bool {
       none => true
     }
   }
+}
+
+// ## Recovery
+
+// No rack recovers later than `all_recovered_at`, and a tray that's being filled has never been
+// out.
+spec fn marks_are_in_range(state: State) -> Bool {
+  state.machine.now >= 0
+    and 0 <= state.all_recovered_at <= state.machine.now + recovery_seconds
+    and every name: RackName {
+      if state.vault.row(name) is some(rack) {
+        rack.recovered_at <= state.all_recovered_at
+          and (rack.recovered_at == 0 or not is_tray_in_use(state, name))
+      }
+    }
 }
 
 // ## Lists

@@ -26,6 +26,7 @@ pub spec fn is_a_second_later(before: Load, after: Load) -> Bool {
 
 pub proof fn warming_keeps_it_valid(before: State, after: State, load: Load) {
   require identical(after, State { ..before, machine: after.machine })
+  require after.machine.now == before.machine.now + 1
   require is_a_second_later(load_of(before.machine), load)
   claim if is_valid(before) { is_valid_with(after, load) }
 }
@@ -79,6 +80,9 @@ pub spec fn is_picked(
     and after.lists_submitted == before.lists_submitted
     and after.vault.differs_only_at(before.vault, tray)
     and after.vault.row(tray)?.name == tray
+    and after.vault.row(tray)?.recovered_at == (before.vault.row(tray)?.recovered_at else 0)
+    and after.all_recovered_at == before.all_recovered_at
+    and after.machine.now == before.machine.now
     and (every other: Slot {
       trip.rack.tubes.get(other)
         == if other == slot { none } else { old_trip.rack.tubes.get(other) }
@@ -135,5 +139,6 @@ pub proof fn picking_keeps_it_valid(
     prove trays_hold_their_picks(after, load)
     prove delivery_fits_its_list(after, load)
     prove trip_fits_the_lists(after, load)
+    prove marks_are_in_range(after)
   }
 }

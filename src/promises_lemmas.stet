@@ -1,0 +1,155 @@
+// Why a tick keeps the promises.
+part of promises
+
+// ## The tick as a whole
+
+// This is what the machine has just brought back.
+pub spec fn is_fresh_from(machine: Machine, finished: Finished) -> Bool {
+  (if finished.trip is some(trip) {
+    machine.trip is none and trip.rack.recovered_at == machine.now + 120
+  })
+    and if finished.delivery is some(out) {
+      machine.delivery is none and (out.was_collected or out.tray.recovered_at == machine.now + 120)
+    }
+}
+
+pub spec fn is_put_away(before: State, finished: Finished, after: State) -> Bool {
+  identical(after.machine, before.machine)
+    and is_safe_step_with(
+      before,
+      load_after(before.machine, finished),
+      after,
+      load_of(after.machine),
+    )
+    and if is_valid_with(before, load_after(before.machine, finished)) {
+      (if finished.trip is some(trip) {
+        is_emptied(trip.rack, trip.picks) or is_just_back(after, trip.rack.name)
+      })
+        and if finished.delivery is some(out) {
+          out.was_collected or out.tray.tubes.is_empty() or is_just_back(after, out.tray.name)
+        }
+    }
+}
+
+// The machine has run for a second, and nothing else has changed.
+spec fn has_ticked(before: State, after: State, finished: Finished) -> Bool {
+  load = load_after(after.machine, finished)
+  identical(after, State { ..before, machine: after.machine })
+    and after.machine.now == before.machine.now + 1
+    and is_fresh_from(after.machine, finished)
+    and validity.is_a_second_later(load_of(before.machine), load)
+    and if before.machine.delivery is some(was) {
+      load.delivery is some(out)
+        and racks.is_warmed(was.tray, out.tray, if was.is_at_hatch() { 60 } else { 20 })
+        and match finished.delivery {
+          some(done) => was.is_called_for or not done.was_collected
+          none => after.machine.delivery?.seconds_left == was.seconds_left - 1
+        }
+    }
+}
+
+pub proof fn a_second_keeps_them(before: State, ticked: State, finished: Finished, after: State) {
+  require has_ticked(before, ticked, finished)
+  require is_put_away(ticked, finished, after)
+  claim if is_valid(before) { is_valid(after) and keeps_promises(before, after) }
+
+  if is_valid(before) {
+    load = load_after(ticked.machine, finished)
+    validity.warming_keeps_it_valid(before, ticked, load)
+    prove warms_tubes(before, ticked, load)
+    prove counts_exposure(before, after)
+    prove keeps_marks(before, after)
+    prove marks_rack_on_return(before, after)
+    prove marks_tray_on_return(before, after)
+  }
+}
+
+pub proof fn starting_a_job_keeps_them(before: State, middle: State, after: State) {
+  require middle.machine.trip is none and is_safe_step(middle, after)
+  require if middle.machine.delivery is some(was) { identical(after.machine.delivery, some(was)) }
+  claim if is_valid(middle) and keeps_promises(before, middle) { keeps_promises(before, after) }
+
+  if is_valid(middle) and keeps_promises(before, middle) {
+    prove counts_exposure(before, after)
+    prove keeps_marks(before, after)
+    prove marks_rack_on_return(before, after)
+    prove marks_tray_on_return(before, after)
+  }
+}
+
+// ## Moving tubes
+
+pub proof fn picking_keeps_promises(
+  before: State,
+  was: Load,
+  after: State,
+  load: Load,
+  name: ListName,
+  index: Slot,
+) {
+  claim if is_valid_with(before, was)
+      and validity.is_picked(before, was, after, load, name, index) {
+    keeps_tubes(before, was, after, load) and keeps_marks(before, after)
+  }
+
+  validity.pick_is_awaited(before, was, name, index)
+}
+
+// The tray's tubes are recorded as collected, and no other record changes.
+pub spec fn records_collection(
+  before: store.Table<Barcode, Position>,
+  after: store.Table<Barcode, Position>,
+  tray: Rack,
+) -> Bool {
+  every barcode: Barcode {
+    if any _, tube in tray.tubes { tube.barcode == barcode } {
+      any _, tube in tray.tubes {
+        tube.barcode == barcode and after.row(barcode) == :collected(tube)
+      }
+    } else {
+      after.row(barcode) == before.row(barcode)
+    }
+  }
+}
+
+pub proof fn handing_over_is_safe(before: State, after: State, trip: TripLoad?, out: DeliveryLoad) {
+  require identical(after, State { ..before, positions: after.positions, lists: after.lists })
+  require records_collection(before.positions, after.positions, out.tray)
+  require after.lists.differs_only_at(before.lists, out.list)
+  require before.lists.row(out.list) is some(list)
+    and after.lists.row(out.list) == PickList { ..list, stage: :collected }
+  claim is_safe_step_with(before, Load { trip, delivery: out }, after, Load {
+    trip,
+    delivery: none,
+  })
+
+  was = Load { trip, delivery: out }
+  load = Load { trip, delivery: none }
+  if is_valid_with(before, was) {
+    prove every slot, tube in out.tray.tubes { tube_in(before, was, out.tray.name, slot) == tube }
+    prove every slot, tube in out.tray.tubes {
+      before.positions.row(tube.barcode) == :in_rack(out.tray.name, slot)
+    }
+
+    prove every barcode: Barcode {
+      if before.positions.row(barcode) is some(:in_rack(name, slot)) and name == out.tray.name {
+        out.tray.tubes.get(slot) is some(tube)
+          and tube.barcode == barcode
+          and after.positions.row(barcode) == :collected(tube)
+      } else {
+        after.positions.row(barcode) == before.positions.row(barcode)
+      }
+    }
+
+    prove every name: RackName {
+      if name != out.tray.name {
+        identical(validity.rack_named(after, load, name), validity.rack_named(before, was, name))
+      } else {
+        validity.rack_named(after, load, name) is none
+      }
+    }
+
+    prove keeps_tubes(before, was, after, load)
+    prove is_valid_with(after, load)
+  }
+}
