@@ -1,13 +1,15 @@
 // The commands that write. Each one edits a draft of the State, which is discarded if the command
 // is rejected.
 import ./lists { Item, ListName, PickList }
-import ./promises { keeps_promises }
+import ./promises { keeps_promises, keeps_unfinished_lists }
 import ./protocol { Command }
 import ./rejection { Rejection }
 import ./reports
 import ./state { State }
 import ./tubes { Barcode }
-import ./validity { has_no_repeated_tube, is_reserved_by, is_valid, load_of, rack_named }
+import ./validity {
+  has_no_repeated_tube, is_reserved, is_reserved_by, is_valid, load_of, rack_named,
+}
 
 // Finished lists are forgotten to stay within this, oldest first.
 const max_lists = 10_000
@@ -29,6 +31,21 @@ pub fn run(edit state: State, command: Command) -> List<Text> {
 }
 
 fn submit(edit state: State, name: ListName, barcodes: [Barcode], list_limit: Size) {
+  // **Submitting.** The list that's saved asks for just these tubes.
+  claim if succeeds {
+    state.lists.row(name) is some(list) and list.items.map(item => item.barcode) == barcodes
+  }
+
+  // A new list of free tubes is accepted, if there's room.
+  claim if (old state).lists.row(name) is none
+      and (old state).lists.size() < list_limit
+      and (every j in 0..barcodes.size {
+        is_free(old state, barcodes[j]) and not barcodes[..j].has(barcodes[j])
+      }) {
+    succeeds
+  }
+
+  claim keeps_unfinished_lists(old state, state)
   claim if is_valid(old state) and succeeds { is_valid(state) }
 
   if state.lists.get(name) is some(list) {
@@ -77,6 +94,10 @@ fn items_for(state: State, barcodes: [Barcode]) -> List<Item> {
   }
 
   items
+}
+
+spec fn is_free(state: State, barcode: Barcode) -> Bool {
+  state.positions.row(barcode) is some(:in_rack(_, _)) and not is_reserved(state, barcode)
 }
 
 spec fn is_new_item(state: State, item: Item) -> Bool {

@@ -13,7 +13,9 @@ import ./validity {
 }
 
 pub spec fn keeps_promises(before: State, after: State) -> Bool {
-  counts_exposure(before, after) and rests_racks(before, after)
+  counts_exposure(before, after)
+    and rests_racks(before, after)
+    and keeps_unfinished_lists(before, after)
 }
 
 // The tube that this barcode's record leads to.
@@ -109,12 +111,37 @@ pub spec fn is_just_back(state: State, name: RackName) -> Bool {
   state.vault.row(name) is some(rack) and rack.recovered_at == state.machine.now + 120
 }
 
+// An unfinished list isn't forgotten, and goes on asking for the same tubes.
+pub spec fn keeps_unfinished_lists(before: State, after: State) -> Bool {
+  every name: ListName {
+    if before.lists.row(name) is some(was) and not was.stage.is_finished {
+      after.lists.row(name) is some(list) and is_same_list(was, list)
+    }
+  }
+}
+
+// Only the outcomes of tubes that were waiting may differ.
+spec fn is_same_list(was: PickList, list: PickList) -> Bool {
+  list.number == was.number and list.items.size == was.items.size and every i, item in was.items {
+    list.items[i].barcode == item.barcode
+      and (item.outcome is :waiting or list.items[i].outcome == item.outcome)
+  }
+}
+
 // ## Steps that take no time
 
 // Tubes may have been moved, but each is just as it was.
 pub spec fn keeps_tubes(before: State, was: Load, after: State, load: Load) -> Bool {
   keeps_collected(before, after) and every barcode: Barcode {
     if tube_of(before, was, barcode) is some(tube) { tube_of(after, load, barcode) == tube }
+  }
+}
+
+pub spec fn keeps_lists(before: State, after: State) -> Bool {
+  every name: ListName {
+    if before.lists.row(name) is some(was) {
+      after.lists.row(name) is some(list) and is_same_list(was, list)
+    }
   }
 }
 
@@ -125,6 +152,7 @@ pub spec fn is_safe_step_with(before: State, was: Load, after: State, load: Load
       is_valid_with(after, load)
         and keeps_tubes(before, was, after, load)
         and keeps_marks(before, after)
+        and keeps_lists(before, after)
     }
 }
 

@@ -89,7 +89,9 @@ pub proof fn picking_keeps_promises(
 ) {
   claim if is_valid_with(before, was)
       and validity.is_picked(before, was, after, load, name, index) {
-    keeps_tubes(before, was, after, load) and keeps_marks(before, after)
+    keeps_tubes(before, was, after, load)
+      and keeps_marks(before, after)
+      and keeps_lists(before, after)
   }
 
   validity.pick_is_awaited(before, was, name, index)

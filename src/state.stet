@@ -4,7 +4,7 @@ import server/store
 import ./audit
 import ./lists { ListIndexes, ListName, PickList, tray_number }
 import ./machine { Machine }
-import ./promises { counts_exposure, is_safe_step, rests_racks }
+import ./promises { counts_exposure, is_safe_step, keeps_unfinished_lists, rests_racks }
 import ./racks { Rack, RackName, Slot }
 import ./tubes { Barcode, Tube }
 import ./validity { is_valid }
@@ -44,6 +44,10 @@ pub State is saved_state.Stored {
 
       // **Recovery.** A rack gets its full time in the vault before it goes out again.
       proved require if is_valid(before) { rests_racks(before, after) }
+
+      // **Lists.** A list that was accepted is kept until it's finished, and its outcomes are
+      // final.
+      proved require if is_valid(before) { keeps_unfinished_lists(before, after) }
 
       // **Audit.** So the checks above never refuse a change, which would stop the clock for good.
       proved require if is_valid(before) { positions_agree and tubes_are_kept }

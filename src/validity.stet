@@ -64,6 +64,34 @@ pub spec fn is_valid_with(state: State, load: Load) -> Bool {
 
 pub proof fn new_state_is_valid() { claim is_valid(State {}) }
 
+// ## What follows from it
+
+// **Positions.** A tube that's in a slot is in no other, in the vault or out of it, and hasn't been
+// collected. Each tube that's on record is in some slot, or else has been collected.
+pub proof fn every_tube_is_in_one_position(state: State, barcode: Barcode) {
+  require is_valid(state)
+  claim every name: RackName {
+    every slot: Slot {
+      (tube_in(state, load_of(state.machine), name, slot)?.barcode == barcode)
+        == (state.positions.row(barcode) == :in_rack(name, slot))
+    }
+  }
+}
+
+// **Trays.** The tray that's sent to the hatch for a list holds each tube that was picked for it,
+// in the list's order, and nothing else. None of its tubes is still waiting.
+pub proof fn my_tray_holds_my_tubes(state: State, slot: Slot) {
+  require is_valid(state)
+  claim if state.machine.delivery is some(out) {
+    state.lists.row(out.list) is some(list) and match out.tray.tubes.get(slot) {
+      some(tube) => list.items.get(slot) is some(item)
+        and item.barcode == tube.barcode
+        and item.outcome is :picked
+      none => list.items.get(slot)?.outcome is none | some(:refused(_))
+    }
+  }
+}
+
 // ## Positions
 
 pub spec fn rack_named(state: State, load: Load, name: RackName) -> Rack? {
