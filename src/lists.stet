@@ -1,5 +1,6 @@
 // A caller's pick list, and how far it has got.
 import server/store
+import ./bugs { bug }
 import ./racks { RackName, Slot, slots_per_rack }
 import ./tubes { Barcode }
 
@@ -55,7 +56,7 @@ spec fn has_unrefused(items: [Item], barcode: Barcode) -> Bool {
 pub fn PickList.index_of(self, barcode: Barcode) -> Slot {
   claim result < @items.size and @items[result].barcode == barcode
 
-  @items.find_where(item => item.barcode == barcode) else panic("the tube is on the list")
+  @items.find_where(item => item.barcode == barcode) else bug("the tube is on the list")
 }
 
 // Records what became of a tube, and ends the gathering if it was the last.
@@ -63,7 +64,8 @@ pub fn PickList.settle(edit self, barcode: Barcode, outcome: Outcome) {
   claim @number == old @number and @items.size == old @items.size
   claim every i in 0..@items.size {
     was = (old @items)[i]
-    @items[i] == if i == old @index_of(barcode) { Item { ..was, outcome } } else { was }
+    is_settled = (old @items).find_where(item => item.barcode == barcode) == i
+    @items[i] == if is_settled { Item { ..was, outcome } } else { was }
   }
 
   claim @stage

@@ -27,7 +27,7 @@ pub fn choose_picks(rack: Rack, wanted: [Slot]) -> List<Slot> {
   // **Planning.** A trip only picks what's wanted, and harms no tube. There's always a trip if any
   // of the wanted tubes could be fetched by itself.
   claim every slot in result { wanted.has(slot) }
-  claim has_no_repeats(result)
+  claim if has_no_repeats(wanted) { has_no_repeats(result) }
   claim result.is_empty() or is_harmless(rack, result)
   claim if result.is_empty() {
     every slot in wanted { not is_harmless(rack, [slot]) }
@@ -35,7 +35,6 @@ pub fn choose_picks(rack: Rack, wanted: [Slot]) -> List<Slot> {
 
   var picks = List<Slot>()
   for slot in wanted {
-    if picks.has(slot) { continue }
     picks.push(slot)
     if obstacle(rack, picks) is not none { _ = picks.pop() }
   }

@@ -33,4 +33,3 @@ test "a later pick is left out if it would cost an earlier one its delivery" {
 }
 
 expect choose_picks(rack_with([9_000]), []) == []
-expect choose_picks(rack_with([9_000, 9_000]), [1, 0, 1]) == [1, 0]

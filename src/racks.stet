@@ -1,5 +1,6 @@
 // A rack of tubes, in eight rows of twelve slots. A tray is a rack that starts empty.
 import server/store
+import ./bugs { bug }
 import ./tubes { Barcode, Tube, Warmth }
 
 const row_letters = "ABCDEFGH"
@@ -52,7 +53,7 @@ pub spec fn is_warmed(before: Rack, after: Rack, warmth: Int) -> Bool {
 pub fn Rack.recovering_until(take self, recovered_at: Int) -> Rack { Rack { ..self, recovered_at } }
 
 pub fn Rack.barcode_at(self, slot: Slot) -> Barcode {
-  @tubes.get(slot)?.barcode else panic("the slot holds a tube")
+  @tubes.get(slot)?.barcode else bug("the slot holds a tube")
 }
 
 pub fn move_tube(edit from: Rack, from_slot: Slot, edit to: Rack, to_slot: Slot) {
@@ -68,5 +69,5 @@ pub fn move_tube(edit from: Rack, from_slot: Slot, edit to: Rack, to_slot: Slot)
       == if slot == to_slot { (old from).tubes.get(from_slot) } else { (old to).tubes.get(slot) }
   }
 
-  to.tubes[to_slot] = from.tubes.swap_remove(from_slot) else panic("the slot holds a tube")
+  to.tubes[to_slot] = from.tubes.swap_remove(from_slot) else bug("the slot holds a tube")
 }

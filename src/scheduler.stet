@@ -1,8 +1,9 @@
 // Runs the freezer: it gives the robot its next job, and puts away what the robot brings back.
 import server/store
+import ./bugs { bug }
 import ./lists { ListName }
-import ./machine { Finished, FinishedDelivery, FinishedTrip }
-import ./physics { recovery_seconds }
+import ./machine { Finished, FinishedDelivery, FinishedTrip, Machine }
+import ./physics { delivery_warmth, recovery_seconds }
 import ./planner
 import ./promises {
   is_emptied, is_fresh_from, is_just_back, is_put_away, is_safe_step, is_safe_step_with,
@@ -19,6 +20,17 @@ import ./validity {
 // Lets one second pass on the freezer's clock.
 pub fn tick(edit state: State) {
   claim if is_valid(old state) { is_valid(state) and keeps_promises(old state, state) }
+
+  // **No stalls.** A tick that panicked would do so on every try. From a valid State, it finds all
+  // that it looks for, each pick's slot on the tray is empty, and a tray can afford its delivery.
+  claim before bug(_) { not is_valid(old state) }
+  claim before move_tube(from, from_slot, to, to_slot) {
+    if is_valid(old state) { from.tubes.has(from_slot) and not to.tubes.has(to_slot) }
+  }
+
+  claim before Machine.start_delivery(_, _, tray) {
+    if is_valid(old state) { tray.can_take(delivery_warmth) }
+  }
 
   pass_second(edit state)
   spec middle = state
@@ -85,8 +97,10 @@ fn start_delivery(edit state: State, name: ListName) {
   proved require state.machine.is_robot_free() and state.machine.delivery is none
   proved require state.lists.row(name)?.stage == :ready
   claim is_safe_step(old state, state)
+  claim before bug(_) { not is_valid(old state) }
 
-  tray = state.vault.get(state.list(name).tray()) else panic("a ready list's tray is in the vault")
+  proof validity.ready_tray_is_shelved(state, name)
+  tray = state.vault.get(state.list(name).tray()) else bug("a ready list's tray is in the vault")
   state.vault.remove(tray.name)
   state.machine.start_delivery(name, tray)
   state.edit_list(name, list => { list.stage = :delivering })
@@ -95,6 +109,7 @@ fn start_delivery(edit state: State, name: ListName) {
 fn start_next_trip(edit state: State) {
   proved require state.machine.is_robot_free()
   claim is_safe_step(old state, state)
+  claim before bug(_) { not is_valid(old state) }
 
   rack = next_rack(state) else return
   wanted = wanted_slots(state, rack.name)
@@ -137,7 +152,7 @@ fn next_rack(state: State) -> Rack? {
   for row in state.lists.all_by(it => it.gathering) {
     for item in row.value().items {
       if item.outcome is not :waiting { continue }
-      rack = state.vault.get(item.rack) else panic("a waiting tube's rack is in the vault")
+      rack = state.vault.get(item.rack) else bug("a waiting tube's rack is in the vault")
       if rack.recovered_at <= state.machine.now { return rack }
     }
   }
@@ -148,11 +163,12 @@ fn next_rack(state: State) -> Rack? {
 // Returns what all the lists want from a rack, oldest list first, so that they can share one trip.
 fn wanted_slots(state: State, name: RackName) -> List<Slot> {
   claim every slot in result { is_wanted(state, name, slot) }
+  claim planner.has_no_repeats(result)
 
   var slots = List<Slot>()
   for row in state.lists.all_by(it => it.waiting_for).under(name) {
     for item in row.value().items {
-      if item.outcome is :waiting and item.rack == name { slots.push(item.slot) }
+      if item.outcome is :waiting and item.rack == name { slots.push_unique(item.slot) }
     }
   }
 
@@ -161,10 +177,19 @@ fn wanted_slots(state: State, name: RackName) -> List<Slot> {
 
 // A refusal is final, because exposure never goes down.
 fn refuse_picks(edit state: State, rack: Rack, slots: [Slot]) {
-  proved require if is_valid(state) and not slots.is_empty() { can_be_pulled(state, rack) }
+  proved require planner.has_no_repeats(slots)
+  proved require every slot in slots { not is_valid(state) or can_be_refused(state, rack, slot) }
   claim is_safe_step(old state, state)
+  claim before bug(_) { not is_valid(old state) }
 
-  for slot in slots { refuse_pick(edit state, rack, slot) }
+  for done, slot in slots {
+    invariant is_safe_step(old state, state)
+    invariant if is_valid(old state) {
+      every i in done..slots.size { can_be_refused(state, rack, slots[i]) }
+    }
+
+    refuse_pick(edit state, rack, slot)
+  }
 }
 
 // The rack is in the vault, and isn't a tray that's in use.
@@ -175,14 +200,26 @@ spec fn can_be_pulled(state: State, rack: Rack) -> Bool {
     and not is_tray_in_use(state, rack.name)
 }
 
+spec fn can_be_refused(state: State, rack: Rack, slot: Slot) -> Bool {
+  can_be_pulled(state, rack)
+    and can_be_picked(state, rack.name, slot)
+    and not planner.is_harmless(rack, [slot])
+}
+
 fn refuse_pick(edit state: State, rack: Rack, slot: Slot) {
   claim if can_be_pulled(old state, rack) {
     can_be_pulled(state, rack) and is_safe_step(old state, state)
   }
 
   claim identical(state.machine, old state.machine)
+  claim before bug(_) { not can_be_refused(old state, rack, slot) }
+  claim every other: Slot {
+    if can_be_pulled(old state, rack) and other != slot and can_be_refused(old state, rack, other) {
+      can_be_refused(state, rack, other)
+    }
+  }
 
-  protects = planner.obstacle(rack, [slot]) else panic("a harmless pick gets a trip")
+  protects = planner.obstacle(rack, [slot]) else bug("a harmless pick gets a trip")
   barcode = rack.barcode_at(slot)
   state.edit_list(state.list_reserving(barcode), list => list.settle(barcode, :refused(protects)))
 }
@@ -245,6 +282,9 @@ fn move_to_tray(
     state,
     unloading(rack, picks[1..], delivery),
   )
+  claim before bug(_) {
+    not is_valid_with(old state, unloading(old rack, picks, delivery))
+  }
 
   spec was = unloading(rack, picks, delivery)
   barcode = rack.barcode_at(slot)

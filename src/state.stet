@@ -2,6 +2,7 @@
 import server/saved_state
 import server/store
 import ./audit
+import ./bugs { bug }
 import ./lists { ListIndexes, ListName, PickList, tray_number }
 import ./machine { Machine }
 import ./promises { counts_exposure, is_safe_step, keeps_unfinished_lists, rests_racks }
@@ -118,16 +119,17 @@ pub fn State.unfinished_lists(self) -> Int {
 }
 
 pub fn State.list(self, name: ListName) -> PickList {
-  @lists.get(name) else panic("an unfinished list is never forgotten")
+  @lists.get(name) else bug("an unfinished list is never forgotten")
 }
 
 pub fn State.edit_list(edit self, name: ListName, make_edit: fn(edit PickList)) {
-  if not @lists.update(name, make_edit) { panic("an unfinished list is never forgotten") }
+  if not @lists.update(name, make_edit) { bug("an unfinished list is never forgotten") }
 }
 
 pub fn State.list_reserving(self, barcode: Barcode) -> ListName {
   claim @lists.row(result) is some(list) and list.reserves(barcode)
+  claim before bug(_) { not validity.is_reserved(self, barcode) }
 
-  (name, _) = @lists.find(it => it.reserved, barcode) else panic("a wanted tube is reserved")
+  (name, _) = @lists.find(it => it.reserved, barcode) else bug("a wanted tube is reserved")
   name
 }

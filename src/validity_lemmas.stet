@@ -5,6 +5,12 @@ pub proof fn wanted_tube_is_there(state: State, rack: RackName, slot: Slot) {
   claim if is_valid(state) and is_wanted(state, rack, slot) { can_be_picked(state, rack, slot) }
 }
 
+pub proof fn ready_tray_is_shelved(state: State, name: ListName) {
+  claim if is_valid(state) and state.lists.row(name) is some(list) and list.stage is :ready {
+    state.vault.row(list.tray()) is some(tray) and tray.can_take(delivery_warmth)
+  }
+}
+
 // The same racks are out, for the same reasons, and one second has warmed them.
 pub spec fn is_a_second_later(before: Load, after: Load) -> Bool {
   trips_match = match (before.trip, after.trip) {
