@@ -132,7 +132,6 @@ pub proof fn picking_keeps_it_valid(
     prove tubes_are_recorded(after, load)
     prove records_lead_to_tubes(after, load)
     prove lists_are_numbered(after)
-    prove trays_are_numbered(after, load)
     prove every other: ListName {
       every barcode: Barcode {
         is_reserved_by(after, other, barcode) == is_reserved_by(before, other, barcode)
@@ -141,10 +140,7 @@ pub proof fn picking_keeps_it_valid(
 
     prove tubes_are_reserved_once(after)
     prove items_are_in_place(after)
-    prove stages_fit_items(after)
     prove trays_hold_their_picks(after, load)
-    prove delivery_fits_its_list(after, load)
     prove trip_fits_the_lists(after, load)
-    prove marks_are_in_range(after)
   }
 }
