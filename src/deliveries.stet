@@ -1,6 +1,7 @@
 // A tray's time out of the vault, if nobody collects it: out through the vault door, a wait at the
 // hatch, and back in.
 import server/store
+import ./bugs { bug }
 import ./lists { ListName }
 import ./physics { bench_degrees, delivery_warmth, door_seconds, hatch_degrees, hatch_wait_seconds }
 import ./racks { is_warmed, Rack }
@@ -24,9 +25,7 @@ fn warmth_ahead(seconds_left: Size) -> Int {
 }
 
 pub fn Delivery.new(list: ListName, take tray: Rack) -> Delivery {
-  // The planner left room for this when it chose each tube.
-  require tray.can_take(delivery_warmth)
-
+  if not tray.can_take(delivery_warmth) { bug("the planner left room for the delivery") }
   Delivery { list, tray, seconds_left: delivery_seconds }
 }
 

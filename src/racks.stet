@@ -57,9 +57,8 @@ pub fn Rack.barcode_at(self, slot: Slot) -> Barcode {
 }
 
 pub fn move_tube(edit from: Rack, from_slot: Slot, edit to: Rack, to_slot: Slot) {
-  require from.tubes.has(from_slot) and not to.tubes.has(to_slot)
-
-  // **Moves.** The tube leaves one slot and enters the other unchanged, and no other tube moves.
+  // **Moves.** The tube leaves one slot and enters an empty one unchanged, and no other tube moves.
+  claim (old from).tubes.has(from_slot) and not (old to).tubes.has(to_slot)
   claim every slot: Slot {
     from.tubes.get(slot) == if slot == from_slot { none } else { (old from).tubes.get(slot) }
   }
@@ -69,5 +68,6 @@ pub fn move_tube(edit from: Rack, from_slot: Slot, edit to: Rack, to_slot: Slot)
       == if slot == to_slot { (old from).tubes.get(from_slot) } else { (old to).tubes.get(slot) }
   }
 
+  if to.tubes.has(to_slot) { bug("the slot that the tube goes to is empty") }
   to.tubes[to_slot] = from.tubes.swap_remove(from_slot) else bug("the slot holds a tube")
 }

@@ -21,13 +21,12 @@ import ./validity {
 pub fn tick(edit state: State) {
   claim if is_valid(old state) { is_valid(state) and keeps_promises(old state, state) }
 
-  // **No stalls.** A tick that panicked would do so on every try. From a valid State, it finds all
-  // that it looks for, each pick's slot on the tray is empty, and a tray can afford its delivery.
+  // **No stalls.** A tick that stopped at a bug would do so on every try. From a valid State, none
+  // does. This leaves out the compiler's guards, as on the clock's overflow, and the store's
+  // panics.
   claim before bug(_) { not is_valid(old state) }
-  claim before move_tube(from, from_slot, to, to_slot) {
-    if is_valid(old state) { from.tubes.has(from_slot) and not to.tubes.has(to_slot) }
-  }
 
+  // **Deliveries.** A tray only leaves if its tubes can afford the longest wait at the hatch.
   claim before Machine.start_delivery(_, _, tray) {
     if is_valid(old state) { tray.can_take(delivery_warmth) }
   }
@@ -237,10 +236,11 @@ fn put_away(edit state: State, finished: Finished) {
   }
 }
 
+// `delivery` is the tray that's out, which may have just left the machine too.
 fn finish_trip(edit state: State, trip: FinishedTrip, delivery: ProofOnly<DeliveryLoad?>) {
-  claim identical(state.machine, old state.machine)
   spec load = unloading(trip.rack, trip.picks, delivery)
   proved require trip.rack.recovered_at == state.machine.now + recovery_seconds
+  claim identical(state.machine, old state.machine)
   claim is_emptied(trip.rack, trip.picks) or is_just_back(state, trip.rack.name)
   claim is_safe_step_with(old state, load, state, Load { trip: none, delivery })
 
@@ -267,6 +267,7 @@ spec fn unloading(rack: Rack, picks: [Slot], delivery: DeliveryLoad?) -> Load {
 }
 
 // A list's tray stays in the vault while it's being filled, and has the tubes in the list's order.
+// `picks` is what's left to pick, starting with this slot.
 fn move_to_tray(
   edit state: State,
   edit rack: Rack,
