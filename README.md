@@ -78,22 +78,35 @@ A list goes through `gathering`, `ready`, `delivering` and `at_hatch`. Then it's
 
 ## How sure it is
 **Proved:**
-- No tube is ever over its allowance. A rack is only pulled if every tube in it can afford the whole trip.
+- No tube is ever over its allowance. A rack is only pulled if every tube in it can afford the whole trip, and a tray only leaves the vault if its tubes can afford the longest wait at the hatch.
+- Every tube is in exactly one position, no two share one, and none is lost.
 - The vault door and the outer hatch are never open together.
-- Each second that a rack or a tray is out adds exactly that second's warmth to every tube in it.
-- A rack or a tray that comes back is marked as recovering for 120 seconds, and no trip starts before a rack's mark has passed. That the mark is kept while it's shelved is only tested.
-- Given the picks that are wanted from a rack, the planner finds a trip if any of them could be fetched safely by itself, and picks nothing else. Finding what's wanted is only tested.
-- A tray is only handed over once it has been called for, and from then on it never starts back to the vault.
+- Each second that a tube is out adds exactly that second's warmth to it, and nothing else changes its exposure or its allowance.
+- A rack or a tray that comes back stays in the vault for 120 seconds, unless it has been emptied. The freezer doesn't count as idle while one is recovering.
+- A list is saved with just the tubes that were asked for, and its tray goes to the hatch with those that were picked and no others. No tube is reserved by two lists.
+- A list isn't forgotten before it has finished, and until then a tube's outcome is final once it's picked or refused. A list only stops gathering when none of its tubes is waiting.
+- A new list of free tubes is accepted if there's room for it. How much room there is, is only tested.
+- Of the trays that are ready, the one that's chosen for the hatch is the oldest list's.
+- The planner finds a trip if any of the picks that it's given could be fetched safely by itself, and picks nothing else. That it's given all that are wanted is only tested.
+- The machine only hands over a tray that has been called for, and from then on that tray never starts back to the vault. That it's then handed over, and that only its tubes are recorded as collected, is only tested.
+- None of the freezer's own checks can fail in a tick, which would stop its clock for good.
 
-**Checked at run time:**
-- After every change, each tube is in exactly one position, no tube is lost, and no exposure has gone down. Otherwise the change isn't saved.
-- No tube is reserved by two unfinished lists.
-- A tray only leaves the vault if its tubes can afford the longest wait at the hatch.
+**Where the proofs stop:**
+- They start from a new freezer, and show that each change keeps it valid (src/validity.stet). Nothing checks all of that for data that's read from disk.
+- They take the store's word that it saves, finds and reads back rows as it says.
+- The proof that a tick can't fail leaves out the store's own panics, and the compiler's guards, such as the one on the clock's overflow.
+- They're about the saved state, and not about how a request is read or a reply is written. None says that the robot gets round to a list.
 
-**Only tested:** the protocol and what it reports, the order of the robot's work, that every list ends, that each tube goes on the right tray, and that confirmed requests survive a crash, a power failure or a bad disk. src/inspector.tests checks the rules every second against generated callers, and test/largest.py runs the built server at full size.
+**Also checked at run time,** in case the data isn't valid: a change isn't saved unless the tubes that it touches are each in one position, with no exposure lost, and no tube is reserved twice. A tray that can't afford its delivery doesn't leave.
+
+**Only tested:** the protocol, its limits and what it reports, the order of trips and picks, that every list ends, that the clock runs while there's work to do, and that confirmed requests survive a crash, a power failure or a bad disk.
+- src/inspector.tests checks the rules every second against generated callers.
+- src/model.tests compares the robot's work, second by second, with a plain model.
+- test/largest.py runs the built server at full size, and test/crowded.py with too many connections.
 
 ## The code
 - **tubes**, **racks**, **deliveries** and **machine** are the physical freezer, with its numbers in **physics** and its made-up tubes in **stock**.
 - **planner** decides what a trip can afford, **scheduler** gives the robot its jobs, and **pacer** runs the clock.
 - **state** and **lists** are what's saved, and **audit** checks each change to it.
+- **validity** and **promises** are what's proved of each State and each change, and never run. **bugs** stops a change whose assumptions are false.
 - **talk**, **protocol**, **commands**, **reports** and **rejection** serve callers.
