@@ -1,9 +1,11 @@
 // These tests run the real main on a simulated network, disk and clock.
+import sim
 import tasks
 import server/scenarios {
   checkpoint, power_loss, send_sigterm, set_disk_fault, start, wait, write_bytes,
 }
 import ./helpers { field }
+import ./pacer { Speed }
 
 with scenarios
 
@@ -28,6 +30,10 @@ fn collect(connection: Str, list: Str) {
 
 fn exposure(connection: Str, barcode: Str) -> Int {
   field(send(connection, "TUBE {barcode}"), "exposure").to_int() else panic("it's a number")
+}
+
+fn whole_rack() -> Text {
+  List.filled_by(96, i => "TB0001{(i + 1).zero_pad(2)}").join(" ")
 }
 
 test "a new freezer is stocked with full racks" {
@@ -220,8 +226,7 @@ test "whatever fails, a confirmed COLLECT hands the tray over" {
 
 test "a freezer that has been emptied isn't stocked again" {
   scenarios.run(main, settings: ["--port", "8090", "--racks", "1", "--speed", "10"], () => {
-    whole_rack = List.filled_by(96, i => "TB0001{(i + 1).zero_pad(2)}").join(" ")
-    expect send("before", "PICK a {whole_rack}").starts_with("OK 97\n")
+    expect send("before", "PICK a {whole_rack()}").starts_with("OK 97\n")
     collect("before", "a")
 
     send_sigterm()
@@ -239,5 +244,35 @@ test "in an idle freezer, the last rack or tray to come back still finishes reco
     expect field(send("ann", "RACK {rack}"), "recovering") != "0"
     wait(2m)
     expect field(send("ann", "RACK {rack}"), "recovering") == "0"
+  })
+}
+
+// ## The clock
+
+// Runs the scenario as a trip for a whole rack begins, which lasts 202 of the freezer's seconds.
+fn on_long_trip(speed: Speed, scenario: fn()) {
+  sim.set_max_delay(0ms)  // These tests say for themselves how slow the disk is.
+  scenarios.run(main, settings: ["--port", "8090", "--racks", "1", "--speed", "{speed}"], () => {
+    expect send("ann", "PICK a {whole_rack()}").starts_with("OK ")
+    wait(1s / speed)
+    scenario()
+  })
+}
+
+// Reads the freezer's clock from a tube on that trip, which warms by 20 a second.
+fn seconds_out() -> Int { exposure("ann", "TB000101") / 20 }
+
+// Returns how far the freezer's clock moves in this much real time.
+fn seconds_passed_in(time: Duration) -> Int {
+  began = checkpoint().at
+  before = seconds_out()
+  wait(time - Duration.from_ms(checkpoint().at - began))
+  seconds_out() - before
+}
+
+test "the time that it takes to save a second doesn't slow the clock" {
+  on_long_trip(100, () => {
+    set_disk_fault(:slow(4ms))
+    expect 99 <= seconds_passed_in(1s) <= 101
   })
 }
