@@ -276,3 +276,44 @@ test "the time that it takes to save a second doesn't slow the clock" {
     expect 99 <= seconds_passed_in(1s) <= 101
   })
 }
+
+// A simulated save takes 2 ms besides its sync, so that disk can't keep up with the top speeds.
+type SimulatedSpeed = Speed where it <= 250
+
+// The store now and then makes several syncs in a row, and those have to fit in one second too.
+type PercentOfSecond = Int where 0 <= it <= 10
+
+test "the clock runs at the speed that's asked for, if the disk keeps up" (
+  speed: SimulatedSpeed,
+  sync_time: PercentOfSecond,
+) {
+  set_time_limit(120s)
+  on_long_trip(speed, () => {
+    set_disk_fault(:slow(1s / speed * sync_time / 100))
+    expect 99 <= seconds_passed_in(100s / speed) <= 101
+  })
+}
+
+test "the clock doesn't rush to make up for a time when it couldn't save" {
+  fault: scenarios.DiskFault = each(:full, :error, :slow(5s))
+  on_long_trip(10, () => {
+    before = seconds_out()
+    set_disk_fault(fault)
+    wait(5s)
+    set_disk_fault(:ok)
+    wait(3s)
+
+    // It has had these 3 seconds, and the fraction of one that it took to read `before`.
+    expect seconds_out() - before <= 33
+    expect 29 <= seconds_passed_in(3s) <= 31
+  })
+}
+
+test "the clock doesn't rush to make up for a time when it was idle" {
+  scenarios.run(main, settings: ["--port", "8090", "--racks", "1"], () => {
+    wait(1m)
+    expect send("ann", "PICK a TB000101").starts_with("OK ")
+    wait(3s)
+    expect 2 <= seconds_out() <= 3
+  })
+}
