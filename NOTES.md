@@ -17,7 +17,7 @@
 7. A list that was accepted isn't lost, and each of its tubes ends up picked or refused with a reason.
 
 ## Other rules
-- The freezer's clock stands still while the server is down or can't save. Nothing warms, recovers or times out meanwhile.
+- The freezer's clock stands still while the server is down or can't save. Nothing warms, recovers or times out meanwhile, and afterward it makes up at most 10 ms of real time.
 - `--racks` is ignored once a freezer has been stocked, even if it has since been emptied.
 - A PICK that's rejected for one tube is rejected whole. Allowances are only judged later, when the rack's turn comes.
 - When the hatch is free, the oldest ready tray goes first. Otherwise the robot fetches the first recovered rack of the oldest list that has one, and picks from it for every list.

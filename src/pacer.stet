@@ -8,10 +8,18 @@ import ./state { database }
 // The freezer's seconds in each real one, if the disk keeps up.
 pub type Speed = Int where 1 <= it <= 1_000
 
+// A second that starts late doesn't put off the ones after it, unless it's later than this. So the
+// clock keeps its speed, but doesn't rush to make up for a hold-up while callers wait at the hatch.
+const max_lag = 10ms
+
 // Runs until it's canceled.
 pub fn run(speed: Speed) {
-  var is_stalled = false
-  while tasks.sleep(1s / speed) is :woke {
+  var due = Clock.monotonic(), is_stalled = false
+  loop {
+    now = Clock.monotonic()
+    due = max(due + 1s / speed, now - max_lag)
+    if tasks.sleep(max(due - now, 0s)) is not :woke { return }
+
     if scheduler.is_at_rest(database.state()) { continue }
     database.change(rules.no_caller(), (state, _) => scheduler.tick(edit state)) catch e {
       if tasks.is_canceled() { return }
