@@ -88,7 +88,7 @@ A list goes through `gathering`, `ready`, `delivering` and `at_hatch`. Then it's
 - A new list of free tubes is accepted if there's room for it. How much room there is, is only tested.
 - Of the trays that are ready, the one that's chosen for the hatch is the oldest list's.
 - The planner finds a trip if any of the picks that it's given could be fetched safely by itself, and picks nothing else. That it's given all that are wanted is only tested.
-- The machine only hands over a tray that has been called for, and from then on that tray never starts back to the vault. That it's then handed over, and that only its tubes are recorded as collected, is only tested.
+- A COLLECT for a tray that's at the hatch is accepted, and that tray then never starts back to the vault. It only leaves through the open hatch, and its list and its tubes are then recorded as collected. No other tube ever is.
 - None of the freezer's own checks can fail in a tick, which would stop its clock for good.
 
 **Where the proofs stop:**

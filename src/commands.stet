@@ -1,7 +1,7 @@
 // The commands that write. Each one edits a draft of the State, which is discarded if the command
 // is rejected.
 import ./lists { Item, ListName, PickList }
-import ./promises { keeps_promises, keeps_unfinished_lists }
+import ./promises { is_awaited, keeps_promises, keeps_unfinished_lists }
 import ./protocol { Command }
 import ./rejection { Rejection }
 import ./reports
@@ -131,9 +131,19 @@ fn forget_oldest_finished(edit state: State) {
 }
 
 fn collect(edit state: State, name: ListName) {
+  // **Calling.** A caller whose tray is at the hatch is heard, and one who's told so is awaited.
+  claim if is_valid(old state) and is_at_hatch(old state, name) { succeeds }
+  claim if succeeds {
+    is_awaited(state, name) or state.lists.row(name)?.stage == :collected
+  }
+
   claim if is_valid(old state) { is_valid(state) }
 
   list = state.lists.get(name) else fail Rejection.missing(name)
   if list.stage is :collected { return }  // This may be a retry.
   if not state.machine.call_for(name) { fail Rejection.away(name) }
+}
+
+spec fn is_at_hatch(state: State, name: ListName) -> Bool {
+  state.machine.delivery is some(out) and out.list == name and out.is_at_hatch()
 }

@@ -16,6 +16,7 @@ pub spec fn keeps_promises(before: State, after: State) -> Bool {
   counts_exposure(before, after)
     and rests_racks(before, after)
     and keeps_unfinished_lists(before, after)
+    and hands_over_when_called(before, after)
 }
 
 // The tube that this barcode's record leads to.
@@ -126,6 +127,39 @@ spec fn is_same_list(was: PickList, list: PickList) -> Bool {
     list.items[i].barcode == item.barcode
       and (item.outcome is :waiting or list.items[i].outcome == item.outcome)
   }
+}
+
+// A tray that has been called for stays at the hatch until it's handed over. Then the hatch is
+// open, and its list and all of its tubes are recorded as collected. No other tube ever is.
+pub spec fn hands_over_when_called(before: State, after: State) -> Bool {
+  if before.machine.delivery is some(was)
+      and was.is_called_for
+      and not is_awaited(after, was.list) {
+    after.machine.is_hatch_open() and collects(before, after, was.list, was.tray)
+  } else {
+    collects_nothing(before, after)
+  }
+}
+
+pub spec fn is_awaited(state: State, list: ListName) -> Bool {
+  state.machine.delivery is some(out) and out.list == list and out.is_called_for
+}
+
+pub spec fn collects(before: State, after: State, list: ListName, tray: Rack) -> Bool {
+  after.lists.row(list)?.stage == :collected and every barcode: Barcode {
+    is_collected(after, barcode)
+      == (is_collected(before, barcode) or any _, tube in tray.tubes { tube.barcode == barcode })
+  }
+}
+
+pub spec fn collects_nothing(before: State, after: State) -> Bool {
+  every barcode: Barcode {
+    is_collected(after, barcode) == is_collected(before, barcode)
+  }
+}
+
+spec fn is_collected(state: State, barcode: Barcode) -> Bool {
+  state.positions.row(barcode) is some(:collected(_))
 }
 
 // ## Steps that take no time

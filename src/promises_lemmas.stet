@@ -29,6 +29,13 @@ pub spec fn is_put_away(before: State, finished: Finished, after: State) -> Bool
           out.was_collected or out.tray.tubes.is_empty() or is_just_back(after, out.tray.name)
         }
     }
+    and if is_valid_with(before, load_after(before.machine, finished)) {
+      if finished.delivery is some(out) and out.was_collected {
+        collects(before, after, out.list, out.tray)
+      } else {
+        collects_nothing(before, after)
+      }
+    }
 }
 
 // The machine has run for a second, and nothing else has changed.
@@ -42,8 +49,10 @@ spec fn has_ticked(before: State, after: State, finished: Finished) -> Bool {
       load.delivery is some(out)
         and racks.is_warmed(was.tray, out.tray, if was.is_at_hatch() { 60 } else { 20 })
         and match finished.delivery {
-          some(done) => was.is_called_for or not done.was_collected
+          some(done) => done.was_collected == was.is_called_for
+            and (after.machine.is_hatch_open() or not done.was_collected)
           none => after.machine.delivery?.seconds_left == was.seconds_left - 1
+            and after.machine.delivery?.is_called_for == was.is_called_for
         }
     }
 }
@@ -61,11 +70,13 @@ pub proof fn a_second_keeps_them(before: State, ticked: State, finished: Finishe
     prove keeps_marks(before, after)
     prove marks_rack_on_return(before, after)
     prove marks_tray_on_return(before, after)
+    prove hands_over_when_called(before, after)
   }
 }
 
 pub proof fn starting_a_job_keeps_them(before: State, middle: State, after: State) {
-  require middle.machine.trip is none and is_safe_step(middle, after)
+  require middle.machine.is_robot_free() and is_safe_step(middle, after)
+  require collects_nothing(middle, after)
   require if middle.machine.delivery is some(was) { identical(after.machine.delivery, some(was)) }
   claim if is_valid(middle) and keeps_promises(before, middle) { keeps_promises(before, after) }
 
@@ -73,6 +84,7 @@ pub proof fn starting_a_job_keeps_them(before: State, middle: State, after: Stat
     prove counts_exposure(before, after)
     prove keeps_marks(before, after)
     prove marks_tray_on_return(before, after)
+    prove hands_over_when_called(before, after)
   }
 }
 

@@ -6,8 +6,8 @@ import ./machine { Finished, FinishedDelivery, FinishedTrip, Machine }
 import ./physics { delivery_warmth, recovery_seconds }
 import ./planner
 import ./promises {
-  is_emptied, is_fresh_from, is_just_back, is_put_away, is_safe_step, is_safe_step_with,
-  keeps_promises,
+  collects, collects_nothing, is_emptied, is_fresh_from, is_just_back, is_put_away, is_safe_step,
+  is_safe_step_with, keeps_promises,
 }
 import ./racks { move_tube, Rack, RackName, Slot }
 import ./state { Position, State }
@@ -243,11 +243,13 @@ fn finish_trip(edit state: State, trip: FinishedTrip, delivery: ProofOnly<Delive
   claim identical(state.machine, old state.machine)
   claim is_emptied(trip.rack, trip.picks) or is_just_back(state, trip.rack.name)
   claim is_safe_step_with(old state, load, state, Load { trip: none, delivery })
+  claim if is_valid_with(old state, load) { collects_nothing(old state, state) }
 
   var rack = copy trip.rack
   for done, slot in trip.picks {
     invariant rack.name == trip.rack.name and rack.recovered_at == trip.rack.recovered_at
     invariant every other, _ in trip.rack.tubes { trip.picks.has(other) or rack.tubes.has(other) }
+    invariant if is_valid_with(old state, load) { collects_nothing(old state, state) }
     invariant is_safe_step_with(
       old state,
       load,
@@ -283,6 +285,10 @@ fn move_to_tray(
     state,
     unloading(rack, picks[1..], delivery),
   )
+  claim if is_valid_with(old state, unloading(old rack, picks, delivery)) {
+    collects_nothing(old state, state)
+  }
+
   claim before bug(_) {
     not is_valid_with(old state, unloading(old rack, picks, delivery))
   }
@@ -312,6 +318,7 @@ fn move_to_tray(
 
 fn hand_over(edit state: State, delivery: FinishedDelivery) {
   claim ends_delivery(old state, state, delivery)
+  claim collects(old state, state, delivery.list, delivery.tray)
 
   record_collected(edit state.positions, delivery.tray)
   state.edit_list(delivery.list, list => { list.stage = :collected })

@@ -5,7 +5,10 @@ import ./audit
 import ./bugs { bug }
 import ./lists { ListIndexes, ListName, PickList, tray_number }
 import ./machine { Machine }
-import ./promises { counts_exposure, is_safe_step, keeps_unfinished_lists, rests_racks }
+import ./promises {
+  collects_nothing, counts_exposure, hands_over_when_called, is_safe_step, keeps_unfinished_lists,
+  rests_racks,
+}
 import ./racks { Rack, RackName, Slot }
 import ./tubes { Barcode, Tube }
 import ./validity { is_valid }
@@ -50,6 +53,9 @@ pub State is saved_state.Stored {
       // final.
       proved require if is_valid(before) { keeps_unfinished_lists(before, after) }
 
+      // **Collecting.** Tubes only leave on a tray that's been called for, which never goes back.
+      proved require if is_valid(before) { hands_over_when_called(before, after) }
+
       // **Audit.** So the checks above never refuse a change, which would stop the clock for good.
       proved require if is_valid(before) { positions_agree and tubes_are_kept }
     }
@@ -65,6 +71,7 @@ pub spec fn is_new_rack(rack: Rack) -> Bool {
 
 pub fn State.stock(edit self, racks: [Rack]) {
   claim if (every rack in racks { is_new_rack(rack) }) { is_safe_step(old self, self) }
+  claim collects_nothing(old self, self)
 
   for rack in racks { @add_rack(rack) }
 }
@@ -73,6 +80,7 @@ fn State.add_rack(edit self, rack: Rack) {
   // `insert` refuses a name that's in use, but wouldn't see that of a rack that's out.
   require @machine.trip is none
   claim if is_new_rack(rack) { is_safe_step(old self, self) }
+  claim collects_nothing(old self, self)
 
   @vault.insert(rack.name, rack)
   record_new_tubes(edit @positions, rack)
