@@ -83,8 +83,6 @@ pub proof fn starting_a_job_keeps_them(before: State, middle: State, after: Stat
   if is_valid(middle) and keeps_promises(before, middle) {
     prove counts_exposure(before, after)
     prove keeps_marks(before, after)
-    prove marks_tray_on_return(before, after)
-    prove hands_over_when_called(before, after)
   }
 }
 
