@@ -1,11 +1,14 @@
 # Notes
 
 ## Open questions about the spec
-- **Can a rack be stuck for good?** Yes. Exposure only grows, so once one tube can't afford the shortest trip, nothing in its rack can be fetched. The spec gives no override, so there is none.
-- **Does the allowance cover the hatch too?** The spec only speaks of pulling racks. We assume so: a tube is only picked if it can also afford to wait at the hatch for the whole time and go back.
+- **Can a rack be stuck for good?** Yes. Exposure only grows, so once one tube can't afford the shortest trip, nothing in its rack can be fetched. The spec gives no override, so there is none. Two one-tube lists are enough for `rack-10`, and any caller can do it.
+- **Does the allowance cover the hatch too?** The spec only speaks of pulling racks. We assume so: a tube is only picked if it can also afford to wait at the hatch for the whole time and go back. This refuses callers who would have come at once: fetching a new rack's tubes one at a time strands 15 of the 96, and a tube with an allowance of 20,000 can't be fetched again once its tray has been missed twice. The alternative is a shorter wait for a tray that can't afford the full one.
+- **Should a fragile tube be picked first?** Picks are tried in the order that they were asked for. So a trip for an earlier one can use up what a later one needed, where the other order would have fetched both. The alternative is to let the tube with the least to spare go first.
 - **What becomes of an uncollected tray?** It's shelved in the vault as one more rack, and a new list can ask for its tubes. Putting each tube back in its old slot would warm all of its old neighbors again.
 - **Do tubes ever come in?** The spec only fetches them. A new freezer is stocked once, and a collected tube never returns.
 - **Who may collect a tray?** The spec has no accounts, so anyone who knows the list's name may, and the server only listens on this machine.
+- **Should it fit in less memory?** README.md asks for 512 MB. With 64 MB and 1,000 racks, it accepts lists that it then has no room to gather, and its clock stops with tubes out of the vault. The alternatives are to remember fewer lists, or to keep them on disk.
+- **Should it start from a log that has been cut short?** It does, since the store takes that for a write that a crash tore, and logs a line. If the file was cut some other way, as by a bad copy, the latest lists and exposure are lost. The alternative is to check it against a backup.
 
 ## Rules that must always hold
 1. A rack isn't pulled if the trip would put any tube in it over its allowance, and nothing else puts a tube over it either.

@@ -14,7 +14,9 @@ A TCP server that plays a biobank's automated freezer. You submit a list of barc
 | `--racks N` | How many racks a new freezer is stocked with, up to 1,000 (20). |
 | `--speed N` | How many times faster than real time it runs, up to 1,000 if the disk keeps up (1). |
 
-Then connect, as with `nc 127.0.0.1 7000`. Your lines are marked with `>`. At this speed, the tray reaches the hatch after about 3 seconds and waits for 12.
+Allow it 512 MB, since it keeps everything in memory. With 1,000 racks and 10,000 long lists it uses about 170 MB. If memory runs short, a PICK gets `ERR down` and the freezer's clock may stop.
+
+Then connect, as with `nc 127.0.0.1 7000`. Your lines are marked with `>`. At this speed, the tray reaches the hatch after about 2 seconds and waits for 12.
 
     > PICK study-7 TB000101 TB000102 TB001096
     OK 4
@@ -89,17 +91,18 @@ A list goes through `gathering`, `ready`, `delivering` and `at_hatch`. Then it's
 - Of the trays that are ready, the one that's chosen for the hatch is the oldest list's.
 - The planner finds a trip if any of the picks that it's given could be fetched safely by itself, and picks nothing else. That it's given all that are wanted is only tested.
 - A COLLECT for a tray that's at the hatch is accepted, and that tray then never starts back to the vault. It only leaves through the open hatch, and its list and its tubes are then recorded as collected. No other tube ever is.
-- None of the freezer's own checks can fail in a tick, which would stop its clock for good.
+- None of the freezer's own checks can fail as a second passes, which would stop its clock for good.
 
 **Where the proofs stop:**
 - They start from a new freezer, and show that each change keeps it valid (src/validity.stet). Nothing checks all of that for data that's read from disk.
-- They take the store's word that it saves, finds and reads back rows as it says.
-- The proof that a tick can't fail leaves out the store's own panics, and the compiler's guards, such as the one on the clock's overflow.
+- They take the store's word that it saves, finds and reads back rows as it says. A full disk or full memory can still refuse a request or stop the clock.
+- The proof that no check fails leaves out the store's own panics, and the compiler's guards, such as the one on the clock's overflow.
+- They take the machine's word for when a door is open. That the vault door is open for the whole of each passage is only tested.
 - They're about the saved state, and not about how a request is read or a reply is written. None says that the robot gets round to a list.
 
 **Also checked at run time,** in case the data isn't valid: a change isn't saved unless the tubes that it touches are each in one position, with no exposure lost, and no tube is reserved twice. A tray that can't afford its delivery doesn't leave.
 
-**Only tested:** the protocol, its limits and what it reports, the order of trips and picks, that every list ends, that the clock runs while there's work to do, and that confirmed requests survive a crash, a power failure or a bad disk.
+**Only tested:** the protocol, its limits and what it reports, the order of trips and picks, which tube a refusal names, that every list ends and only counts as `returned` once its tray has been to the hatch, that the clock runs at its speed (up to 250) while there's work to do, and that confirmed requests survive a crash, a power failure or a bad disk.
 - src/inspector.tests checks the rules every second against generated callers.
 - src/model.tests compares the robot's work, second by second, with a plain model.
 - test/largest.py runs the built server at full size, and test/crowded.py with too many connections.
