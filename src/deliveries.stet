@@ -3,37 +3,40 @@
 import server/store
 import ./bugs { bug }
 import ./lists { ListName }
-import ./physics { bench_degrees, delivery_warmth, door_seconds, hatch_degrees, hatch_wait_seconds }
+import ./physics { bench_degrees, delivery_warmth, door_seconds, hatch_degrees, HatchWait }
 import ./racks { is_warmed, Rack }
 
-const delivery_seconds = 2 * door_seconds + hatch_wait_seconds
+fn delivery_seconds(wait: HatchWait) -> Int { 2 * door_seconds + wait.seconds }
 
 pub type Delivery {
   pub readonly list: ListName,
   pub readonly tray: Rack,
   pub readonly seconds_left: Size,
   pub is_called_for: Bool = false,  // The caller has come, and is waiting for the hatch to open.
+  pub readonly wait: HatchWait = :full,  // Data from before there were two waits has the default.
 }
   // Every tube can afford the rest of the delivery.
-  claim @seconds_left <= delivery_seconds and @tray.can_take(warmth_ahead(@seconds_left))
+  claim @seconds_left <= delivery_seconds(@wait)
+    and @tray.can_take(warmth_ahead(@seconds_left, @wait))
 
 pub Delivery is store.Row, Equal
 
-fn warmth_ahead(seconds_left: Size) -> Int {
-  at_hatch = (seconds_left - door_seconds).clamp(0, hatch_wait_seconds)
+fn warmth_ahead(seconds_left: Size, wait: HatchWait) -> Int {
+  at_hatch = (seconds_left - door_seconds).clamp(0, wait.seconds)
   at_hatch * hatch_degrees + (seconds_left - at_hatch) * bench_degrees
 }
 
 pub fn Delivery.new(list: ListName, take tray: Rack) -> Delivery {
-  if not tray.can_take(delivery_warmth) { bug("the planner left room for the delivery") }
-  Delivery { list, tray, seconds_left: delivery_seconds }
+  wait: HatchWait = if tray.can_take(delivery_warmth(:full)) { :full } else { :short }
+  if not tray.can_take(delivery_warmth(wait)) { bug("the planner left room for the delivery") }
+  Delivery { list, tray, seconds_left: delivery_seconds(wait), wait }
 }
 
 // The seconds until the tray starts back, which is 0 or less once it has.
 pub fn Delivery.seconds_to_collect(self) -> Int { @seconds_left - door_seconds }
 
 // Otherwise it's in the vault's doorway.
-pub fn Delivery.is_at_hatch(self) -> Bool { 0 < @seconds_to_collect() <= hatch_wait_seconds }
+pub fn Delivery.is_at_hatch(self) -> Bool { 0 < @seconds_to_collect() <= @wait.seconds }
 
 pub fn Delivery.is_returning(self) -> Bool { @seconds_to_collect() <= 0 }
 

@@ -11,13 +11,15 @@ const small_rack = 4
 type TubeNumber = Int where 0 <= it < rack_count * small_rack
 type Seconds = Int where 1 <= it <= 150
 
-// These are around what a trip, a few trips and a whole delivery cost.
+// These are around what a trip, a few trips and a whole delivery cost, with either wait.
 table Hardiness  | allowance: Int {
   sturdy         | 100_000
   hardy          | 16_000
   two_deliveries | 15_280
-  just_enough    | 7_640
-  short          | 7_639
+  just_full      | 7_640
+  nearly_full    | 7_639
+  just_enough    | 2_240
+  short          | 2_239
   few_trips      | 520
 }
 
@@ -165,7 +167,7 @@ fn Inspector.check_lists(edit self) {
 fn Inspector.check_refusal(edit self, item: Str) {
   (wanted, protected) = (field(item, "tube"), field(item, "protects"))
   reply = @ask("TUBE {protected}")
-  cost = if protected == wanted { 240 + 7_400 } else { 240 }
+  cost = if protected == wanted { 240 + 2_000 } else { 240 }
   expect number(reply, "exposure") + cost > number(reply, "allowance")
 }
 

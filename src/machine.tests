@@ -1,3 +1,6 @@
+import bytes
+import codec
+
 fn small_rack() -> Rack {
   Rack("rack", Map.of_pairs([(0, Tube("A", 50_000)), (7, Tube("B", 50_000, 30))]))
 }
@@ -18,9 +21,14 @@ fn watch_doors(edit machine: Machine, seconds: Int) -> Text {
   doors
 }
 
-fn with_tray_at_hatch() -> Machine {
+// Tube B has this much of its allowance left.
+fn tray_with(margin: Int) -> Rack {
+  Rack("tray", Map.of_pairs([(0, Tube("A", 50_000)), (7, Tube("B", 30 + margin, 30))]))
+}
+
+fn with_tray_at_hatch(take tray: Rack = small_rack()) -> Machine {
   var machine = Machine()
-  machine.start_delivery("a", small_rack())
+  machine.start_delivery("a", tray)
   expect watch_doors(edit machine, 5) == "VVVVV"
   machine
 }
@@ -53,9 +61,22 @@ test "an uncollected tray goes back after two minutes at the hatch" {
   expect exposures(finished.tray) == [7_400, 7_430]
 }
 
+test "a tray has the full wait if every tube can afford it, and otherwise the short one" {
+  (margin, wait, cost) = each((7_400, 120, 7_400), (7_399, 30, 2_000), (2_000, 30, 2_000))
+  var machine = with_tray_at_hatch(tray_with(margin))
+  expect machine.delivery?.seconds_to_collect() == wait
+  expect watch_doors(edit machine, wait + 4) == "-".repeat(wait) + "VVVV"
+  expect not machine.call_for("a")
+
+  finished = machine.tick().delivery else panic("the tray is back")
+  expect not finished.was_collected
+  expect exposures(finished.tray) == [cost, 30 + cost]
+}
+
 test "a tray can be called for in its last second, but only by its own list" {
-  var machine = with_tray_at_hatch()
-  _ = watch_doors(edit machine, 119)
+  (margin, wait) = each((50_000, 120), (2_000, 30))
+  var machine = with_tray_at_hatch(tray_with(margin))
+  _ = watch_doors(edit machine, wait - 1)
   expect not machine.call_for("b")
   expect machine.call_for("a")
   expect watch_doors(edit machine, 8) == "-HHHHH--"
@@ -70,7 +91,23 @@ test "the hatch opens during a trip only if it will have shut before the rack go
 }
 
 test "the robot has no time for a trip that would outlast the tray's wait" {
-  machine = with_tray_at_hatch()
-  expect machine.has_time_for_trip(55)
-  expect not machine.has_time_for_trip(56)
+  (margin, picks) = each((50_000, 55), (2_000, 10))
+  machine = with_tray_at_hatch(tray_with(margin))
+  expect machine.has_time_for_trip(picks)
+  expect not machine.has_time_for_trip(picks + 1)
+}
+
+// The release that had only one wait saved this, with `small_rack` 20 seconds from going back.
+const saved_with_one_wait = "847e4346b290c33fe3e0186984f8177a54adc80cf9004161830401df309c450044"
+  + "7261636b640083945c2d7a46d519d4171950c341410783945c2d7a46d519f2171950c34142181900"
+
+test "a tray that was saved before there were two waits keeps the time that it had" {
+  saved = codec.from_hex(saved_with_one_wait) else panic("it's hex")
+  var machine = bytes.read_row<Machine>(saved) else panic("old data still opens")
+  expect machine.delivery?.seconds_to_collect() == 20
+  expect machine.delivery?.wait == :full
+  expect watch_doors(edit machine, 24) == "-".repeat(20) + "VVVV"
+
+  finished = machine.tick().delivery else panic("the tray is back")
+  expect exposures(finished.tray) == [7_400, 7_430]
 }

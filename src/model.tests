@@ -12,7 +12,7 @@ data PlainTube { barcode: Text, allowance: Int, exposure: Int = 0, rack: Text, s
 data Wish { tube: Int, outcome: Text = "waiting" }
 data PlainList { wishes: List<Wish>, stage: Text = "gathering" }
 data PlainTrip { rack: Text, picks: List<Int>, began: Int, ends: Int }
-data PlainDelivery { list: Int, began: Int, is_called_for: Bool = false }
+data PlainDelivery { list: Int, began: Int, leaves_hatch: Int, is_called_for: Bool = false }
 
 // Tubes and lists are known by their places here.
 type Model {
@@ -35,7 +35,7 @@ fn Model.is_free(self, tube: Int) -> Bool {
 }
 
 fn Model.is_tray_at_hatch(self) -> Bool {
-  @delivery is some(delivery) and 5 <= @now - delivery.began < 125
+  @delivery is some(delivery) and delivery.began + 5 <= @now < delivery.leaves_hatch
 }
 
 // Whether a trip has the vault door open at any time in the next so many seconds.
@@ -68,7 +68,9 @@ fn Model.tick(edit self) {
   if @delivery is some(out) and (out.is_called_for or not @is_tray_at_hatch()) { return }
   if @delivery is none and @lists.find_where(list => list.stage == "ready") is some(oldest) {
     @lists[oldest].stage = "delivering"
-    @delivery = PlainDelivery { list: oldest, began: @now }
+    on_tray = @tubes.filter(tube => tube.rack == tray_name(oldest))
+    wait = if on_tray.all(tube => tube.allowance - tube.exposure >= 7_400) { 120 } else { 30 }
+    @delivery = PlainDelivery { list: oldest, began: @now, leaves_hatch: @now + 5 + wait }
   } else {
     @start_trip()
   }
@@ -84,7 +86,7 @@ fn Model.end_delivery_if_due(edit self) {
     @lists[out.list].stage = "collected"
     @hatch_shuts_at = @now + 5
     @delivery = none
-  } else if @now == out.began + 130 {
+  } else if @now == out.leaves_hatch + 5 {
     @lists[out.list].stage = "returned"
     @rested_at[tray_name(out.list)] = @now + 120
     @delivery = none
@@ -107,7 +109,7 @@ fn Model.start_trip(edit self) {
   ends = @now + 10 + 2 * picks.size
   if picks.is_empty() {
     for tube in wanted { @settle(tube, "refused") }
-  } else if not (@delivery is some(out) and ends > out.began + 125) {
+  } else if not (@delivery is some(out) and ends > out.leaves_hatch) {
     @trip = PlainTrip { rack, picks, began: @now, ends }
   }
 }
@@ -115,7 +117,7 @@ fn Model.start_trip(edit self) {
 fn Model.is_harmless(self, rack: Str, picks: [Int]) -> Bool {
   on_trip = (10 + 2 * picks.size) * 20
   @tubes.all(tube => tube.rack != rack or tube.exposure + on_trip <= tube.allowance)
-    and picks.all(tube => @tubes[tube].exposure + on_trip + 7_400 <= @tubes[tube].allowance)
+    and picks.all(tube => @tubes[tube].exposure + on_trip + 2_000 <= @tubes[tube].allowance)
 }
 
 fn Model.settle(edit self, tube: Int, outcome: Str) {
@@ -149,7 +151,7 @@ fn Model.stage(self, list: Int) -> Text {
   if @delivery is some(out) and out.list == list {
     if out.is_called_for { return "handing_over" }
     if @is_tray_at_hatch() { return "at_hatch" }
-    if @now >= out.began + 125 { return "returning" }
+    if @now >= out.leaves_hatch { return "returning" }
   }
 
   @lists[list].stage
@@ -174,22 +176,28 @@ fn Model.tube_line(self, tube: PlainTube) -> Text {
 
 // ## The two side by side
 
-// Three small racks, and a large one. A trip for 55 tubes just fits in a tray's wait at the hatch.
+// Three small racks, and a large one. A trip for 55 tubes just fits in a tray's full wait at the
+// hatch, and one for 10 in its short wait.
 const small_tubes = 9
 const large_tubes = 60
 
 table Hardiness | allowance: Int {
   sturdy        | 100_000
   hardy         | 16_000
-  three_picks   | 7_720
-  one_pick      | 7_640
+  full_of_three | 7_720
+  full_of_one   | 7_640
   few_trips     | 2_500
+  three_picks   | 2_320
+  one_pick      | 2_240
+  undeliverable | 2_239
 }
 
-table Batch | tubes: Int {
-  too_long  | 56
-  just_fits | 55
-  half      | 30
+table Batch          | tubes: Int {
+  too_long           | 56
+  just_fits          | 55
+  half               | 30
+  too_long_for_short | 11
+  just_fits_short    | 10
 }
 
 // The last of these is the large rack's first.
@@ -249,6 +257,10 @@ fn Pair.compare_lists_and_tubes(edit self) {
   for number, list in @model.lists {
     reply = ask(edit @state, "STATUS {list_name(number)}")
     expect field(reply, "stage") == @model.stage(number)
+    if @model.stage(number) == "at_hatch" and @model.delivery is some(out) {
+      expect field(reply, "seconds_left") == "{out.leaves_hatch - @model.now}"
+    }
+
     expect reply.lines()[1..].map(line => field(line, "outcome"))
       == list.wishes.map(wish => wish.outcome)
   }
@@ -299,6 +311,18 @@ test "they agree on a long trip that's wanted while a tray waits, with short one
       :pick(3, 1),
       :pick(6, 4),
       :wait(each(16, 30, 137)),
+      :attend(150),
+    ],
+  )
+}
+
+test "they agree on a trip that's wanted during a short wait" {
+  compare(
+    [:one_pick],
+    [
+      :pick(0, 0),
+      :pick_many(each(Batch.too_long_for_short, :just_fits_short)),
+      :wait(each(18, 19, 47, 48)),
       :attend(150),
     ],
   )

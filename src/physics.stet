@@ -5,11 +5,17 @@
 pub const bench_degrees = 20
 pub const hatch_degrees = 60
 
-pub const door_seconds = 5          // To carry a rack or a tray through the vault door, either way.
-pub const pick_seconds = 2          // To pick one tube.
-pub const hatch_wait_seconds = 120  // How long a tray waits to be collected.
-pub const hatch_open_seconds = 5    // How long the outer hatch opens to hand a tray over.
-pub const recovery_seconds = 120    // How long a rack stays in the vault after it has been out.
+pub const door_seconds = 5        // To carry a rack or a tray through the vault door, either way.
+pub const pick_seconds = 2        // To pick one tube.
+pub const hatch_open_seconds = 5  // How long the outer hatch opens to hand a tray over.
+pub const recovery_seconds = 120  // How long a rack stays in the vault after it has been out.
+
+// How long a tray waits to be collected. There's nothing in between, or a missed tray would use up
+// all that a fragile tube has left, and lock its neighbors in with it.
+pub table HatchWait | seconds: Int {
+  full              | 120
+  short             | 30
+}
 
 pub fn trip_seconds(picks: Size) -> Int { 2 * door_seconds + picks * pick_seconds }
 
@@ -17,4 +23,6 @@ pub fn trip_seconds(picks: Size) -> Int { 2 * door_seconds + picks * pick_second
 pub fn trip_warmth(picks: Size) -> Int { trip_seconds(picks) * bench_degrees }
 
 // The most that a delivery adds, which is when nobody collects the tray.
-pub const delivery_warmth = 2 * door_seconds * bench_degrees + hatch_wait_seconds * hatch_degrees
+pub fn delivery_warmth(wait: HatchWait) -> Int {
+  2 * door_seconds * bench_degrees + wait.seconds * hatch_degrees
+}

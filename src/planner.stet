@@ -3,9 +3,9 @@ import ./physics { delivery_warmth, trip_warmth }
 import ./racks { Rack, Slot }
 import ./tubes { Barcode, Tube }
 
-// Every tube goes on the trip, and a picked one then has to get through its delivery too.
+// Every tube goes on the trip, and a picked one then has to afford the short wait too.
 fn can_afford(tube: Tube, slot: Slot, picks: [Slot]) -> Bool {
-  tube.can_take(trip_warmth(picks.size) + if picks.has(slot) { delivery_warmth } else { 0 })
+  tube.can_take(trip_warmth(picks.size) + if picks.has(slot) { delivery_warmth(:short) } else { 0 })
 }
 
 // Returns a tube that a trip for these picks would put over its allowance.
@@ -48,11 +48,11 @@ pub spec fn has_no_repeats(picks: [Slot]) -> Bool {
   }
 }
 
-// The worst that can happen to a tube, in the README's numbers: 10 seconds in the doorway and 2 for
-// each pick, at 20 degrees, and if it's picked, 10 more at 20 degrees and 120 at 60.
+// What a tube has to afford, in the README's numbers: 10 seconds in the doorway and 2 for each
+// pick, at 20 degrees, and if it's picked, 10 more at 20 degrees and the short wait of 30 at 60.
 spec fn is_harmed(tube: Tube, slot: Slot, picks: [Slot]) -> Bool {
   on_trip = (10 + 2 * picks.size) * 20
-  on_tray = if picks.has(slot) { 10 * 20 + 120 * 60 } else { 0 }
+  on_tray = if picks.has(slot) { 10 * 20 + 30 * 60 } else { 0 }
   tube.exposure + on_trip + on_tray > tube.allowance
 }
 

@@ -13,9 +13,9 @@ test "a neighbor may use up its allowance exactly, but not go over it" {
   expect obstacle(rack_with([9_000, 239]), [0]) == "T1"
 }
 
-test "a picked tube also has to afford the longest wait at the hatch" {
-  expect obstacle(rack_with([7_640]), [0]) is none
-  expect obstacle(rack_with([7_639]), [0]) == "T0"
+test "a picked tube also has to afford the short wait at the hatch" {
+  expect obstacle(rack_with([2_240]), [0]) is none
+  expect obstacle(rack_with([2_239]), [0]) == "T0"
 }
 
 test "a trip is cut short for a neighbor, and keeps the picks that were wanted first" {
@@ -29,7 +29,11 @@ test "a tube that can't be delivered doesn't hold up the others" {
 }
 
 test "a later pick is left out if it would cost an earlier one its delivery" {
-  expect choose_picks(rack_with([7_640, 9_000]), [0, 1]) == [0]
+  expect choose_picks(rack_with([2_240, 9_000]), [0, 1]) == [0]
+}
+
+test "a trip isn't made smaller to save a full wait" {
+  expect choose_picks(rack_with([7_640, 9_000]), [0, 1]) == [0, 1]
 }
 
 expect choose_picks(rack_with([9_000]), []) == []

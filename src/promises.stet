@@ -3,6 +3,7 @@
 part promises_lemmas
 
 import server/store
+import ./deliveries { Delivery }
 import ./lists { ListName, PickList }
 import ./machine { Finished, Machine }
 import ./racks { Rack, RackName, Slot }
@@ -32,11 +33,17 @@ pub spec fn tube_of(state: State, load: Load, barcode: Barcode) -> Tube? {
 spec fn degrees_at(state: State, barcode: Barcode) -> Int {
   some(:in_rack(name, _)) = state.positions.row(barcode) else return 0
   if state.vault.row(name) is not none { return 0 }
-  if state.machine.delivery is some(out) and out.tray.name == name and 5 < out.seconds_left <= 125 {
+  if state.machine.delivery is some(out)
+      and out.tray.name == name
+      and 5 < out.seconds_left <= 5 + seconds_to_wait(out) {
     60
   } else {
     20
   }
+}
+
+spec fn seconds_to_wait(out: Delivery) -> Int {
+  if out.wait is :full { 120 } else { 30 }
 }
 
 // At most a second passes. No tube is lost, and each gets just that second's warmth. The record of

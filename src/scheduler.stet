@@ -26,9 +26,10 @@ pub fn tick(edit state: State) {
   // panics.
   claim before bug(_) { not is_valid(old state) }
 
-  // **Deliveries.** A tray only leaves if its tubes can afford the longest wait at the hatch.
+  // **Deliveries.** A tray only leaves if its tubes can afford at least the short wait at the
+  // hatch.
   claim before Machine.start_delivery(_, _, tray) {
-    if is_valid(old state) { tray.can_take(delivery_warmth) }
+    if is_valid(old state) { tray.can_take(delivery_warmth(:short)) }
   }
 
   pass_second(edit state)

@@ -227,7 +227,7 @@ spec fn stages_fit_items(state: State) -> Bool {
   }
 }
 
-// A list's tray holds nothing but its picks, and until it leaves, each can afford the delivery.
+// A list's tray holds nothing but its picks, and until it leaves, each can afford the short wait.
 spec fn trays_hold_their_picks(state: State, load: Load) -> Bool {
   every name: ListName {
     if state.lists.row(name) is some(list) and not list.stage.is_finished {
@@ -236,7 +236,8 @@ spec fn trays_hold_their_picks(state: State, load: Load) -> Bool {
           list.items.get(slot) is some(item)
             and item.barcode == tube.barcode
             and item.outcome is :picked
-            and (list.stage is :delivering or tube.exposure + delivery_warmth <= tube.allowance)
+            and (list.stage is :delivering
+              or tube.exposure + delivery_warmth(:short) <= tube.allowance)
         }
       }
     }
@@ -258,14 +259,15 @@ spec fn delivery_fits_its_list(state: State, load: Load) -> Bool {
 }
 
 // The rack that's out is no unfinished list's tray. Each pick is a tube that a list has reserved,
-// and that can afford the rest of the trip and then a delivery.
+// and that can afford the rest of the trip and then the short wait.
 spec fn trip_fits_the_lists(state: State, load: Load) -> Bool {
   trip = load.trip else return true
   not is_tray_in_use(state, trip.rack.name)
     and has_no_repeats(trip.picks)
     and every slot in trip.picks {
       trip.rack.tubes.get(slot) is some(tube)
-        and tube.exposure + trip.seconds_left * bench_degrees + delivery_warmth <= tube.allowance
+        and tube.exposure + trip.seconds_left * bench_degrees + delivery_warmth(:short)
+          <= tube.allowance
         and is_reserved(state, tube.barcode)
     }
 }

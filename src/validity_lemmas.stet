@@ -7,7 +7,7 @@ pub proof fn wanted_tube_is_there(state: State, rack: RackName, slot: Slot) {
 
 pub proof fn ready_tray_is_shelved(state: State, name: ListName) {
   claim if is_valid(state) and state.lists.row(name) is some(list) and list.stage is :ready {
-    state.vault.row(list.tray()) is some(tray) and tray.can_take(delivery_warmth)
+    state.vault.row(list.tray()) is some(tray) and tray.can_take(delivery_warmth(:short))
   }
 }
 
