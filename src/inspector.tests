@@ -27,6 +27,8 @@ type Step = pick(TubeNumber, TubeNumber, TubeNumber) | wait(Seconds) | attend(Se
 
 data Sighting { place: Text, rack: Text, exposure: Int }
 
+data TrayOut { name: Text, left_at: Int, wait: Int }
+
 type Inspector {
   state: State,
   watched: List<Int>,  // The tubes that it looks at.
@@ -35,6 +37,7 @@ type Inspector {
   came_back_at: Map<Text, Int> = Map(),  // For each rack or tray.
   lists: Map<Text, List<Text>> = Map(),
   called_for: Set<Text> = Set(),
+  tray_out: TrayOut? = none,
 }
 
 // The tubes are shared equally among the racks.
@@ -77,6 +80,7 @@ fn Inspector.watch(edit self, seconds: Int, attends: Bool) {
     doors = @ask("FREEZER")
     expect field(doors, "vault_door") == "shut" or field(doors, "outer_hatch") == "shut"
     @inspect_tubes(doors)
+    @inspect_wait(field(doors, "tray_out"))
   }
 }
 
@@ -102,6 +106,26 @@ fn Inspector.inspect_tubes(edit self, doors: Str) {
     @compare(was, seen, doors)
     @last_seen["T{n}"] = seen
   }
+}
+
+// A tray is at the hatch for just as long as it's owed, unless it's collected first.
+fn Inspector.inspect_wait(edit self, tray: Str) {
+  if copy @tray_out is some(was) and was.name != tray {
+    is_shelved = @ask("RACK {was.name}").starts_with("rack=")
+    if is_shelved { expect @now == was.left_at + 5 + was.wait + 5 }
+    @tray_out = none
+  }
+
+  if tray == "none" { return }
+  reply = @ask("RACK {tray}")
+  if @tray_out is none {
+    can_wait =
+      reply.lines()[1..].all(tube => number(tube, "exposure") + 7_400 <= number(tube, "allowance"))
+    @tray_out = TrayOut { name: tray, left_at: @now, wait: if can_wait { 120 } else { 30 } }
+  }
+
+  out = @tray_out else panic("it was just set")
+  expect (field(reply, "place") == "hatch") == (5 <= @now - out.left_at < 5 + out.wait)
 }
 
 // Checks what one second did to a tube.

@@ -2,7 +2,7 @@
 import sim
 import tasks
 import server/scenarios {
-  checkpoint, power_loss, send_sigterm, set_disk_fault, start, wait, write_bytes,
+  checkpoint, kill, power_loss, send_sigterm, set_disk_fault, start, wait, write_bytes,
 }
 import ./helpers { field }
 import ./pacer { Speed }
@@ -133,6 +133,25 @@ test "after a power failure, the robot finishes the trip that it was on" {
     wait(10s)
     expect exposure("after", "TB000102") == 240
     expect field(send("after", "STATUS a"), "picked") == "1"
+  })
+}
+
+test "a restart doesn't change a tray's wait" {
+  with_server(() => {
+    for list in ["a", "b"] {
+      expect send("before", "PICK {list} TB000103").starts_with("OK ")
+      while stage("before", list) != "returned" { wait(10s) }
+    }
+
+    expect send("before", "PICK c TB000103").starts_with("OK ")
+    while not send("before", "STATUS c").contains(" seconds_left=20 ") { wait(200ms) }
+
+    kill()
+    wait(1m)
+    start([])
+    expect send("after", "STATUS c").contains(" stage=at_hatch seconds_left=20 ")
+    while stage("after", "c") != "returned" { wait(2s) }
+    expect exposure("after", "TB000103") == 17_520
   })
 }
 

@@ -1,0 +1,131 @@
+// What becomes of fragile tubes, over several lists. Each test starts on a new freezer of 20 racks.
+import ./helpers { ask, field, run_for, stocked }
+import ./state { State }
+
+// Returns the barcodes of a rack's first tubes.
+fn first_tubes(rack: Int, count: Size) -> Text {
+  List.filled_by(count, i => "TB{rack.zero_pad(4)}{(i + 1).zero_pad(2)}").join(" ")
+}
+
+fn pick(edit state: State, list: Str, barcodes: Str) {
+  expect ask(edit state, "PICK {list} {barcodes}").starts_with("list={list} stage=gathering ")
+}
+
+// Runs until the list is at this stage, and returns its STATUS.
+fn run_until(edit state: State, list: Str, stage: Str) -> Text {
+  for _ in 0..1_000 {
+    status = ask(edit state, "STATUS {list}")
+    if field(status, "stage") == stage { return status }
+    run_for(edit state, 1)
+  }
+
+  panic("{list} never got to {stage}")
+}
+
+// Lets the list's tray come and go, and returns its STATUS as it arrived.
+fn miss(edit state: State, list: Str) -> Text {
+  arrival = run_until(edit state, list, "at_hatch")
+  _ = run_until(edit state, list, "returned")
+  arrival
+}
+
+fn exposure(edit state: State, barcode: Str) -> Int? {
+  field(ask(edit state, "TUBE {barcode}"), "exposure").to_int()
+}
+
+// ## The two waits
+
+test "a tube that's missed again and again gets two full waits, two short ones, and then no more" {
+  var state = stocked(20)
+  for (list, wait, total) in [
+    ("a", 120, 7_640),
+    ("b", 120, 15_280),
+    ("c", 30, 17_520),
+    ("d", 30, 19_760),
+  ] {
+    pick(edit state, list, "TB000103")
+    expect field(miss(edit state, list), "seconds_left") == "{wait}"
+    expect exposure(edit state, "TB000103") == total
+  }
+
+  pick(edit state, "e", "TB000103")
+  expect field(run_until(edit state, "e", "refused"), "protects") == "TB000103"
+  expect exposure(edit state, "TB000103") == 19_760
+}
+
+test "exactly 7,400 is enough for the full wait, and no pick is left out to save it" {
+  set_time_limit(120s)
+  (count, wait, total) = each((60, 120, 20_000), (61, 30, 14_680))
+  var state = stocked(20)
+  pick(edit state, "a", first_tubes(1, count))
+  _ = miss(edit state, "a")
+
+  pick(edit state, "b", first_tubes(1, count))
+  expect miss(edit state, "b").lines()[0]
+    == "list=b stage=at_hatch seconds_left={wait} waiting=0 picked={count} refused=0"
+  expect exposure(edit state, "TB000103") == total
+}
+
+test "a whole rack that was missed comes again, and can be collected in its last second" {
+  set_time_limit(120s)
+  var state = stocked(20)
+  pick(edit state, "a", first_tubes(1, 96))
+  _ = miss(edit state, "a")
+
+  pick(edit state, "b", first_tubes(1, 96))
+  expect run_until(edit state, "b", "at_hatch").lines()[0]
+    == "list=b stage=at_hatch seconds_left=30 waiting=0 picked=96 refused=0"
+  run_for(edit state, 29)
+  expect field(ask(edit state, "STATUS b"), "seconds_left") == "1"
+
+  comes_in_time = each(true, false)
+  if comes_in_time {
+    expect field(ask(edit state, "COLLECT b"), "stage") == "handing_over"
+    _ = run_until(edit state, "b", "collected")
+    expect field(ask(edit state, "TUBE TB000103"), "place") == "collected"
+  } else {
+    run_for(edit state, 1)
+    expect ask(edit state, "COLLECT b") == "ERR away b"
+    _ = run_until(edit state, "b", "returned")
+    expect exposure(edit state, "TB000103") == 17_480
+    expect field(ask(edit state, "RACK tray-2"), "recovering") == "120"
+  }
+}
+
+// List c's tray is on its way to the hatch for a short wait, and list d wants these from rack-2.
+fn with_trip_behind_short_wait(picks: Size) -> State {
+  var state = stocked(20)
+  for list in ["a", "b"] {
+    pick(edit state, list, "TB000103")
+    _ = miss(edit state, list)
+  }
+
+  pick(edit state, "c", "TB000103")
+  _ = run_until(edit state, "c", "delivering")
+  pick(edit state, "d", first_tubes(2, picks))
+  state
+}
+
+test "a trip only starts during a short wait if it will be over in time" {
+  (picks, starts_when) = each((10, "at_hatch"), (11, "returned"))
+  var state = with_trip_behind_short_wait(picks)
+  _ = run_until(edit state, "c", starts_when)
+  expect field(ask(edit state, "FREEZER"), "rack_out") == "rack-2"
+  expect exposure(edit state, "TB000201") == 0
+
+  _ = run_until(edit state, "c", "returned")
+  expect exposure(edit state, "TB000103") == 17_520
+}
+
+test "a caller gets the tray in any second of a short wait, even if a trip fills all of it" {
+  var state = with_trip_behind_short_wait(10)
+  _ = run_until(edit state, "c", "at_hatch")
+  for _ in 0..30 {
+    var called = copy state
+    expect field(ask(edit called, "COLLECT c"), "stage") == "handing_over"
+    _ = run_until(edit called, "c", "collected")
+    run_for(edit state, 1)
+  }
+
+  expect ask(edit state, "COLLECT c") == "ERR away c"
+}
