@@ -1,5 +1,6 @@
 // What becomes of fragile tubes, over several lists. Each test starts on a new freezer of 20 racks.
 import ./helpers { ask, field, run_for, stocked }
+import ./scheduler
 import ./state { State }
 
 // Returns the barcodes of a rack's first tubes.
@@ -128,4 +129,67 @@ test "a caller gets the tray in any second of a short wait, even if a trip fills
   }
 
   expect ask(edit state, "COLLECT c") == "ERR away c"
+}
+
+// ## The order of picks
+
+// Fetches rack-1's first 74 tubes, one to a list, which leaves TB000175 enough for just one more
+// trip and a short wait. The rack is still recovering.
+fn after_74_lists() -> State {
+  var state = stocked(20)
+  for barcode in first_tubes(1, 74).words() {
+    list = barcode.lower_ascii()
+    pick(edit state, list, barcode)
+
+    // These 10,000 seconds skip the audit, which would take most of a minute.
+    while state.machine.delivery?.is_at_hatch() != true {
+      expect state.machine.now < 10_000
+      scheduler.tick(edit state)
+    }
+
+    _ = ask(edit state, "COLLECT {list}")
+    _ = run_until(edit state, list, "collected")
+  }
+
+  expect exposure(edit state, "TB000175") == 17_760
+  expect field(ask(edit state, "RACK rack-1"), "recovering") != "0"
+  state
+}
+
+test "a list's most fragile tube is picked first, and the tray is still in the list's order" {
+  set_time_limit(120s)
+  var state = after_74_lists()
+  pick(edit state, "x", "TB000176 TB000175")
+  while field(ask(edit state, "STATUS x"), "waiting") == "2" { run_for(edit state, 1) }
+  expect ask(edit state, "STATUS x") == """
+    list=x stage=gathering waiting=1 picked=1 refused=0
+    tube=TB000176 outcome=waiting
+    tube=TB000175 outcome=picked
+    """
+
+  expect miss(edit state, "x").lines()[0]
+    == "list=x stage=at_hatch seconds_left=30 waiting=0 picked=2 refused=0"
+  expect ask(edit state, "RACK tray-75") == """
+    rack=tray-75 place=vault recovering=120 tubes=2
+    tube=TB000176 exposure=20240 allowance=200000 slot=A1
+    tube=TB000175 exposure=20000 allowance=20000 slot=A2
+    """
+}
+
+test "an older list still goes before a newer one's fragile tube" {
+  set_time_limit(120s)
+  var state = after_74_lists()
+  pick(edit state, "x", "TB000176")
+  pick(edit state, "y", "TB000175")
+  expect field(run_until(edit state, "x", "at_hatch"), "outcome") == "picked"
+  expect field(run_until(edit state, "y", "refused"), "protects") == "TB000175"
+}
+
+test "when a worn tube allows only ten picks, the hardiest that were asked for last are refused" {
+  var state = stocked(20)
+  pick(edit state, "a", first_tubes(10, 12))
+  status = run_until(edit state, "a", "at_hatch")
+  expect status.lines()[0] == "list=a stage=at_hatch seconds_left=120 waiting=0 picked=10 refused=2"
+  expect status.lines()[7] == "tube=TB001007 outcome=refused protects=TB001096"
+  expect status.lines()[10] == "tube=TB001010 outcome=refused protects=TB001096"
 }

@@ -59,6 +59,16 @@ pub fn PickList.index_of(self, barcode: Barcode) -> Slot {
   @items.find_where(item => item.barcode == barcode) else bug("the tube is on the list")
 }
 
+// Returns the slots of this rack whose tubes it's still waiting for, in the order asked.
+pub fn PickList.slots_wanted_from(self, rack: RackName) -> List<Slot> {
+  var slots = List<Slot>()
+  for item in @items {
+    if item.outcome is :waiting and item.rack == rack { slots.push(item.slot) }
+  }
+
+  slots
+}
+
 // Records what became of a tube, and ends the gathering if it was the last.
 pub fn PickList.settle(edit self, barcode: Barcode, outcome: Outcome) {
   claim @number == old @number and @items.size == old @items.size

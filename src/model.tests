@@ -99,7 +99,7 @@ fn Model.start_trip(edit self) {
   first =
     waiting.first_where(tube => (@rested_at.get(@tubes[tube].rack) else 0) <= @now) else return
   rack = @tubes[first].rack
-  wanted = waiting.filter(tube => @tubes[tube].rack == rack)
+  wanted = @lists.flat_map(list => @in_order_tried(list, rack))
 
   var picks = List<Int>()
   for tube in wanted {
@@ -112,6 +112,20 @@ fn Model.start_trip(edit self) {
   } else if not (@delivery is some(out) and ends > out.leaves_hatch) {
     @trip = PlainTrip { rack, picks, began: @now, ends }
   }
+}
+
+// Again and again, takes the first of the list's tubes that has the least allowance left.
+fn Model.in_order_tried(self, list: PlainList, rack: Str) -> List<Int> {
+  var rest =
+    list.wishes.filter(wish => wish.outcome == "waiting" and @tubes[wish.tube].rack == rack)
+  var tried = List<Int>()
+  while not rest.is_empty() {
+    left = rest.map(wish => @tubes[wish.tube].allowance - @tubes[wish.tube].exposure)
+    least = left.find_where(mine => left.all(other => mine <= other)) else panic("one is least")
+    tried.push(rest.remove(least).tube)
+  }
+
+  tried
 }
 
 fn Model.is_harmless(self, rack: Str, picks: [Int]) -> Bool {
@@ -332,5 +346,12 @@ test "they agree on which list is served first, when a rack can't afford them al
   compare(
     [:three_picks, :sturdy, :sturdy, :sturdy, :one_pick],
     [:pick(6, 4), :pick(3, 2), :pick(5, 0), :pick(1, 7), :attend(each(1, 150))],
+  )
+}
+
+test "they agree on which of a list's tubes is served first" {
+  compare(
+    [each(Hardiness.sturdy, :three_picks, :one_pick), :one_pick, :sturdy],
+    [each(Step.pick(0, 1), :pick(1, 0)), :pick(2, 2), :attend(150)],
   )
 }

@@ -22,6 +22,12 @@ pub fn obstacle(rack: Rack, picks: [Slot]) -> Barcode? {
   none
 }
 
+// Orders one list's picks, since a trip for a hardier tube could use up what a fragile one needs.
+// Ties stay in the order that they were asked for.
+pub fn most_fragile_first(rack: Rack, slots: [Slot]) -> List<Slot> {
+  slots.sorted_by(slot => rack.allowance_left_at(slot))
+}
+
 // Puts as many of the wanted slots as it can in one trip, and favors those that come first.
 pub fn choose_picks(rack: Rack, wanted: [Slot]) -> List<Slot> {
   // **Planning.** A trip only picks what's wanted, and harms no tube. There's always a trip if any

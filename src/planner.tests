@@ -37,3 +37,15 @@ test "a trip isn't made smaller to save a full wait" {
 }
 
 expect choose_picks(rack_with([9_000]), []) == []
+
+test "the tube with the least allowance left is tried first, and ties go in the order asked" {
+  rack = rack_with([9_000, 0, 9_000, 2_240, 9_000])
+  expect most_fragile_first(rack, [2, 3, 4, 0, 1]) == [1, 3, 2, 4, 0]
+  expect most_fragile_first(rack, []) == []
+}
+
+test "it's what's left of an allowance that counts, and not its size or the exposure" {
+  tubes = [Tube("SMALL", 20_000), Tube("WORN", 50_000, 45_000), Tube("WARMEST", 200_000, 60_000)]
+  rack = Rack("rack", Map.of_pairs([(0, tubes[0]), (1, tubes[1]), (2, tubes[2])]))
+  expect most_fragile_first(rack, [2, 0, 1]) == [1, 0, 2]
+}

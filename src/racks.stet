@@ -56,6 +56,10 @@ pub fn Rack.barcode_at(self, slot: Slot) -> Barcode {
   @tubes.get(slot)?.barcode else bug("the slot holds a tube")
 }
 
+pub fn Rack.allowance_left_at(self, slot: Slot) -> Warmth {
+  @tubes.get(slot)?.allowance_left() else bug("the slot holds a tube")
+}
+
 pub fn move_tube(edit from: Rack, from_slot: Slot, edit to: Rack, to_slot: Slot) {
   // **Moves.** The tube leaves one slot and enters an empty one unchanged, and no other tube moves.
   claim (old from).tubes.has(from_slot) and not (old to).tubes.has(to_slot)

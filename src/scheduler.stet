@@ -112,7 +112,7 @@ fn start_next_trip(edit state: State) {
   claim before bug(_) { not is_valid(old state) }
 
   rack = next_rack(state) else return
-  wanted = wanted_slots(state, rack.name)
+  wanted = wanted_slots(state, rack)
   prove every slot in wanted {
     if is_valid(state) { can_be_picked(state, rack.name, slot) }
   } by {
@@ -161,15 +161,14 @@ fn next_rack(state: State) -> Rack? {
 }
 
 // Returns what all the lists want from a rack, oldest list first, so that they can share one trip.
-fn wanted_slots(state: State, name: RackName) -> List<Slot> {
-  claim every slot in result { is_wanted(state, name, slot) }
+fn wanted_slots(state: State, rack: Rack) -> List<Slot> {
+  claim every slot in result { is_wanted(state, rack.name, slot) }
   claim planner.has_no_repeats(result)
 
   var slots = List<Slot>()
-  for row in state.lists.all_by(it => it.waiting_for).under(name) {
-    for item in row.value().items {
-      if item.outcome is :waiting and item.rack == name { slots.push_unique(item.slot) }
-    }
+  for row in state.lists.all_by(it => it.waiting_for).under(rack.name) {
+    asked = row.value().slots_wanted_from(rack.name)
+    for slot in planner.most_fragile_first(rack, asked) { slots.push_unique(slot) }
   }
 
   slots

@@ -27,6 +27,8 @@ pub fn Tube.new(barcode: Barcode, allowance: Warmth, exposure: Warmth = 0) -> Tu
   Tube { barcode, allowance, exposure }
 }
 
+pub fn Tube.allowance_left(self) -> Warmth { @allowance - @exposure }
+
 pub fn Tube.can_take(self, warmth: Int) -> Bool {
   claim result == (@exposure + warmth <= @allowance)
 
