@@ -61,6 +61,12 @@ pub fn PickList.index_of(self, barcode: Barcode) -> Slot {
 
 // Returns the slots of this rack whose tubes it's still waiting for, in the order asked.
 pub fn PickList.slots_wanted_from(self, rack: RackName) -> List<Slot> {
+  claim every slot in result {
+    any item in @items {
+      item.outcome is :waiting and item.rack == rack and item.slot == slot
+    }
+  }
+
   var slots = List<Slot>()
   for item in @items {
     if item.outcome is :waiting and item.rack == rack { slots.push(item.slot) }

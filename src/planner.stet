@@ -25,7 +25,15 @@ pub fn obstacle(rack: Rack, picks: [Slot]) -> Barcode? {
 // Orders one list's picks, since a trip for a hardier tube could use up what a fragile one needs.
 // Ties stay in the order that they were asked for.
 pub fn most_fragile_first(rack: Rack, slots: [Slot]) -> List<Slot> {
-  slots.sorted_by(slot => rack.allowance_left_at(slot))
+  // **Fragile first.** They're the same picks, and none is ahead of a more fragile one.
+  claim is_permutation(result, slots)
+  claim every j in 0..result.size {
+    every i in 0..j { not is_more_fragile(rack, result[j], result[i]) }
+  }
+
+  // A proof can't follow `bug` into a sort's key, so the keys are looked up first.
+  keyed = slots.map(slot => (rack.allowance_left_at(slot), slot))
+  keyed.sorted_by(((left, _)) => left).map(((_, slot)) => slot)
 }
 
 // Puts as many of the wanted slots as it can in one trip, and favors those that come first.
@@ -39,6 +47,9 @@ pub fn choose_picks(rack: Rack, wanted: [Slot]) -> List<Slot> {
     every slot in wanted { not is_harmless(rack, [slot]) }
   }
 
+  // It takes all that fit: one that's left out would harm a tube if it were added.
+  claim every slot in wanted { result.has(slot) or not is_harmless(rack, result + [slot]) }
+
   var picks = List<Slot>()
   for slot in wanted {
     picks.push(slot)
@@ -46,6 +57,12 @@ pub fn choose_picks(rack: Rack, wanted: [Slot]) -> List<Slot> {
   }
 
   picks
+}
+
+spec fn is_more_fragile(rack: Rack, slot: Slot, than: Slot) -> Bool {
+  rack.tubes.get(slot) is some(tube)
+    and rack.tubes.get(than) is some(other)
+    and tube.allowance - tube.exposure < other.allowance - other.exposure
 }
 
 pub spec fn has_no_repeats(picks: [Slot]) -> Bool {

@@ -18,6 +18,7 @@ pub spec fn keeps_promises(before: State, after: State) -> Bool {
     and rests_racks(before, after)
     and keeps_unfinished_lists(before, after)
     and hands_over_when_called(before, after)
+    and gives_trays_their_wait(before, after)
 }
 
 // The tube that this barcode's record leads to.
@@ -40,10 +41,6 @@ spec fn degrees_at(state: State, barcode: Barcode) -> Int {
   } else {
     20
   }
-}
-
-spec fn seconds_to_wait(out: Delivery) -> Int {
-  if out.wait is :full { 120 } else { 30 }
 }
 
 // At most a second passes. No tube is lost, and each gets just that second's warmth. The record of
@@ -167,6 +164,33 @@ pub spec fn collects_nothing(before: State, after: State) -> Bool {
 
 spec fn is_collected(state: State, barcode: Barcode) -> Bool {
   state.positions.row(barcode) is some(:collected(_))
+}
+
+// A tray leaves the vault with the whole of its wait ahead of it. That wait never changes, and only
+// the clock counts it down, until the tray is back or its caller has it.
+pub spec fn gives_trays_their_wait(before: State, after: State) -> Bool {
+  seconds = after.machine.now - before.machine.now
+  if before.machine.delivery is some(was) and was.seconds_left > seconds {
+    match after.machine.delivery {
+      some(out) => out.list == was.list
+        and out.wait == was.wait
+        and out.seconds_left == was.seconds_left - seconds
+      none => was.is_called_for
+    }
+  } else {
+    if after.machine.delivery is some(out) { has_whole_wait_ahead(out) }
+  }
+}
+
+// In the README's numbers: 5 seconds out, 120 at the hatch if every tube has 7,400 left and
+// otherwise 30, and 5 back.
+pub spec fn has_whole_wait_ahead(out: Delivery) -> Bool {
+  can_afford_full = every _, tube in out.tray.tubes { tube.exposure + 7_400 <= tube.allowance }
+  (out.wait is :full) == can_afford_full and out.seconds_left == 5 + seconds_to_wait(out) + 5
+}
+
+spec fn seconds_to_wait(out: Delivery) -> Int {
+  if out.wait is :full { 120 } else { 30 }
 }
 
 // ## Steps that take no time

@@ -50,9 +50,11 @@ spec fn has_ticked(before: State, after: State, finished: Finished) -> Bool {
         and racks.is_warmed(was.tray, out.tray, if was.is_at_hatch() { 60 } else { 20 })
         and match finished.delivery {
           some(done) => done.was_collected == was.is_called_for
+            and (done.was_collected or was.seconds_left == 1)
             and (after.machine.is_hatch_open() or not done.was_collected)
           none => after.machine.delivery?.seconds_left == was.seconds_left - 1
             and after.machine.delivery?.is_called_for == was.is_called_for
+            and after.machine.delivery?.wait == was.wait
         }
     }
 }
@@ -76,7 +78,7 @@ pub proof fn a_second_keeps_them(before: State, ticked: State, finished: Finishe
 
 pub proof fn starting_a_job_keeps_them(before: State, middle: State, after: State) {
   require middle.machine.is_robot_free() and is_safe_step(middle, after)
-  require collects_nothing(middle, after)
+  require collects_nothing(middle, after) and gives_trays_their_wait(middle, after)
   require if middle.machine.delivery is some(was) { identical(after.machine.delivery, some(was)) }
   claim if is_valid(middle) and keeps_promises(before, middle) { keeps_promises(before, after) }
 

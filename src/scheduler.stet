@@ -6,8 +6,8 @@ import ./machine { Finished, FinishedDelivery, FinishedTrip, Machine }
 import ./physics { delivery_warmth, recovery_seconds }
 import ./planner
 import ./promises {
-  collects, collects_nothing, is_emptied, is_fresh_from, is_just_back, is_put_away, is_safe_step,
-  is_safe_step_with, keeps_promises,
+  collects, collects_nothing, gives_trays_their_wait, is_emptied, is_fresh_from, is_just_back,
+  is_put_away, is_safe_step, is_safe_step_with, keeps_promises,
 }
 import ./racks { move_tube, Rack, RackName, Slot }
 import ./state { Position, State }
@@ -69,7 +69,7 @@ pub fn is_at_rest(state: State) -> Bool {
 fn start_next_job(edit state: State) {
   proved require state.machine.is_robot_free()
   claim if old state.machine.delivery is some(was) { identical(state.machine.delivery, some(was)) }
-  claim is_safe_step(old state, state)
+  claim is_safe_step(old state, state) and gives_trays_their_wait(old state, state)
 
   if state.machine.delivery is none and next_ready_list(state) is some(name) {
     start_delivery(edit state, name)
@@ -96,7 +96,7 @@ fn next_ready_list(state: State) -> ListName? {
 fn start_delivery(edit state: State, name: ListName) {
   proved require state.machine.is_robot_free() and state.machine.delivery is none
   proved require state.lists.row(name)?.stage == :ready
-  claim is_safe_step(old state, state)
+  claim is_safe_step(old state, state) and gives_trays_their_wait(old state, state)
   claim before bug(_) { not is_valid(old state) }
 
   proof validity.ready_tray_is_shelved(state, name)
@@ -164,6 +164,9 @@ fn next_rack(state: State) -> Rack? {
 fn wanted_slots(state: State, rack: Rack) -> List<Slot> {
   claim every slot in result { is_wanted(state, rack.name, slot) }
   claim planner.has_no_repeats(result)
+  claim before bug(_) {
+    not (is_valid(state) and identical(state.vault.row(rack.name), some(rack)))
+  }
 
   var slots = List<Slot>()
   for row in state.lists.all_by(it => it.waiting_for).under(rack.name) {

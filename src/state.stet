@@ -6,8 +6,8 @@ import ./bugs { bug }
 import ./lists { ListIndexes, ListName, PickList, tray_number }
 import ./machine { Machine }
 import ./promises {
-  collects_nothing, counts_exposure, hands_over_when_called, is_safe_step, keeps_unfinished_lists,
-  rests_racks,
+  collects_nothing, counts_exposure, gives_trays_their_wait, hands_over_when_called, is_safe_step,
+  keeps_unfinished_lists, rests_racks,
 }
 import ./racks { Rack, RackName, Slot }
 import ./tubes { Barcode, Tube }
@@ -55,6 +55,9 @@ pub State is saved_state.Stored {
 
       // **Collecting.** Tubes only leave on a tray that's been called for, which never goes back.
       proved require if is_valid(before) { hands_over_when_called(before, after) }
+
+      // **Waiting.** A tray gets the full wait if it can afford that, and else the short one.
+      proved require if is_valid(before) { gives_trays_their_wait(before, after) }
 
       // **Audit.** So the checks above never refuse a change, which would stop the clock for good.
       proved require if is_valid(before) { positions_agree and tubes_are_kept }
