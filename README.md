@@ -16,6 +16,8 @@ A TCP server that plays a biobank's automated freezer. You submit a list of barc
 
 Allow it 512 MB, since it keeps everything in memory. With 1,000 racks and 10,000 long lists it uses about 170 MB. If memory runs short, a PICK gets `ERR down` and the freezer's clock may stop.
 
+Take care when you copy the data. The server still starts from a log that has been cut short, so a bad copy can lose the latest lists and exposure.
+
 Then connect, as with `nc 127.0.0.1 7000`. Your lines are marked with `>`. At this speed, the tray reaches the hatch after about 2 seconds and waits for 12.
 
     > PICK study-7 TB000101 TB000102 TB001096
@@ -48,8 +50,12 @@ Exposure is in degree-seconds above the vault's −80 °C. Times are on the free
 | A rack's trip to the robot's bench | 5 s out, 2 s for each pick, 5 s back | 20 a second |
 | A rack's recovery in the vault | 120 s | nothing |
 | A tray's way to the hatch, or back | 5 s | 20 a second |
-| A tray's wait at the hatch | up to 120 s | 60 a second |
+| A tray's wait at the hatch | up to 120 s, or up to 30 s | 60 a second |
 | Opening the outer hatch | 5 s | nothing |
+
+**You may have only 30 seconds to collect your tray.** That happens when any tube on it has less than 7,400 of its allowance left as the tray leaves the vault. Otherwise you have 120. Once the tray is at the hatch, STATUS counts down from its wait in `seconds_left`.
+
+A missed tray costs each of its tubes 7,400 after the full wait and 2,000 after the short one, including the way out and back. So a tube is only picked if it can afford its trip and then 2,000. Missing a tray can still leave a tube too little for another trip, and then nothing on that tray can be fetched again.
 
 The racks are `rack-1`, `rack-2` and so on, with 96 slots from A1 to H12. A barcode is `TB`, four digits for the rack and two for the slot that it started in. Allowances are 200,000, 50,000 and 20,000 in turn. The last tube of every tenth rack is worn, with only 600 left, so try those racks to see refusals.
 
@@ -80,7 +86,8 @@ A list goes through `gathering`, `ready`, `delivering` and `at_hatch`. Then it's
 
 ## How sure it is
 **Proved:**
-- No tube is ever over its allowance. A rack is only pulled if every tube in it can afford the whole trip, and a tray only leaves the vault if its tubes can afford the longest wait at the hatch.
+- No tube is ever over its allowance. A rack is only pulled if every tube in it can afford the whole trip, and a tray only leaves the vault if its tubes can afford the whole of its wait and the way back.
+- A tray's wait is 120 seconds if all of its tubes have 7,400 left as it leaves the vault, and otherwise 30. That wait never changes, and the tray gets all of it unless it's collected first.
 - Every tube is in exactly one position, no two share one, and none is lost.
 - The vault door and the outer hatch are never open together.
 - Each second that a tube is out adds exactly that second's warmth to it, and nothing else changes its exposure or its allowance.
@@ -89,7 +96,8 @@ A list goes through `gathering`, `ready`, `delivering` and `at_hatch`. Then it's
 - A list isn't forgotten before it has finished, and until then a tube's outcome is final once it's picked or refused. A list only stops gathering when none of its tubes is waiting.
 - A new list of free tubes is accepted if there's room for it. How much room there is, is only tested.
 - Of the trays that are ready, the one that's chosen for the hatch is the oldest list's.
-- The planner finds a trip if any of the picks that it's given could be fetched safely by itself, and picks nothing else. That it's given all that are wanted is only tested.
+- The planner finds a trip if any of the picks that it's given could be fetched safely by itself, and picks nothing else. It leaves out no pick that would still fit. That it's given all that are wanted is only tested.
+- Sorting a list's picks keeps them all, and puts none ahead of a tube with less allowance left. How ties go, and that picks are then tried in that order, oldest list first, is only tested.
 - A COLLECT for a tray that's at the hatch is accepted, and that tray then never starts back to the vault. It only leaves through the open hatch, and its list and its tubes are then recorded as collected. No other tube ever is.
 - None of the freezer's own checks can fail as a second passes, which would stop its clock for good.
 
@@ -102,9 +110,10 @@ A list goes through `gathering`, `ready`, `delivering` and `at_hatch`. Then it's
 
 **Also checked at run time,** in case the data isn't valid: a change isn't saved unless the tubes that it touches are each in one position, with no exposure lost, and no tube is reserved twice. A tray that can't afford its delivery doesn't leave.
 
-**Only tested:** the protocol, its limits and what it reports, the order of trips and picks, which tube a refusal names, that every list ends and only counts as `returned` once its tray has been to the hatch, that the clock runs at its speed (up to 250) while there's work to do, and that confirmed requests survive a crash, a power failure or a bad disk.
+**Only tested:** the protocol, its limits and what it reports, the order of trips and picks, which tube a refusal names, that every list ends and only counts as `returned` once its tray has been to the hatch, that the clock runs at its speed (up to 250) while there's work to do, that confirmed requests survive a crash, a power failure or a bad disk, and that a tray's wait survives a restart, even if it was saved before there were two waits.
 - src/inspector.tests checks the rules every second against generated callers.
 - src/model.tests compares the robot's work, second by second, with a plain model.
+- src/fragile.tests follows fragile tubes through both waits, over many lists.
 - test/largest.py runs the built server at full size, and test/crowded.py with too many connections.
 
 ## The code
