@@ -1,24 +1,33 @@
 # Notes
 
 ## Open questions about the spec
-None.
+- **How long must a STORE be safe to resend?** Rule 9 says "whatever I resend", but the server only remembers 10,000 lists. Once a STORE has been forgotten, the same line is a new list. It gets `ERR present` while its tubes are in the freezer, but if all of them have been collected again, it can't be told from their next return, and its figures are added again. For now, that's accepted.
 
 ## Rules that must always hold
 1. A rack isn't pulled if the trip would put any tube in it over its allowance, and nothing else puts a tube over it either, whichever wait its tray gets and whether or not anyone comes.
 2. Every tube is in exactly one position, and no two tubes share one.
 3. The vault door and the outer hatch are never open together.
-4. A tube's exposure counts every second that it has spent out of the vault, and never goes down, even after a crash.
+4. A tube's exposure counts every second that it has spent in the freezer but out of the vault, and never goes down, even after a crash.
 5. A rack gets its full time to recover before it's pulled again.
 6. My tray holds only tubes that I asked for. If I come for it in time I get it, and otherwise it goes back to the cold.
-7. A list that was accepted isn't lost, and each of its tubes ends up picked or refused with a reason.
+7. A PICK that was accepted isn't lost, and each of its tubes ends up picked or refused with a reason.
 8. A tray waits the full 120 seconds whenever all of its tubes can afford that, and never less than 30, unless it's collected first.
+9. A tube that comes back keeps its allowance and all its exposure, and gains my figure exactly once, whatever I resend and whenever the server is killed. Nothing else changes a collected tube's record.
+10. The freezer never takes in a tube that it couldn't give back: as its tray is shelved, each tube can afford a trip by itself and a short wait.
+11. An accepted STORE is never lost, and ends with just its tubes in the vault.
 
 ## Other rules
 - The freezer's clock stands still while the server is down or can't save. Nothing warms, recovers or times out meanwhile, and afterward it makes up at most 10 ms of real time.
 - `--racks` is ignored once a freezer has been stocked, even if it has since been emptied.
-- Tubes don't come in, for now. A new freezer is stocked once, and a collected tube never returns.
+- A new freezer is stocked once. After that, tubes only come in by STORE.
 - A PICK that's rejected for one tube is rejected whole. Allowances are only judged later, when the rack's turn comes.
-- When the hatch is free, the oldest ready tray goes first. Otherwise the robot fetches the first recovered rack of the oldest list that has one, and picks from it for every list.
+- A STORE is rejected whole. A malformed word is reported first, then a name that's in use, then the first faulty entry, and `full` last.
+- An entry's fault is the first that fits of `repeated`, `reserved`, `present`, `gone`, `missing` and `spent`.
+- A STORE is the same one again if it has the same entries in the same order. Leading zeros in a figure make no difference.
+- A queued STORE reserves its tubes, but they gain nothing, and only go on record with their figures as the hatch opens for them.
+- Loading only starts when the robot is free, the hatch is shut and no tray is out. The oldest queued STORE then goes ahead of ready trays and trips, and the robot does nothing else until it's shelved.
+- At the moment that a STORE is shelved, a ready tray, trip or refusal that's due goes before the next STORE. A refusal takes that second's turn, so the next STORE starts a second later.
+- When the hatch is free and no STORE goes, the oldest ready tray goes first. Otherwise the robot fetches the first recovered rack of the oldest list that has one, and picks from it for every list.
 - Picks are tried oldest list first. Within one list, the tube with the least allowance left is tried first, and ties go in the order asked.
 - The allowance covers the hatch too. A tube may be picked if it can afford its trip and then the 2,000 of a missed short wait.
 - A trip takes all the picks that fit, and isn't made smaller to save a full wait. A pick is refused only when a trip for it alone would put a tube over its allowance.
@@ -29,10 +38,11 @@ None.
 - Anyone who knows a list's name may collect it.
 - After a COLLECT, the robot starts nothing until the tray has been handed over and the hatch has shut.
 - An uncollected tray is shelved as one more rack, and a new list can ask for its tubes.
-- A tray is named `tray-N`, for the Nth list. A rack or a tray that has been emptied is removed.
+- A tray is named `tray-N`, for the Nth list of either kind. A rack or a tray that has been emptied is removed.
 - A refusal stands, but its tube is free for another list at once. A tube on an uncollected tray is free once the tray is back in the vault.
-- The server remembers 10,000 lists, and forgets the oldest finished one to make room, which frees its name. It never forgets a tube.
+- The server remembers 10,000 lists of both kinds together, and forgets the oldest finished one to make room, which frees its name.
+- It never forgets a tube, and knows at most 200,000, counting collected and queued ones. At that limit, tubes can still come back.
 - A connection is closed if it's silent for five minutes, or takes over 30 seconds to send one line.
 - The server may need 512 MB. With less, it can accept lists that it has no room to gather, and its clock then stops.
 - It still starts from a log that has been cut short, and logs a line. Whatever was cut off is lost.
-- Data from before there were two waits still opens, and a tray that's out in it keeps the time that it had.
+- Data from before there was STORE, or two waits, still opens, and a tray that's out in it keeps the time that it had.
