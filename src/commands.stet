@@ -1,6 +1,6 @@
 // The commands that write. Each one edits a draft of the State, which is discarded if the command
 // is rejected.
-import ./lists { Item, ListName, PickList }
+import ./lists { Item, ListName, TubeList }
 import ./promises { is_awaited, keeps_promises, keeps_unfinished_lists }
 import ./protocol { Command }
 import ./rejection { Rejection }
@@ -66,7 +66,7 @@ fn add_list(edit state: State, name: ListName, take items: List<Item>) {
     is_valid(state)
   }
 
-  list = PickList { number: state.lists_submitted + 1, items }
+  list = TubeList { number: state.lists_submitted + 1, items }
   prove list.items.size > 0
   prove if (every item in list.items { is_new_item(state, item) }) {
     list.items[0].outcome is :waiting

@@ -28,10 +28,10 @@ pub type Outcome =
 pub data Item { barcode: Barcode, rack: RackName, slot: Slot, outcome: Outcome = :waiting }
 
 // `number` counts the lists in the order that they came. A list has to fit on one tray.
-pub data PickList { number: Int, items: List<Item>, stage: Stage = :gathering }
+pub data TubeList { number: Int, items: List<Item>, stage: Stage = :gathering }
   where 1 <= items.size <= slots_per_rack
 
-pub fn PickList.tray(self) -> RackName {
+pub fn TubeList.tray(self) -> RackName {
   // So lists with different numbers never share a tray.
   claim tray_number(result) == @number
 
@@ -45,7 +45,7 @@ pub spec fn tray_number(name: RackName) -> Int? {
 }
 
 // No other list may ask for a tube that this one reserves.
-pub spec fn PickList.reserves(self, barcode: Barcode) -> Bool {
+pub spec fn TubeList.reserves(self, barcode: Barcode) -> Bool {
   not @stage.is_finished and has_unrefused(@items, barcode)
 }
 
@@ -53,14 +53,14 @@ spec fn has_unrefused(items: [Item], barcode: Barcode) -> Bool {
   any item in items { item.barcode == barcode and item.outcome is not :refused(_) }
 }
 
-pub fn PickList.index_of(self, barcode: Barcode) -> Slot {
+pub fn TubeList.index_of(self, barcode: Barcode) -> Slot {
   claim result < @items.size and @items[result].barcode == barcode
 
   @items.find_where(item => item.barcode == barcode) else bug("the tube is on the list")
 }
 
 // Returns the slots of this rack whose tubes it's still waiting for, in the order asked.
-pub fn PickList.slots_wanted_from(self, rack: RackName) -> List<Slot> {
+pub fn TubeList.slots_wanted_from(self, rack: RackName) -> List<Slot> {
   claim every slot in result {
     any item in @items {
       item.outcome is :waiting and item.rack == rack and item.slot == slot
@@ -76,7 +76,7 @@ pub fn PickList.slots_wanted_from(self, rack: RackName) -> List<Slot> {
 }
 
 // Records what became of a tube, and ends the gathering if it was the last.
-pub fn PickList.settle(edit self, barcode: Barcode, outcome: Outcome) {
+pub fn TubeList.settle(edit self, barcode: Barcode, outcome: Outcome) {
   claim @number == old @number and @items.size == old @items.size
   claim every i in 0..@items.size {
     was = (old @items)[i]
@@ -107,8 +107,8 @@ pub data ListIndexes {
 }
 
 // The loops are in helpers, or else a proof wouldn't know which lists `all_by` finds.
-pub ListIndexes is store.Indexes<ListName, PickList> {
-  fn add_keys(edit self, _name: ListName, list: PickList) {
+pub ListIndexes is store.Indexes<ListName, TubeList> {
+  fn add_keys(edit self, _name: ListName, list: TubeList) {
     if list.stage.is_finished { return @finished.add(list.number) }
     if list.stage is :gathering { @gathering.add(list.number) }
     if list.stage is :ready { @ready.add(list.number) }
@@ -117,7 +117,7 @@ pub ListIndexes is store.Indexes<ListName, PickList> {
   }
 }
 
-fn add_racks(edit waiting_for: store.Index<(RackName, Int)>, list: PickList) {
+fn add_racks(edit waiting_for: store.Index<(RackName, Int)>, list: TubeList) {
   for item in list.items {
     if item.outcome is :waiting { waiting_for.add((item.rack, list.number)) }
   }

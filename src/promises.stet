@@ -4,7 +4,7 @@ part promises_lemmas
 
 import server/store
 import ./deliveries { Delivery }
-import ./lists { ListName, PickList }
+import ./lists { ListName, TubeList }
 import ./machine { Finished, Machine }
 import ./racks { Rack, RackName, Slot }
 import ./state { Position, State }
@@ -126,7 +126,7 @@ pub spec fn keeps_unfinished_lists(before: State, after: State) -> Bool {
 }
 
 // Only the outcomes of tubes that were waiting may differ.
-spec fn is_same_list(was: PickList, list: PickList) -> Bool {
+spec fn is_same_list(was: TubeList, list: TubeList) -> Bool {
   list.number == was.number and list.items.size == was.items.size and every i, item in was.items {
     list.items[i].barcode == item.barcode
       and (item.outcome is :waiting or list.items[i].outcome == item.outcome)

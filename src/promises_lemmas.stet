@@ -130,7 +130,7 @@ pub proof fn handing_over_is_safe(before: State, after: State, trip: TripLoad?, 
   require records_collection(before.positions, after.positions, out.tray)
   require after.lists.differs_only_at(before.lists, out.list)
   require before.lists.row(out.list) is some(list)
-    and after.lists.row(out.list) == PickList { ..list, stage: :collected }
+    and after.lists.row(out.list) == TubeList { ..list, stage: :collected }
   claim is_safe_step_with(before, Load { trip, delivery: out }, after, Load {
     trip,
     delivery: none,

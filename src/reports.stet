@@ -1,5 +1,5 @@
 // What callers are told. Each report is a list of lines, made of `key=value` fields.
-import ./lists { Item, ListName, PickList }
+import ./lists { Item, ListName, TubeList }
 import ./protocol { Query }
 import ./racks { RackName, slot_label, slots_per_rack }
 import ./rejection { Rejection }
@@ -41,7 +41,7 @@ pub fn list_report(state: State, name: ListName) -> List<Text> {
   [summary] + list.items.map(item => item_line(item))
 }
 
-fn stage_fields(state: State, list: PickList) -> Text {
+fn stage_fields(state: State, list: TubeList) -> Text {
   if list.stage is not :delivering { return "stage={list.stage.name}" }
   delivery = state.machine.delivery else panic("the machine has the tray that's being delivered")
   if delivery.is_called_for { return "stage=handing_over" }

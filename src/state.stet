@@ -3,7 +3,7 @@ import server/saved_state
 import server/store
 import ./audit
 import ./bugs { bug }
-import ./lists { ListIndexes, ListName, PickList, tray_number }
+import ./lists { ListIndexes, ListName, TubeList, tray_number }
 import ./machine { Machine }
 import ./promises {
   collects_nothing, counts_exposure, gives_trays_their_wait, hands_over_when_called, is_safe_step,
@@ -22,7 +22,7 @@ pub type State {
   pub machine: Machine = Machine(),
   pub all_recovered_at: Int = 0,
   pub positions: store.Table<Barcode, Position> = store.Table(),
-  pub lists: store.Table<ListName, PickList, store.InMemory, ListIndexes> = store.Table(),
+  pub lists: store.Table<ListName, TubeList, store.InMemory, ListIndexes> = store.Table(),
   pub lists_submitted: Int = 0,
 }
 
@@ -129,11 +129,11 @@ pub fn State.unfinished_lists(self) -> Int {
   @lists.size() - @lists.all_by(it => it.finished).count()
 }
 
-pub fn State.list(self, name: ListName) -> PickList {
+pub fn State.list(self, name: ListName) -> TubeList {
   @lists.get(name) else bug("an unfinished list is never forgotten")
 }
 
-pub fn State.edit_list(edit self, name: ListName, make_edit: fn(edit PickList)) {
+pub fn State.edit_list(edit self, name: ListName, make_edit: fn(edit TubeList)) {
   if not @lists.update(name, make_edit) { bug("an unfinished list is never forgotten") }
 }
 
