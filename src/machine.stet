@@ -2,6 +2,7 @@
 // so nothing can be out without warming.
 import server/store
 import ./deliveries { Delivery }
+import ./intakes { Intake }
 import ./lists { ListName }
 import ./physics {
   bench_degrees, door_seconds, hatch_degrees, hatch_open_seconds, recovery_seconds, trip_seconds,
@@ -39,14 +40,18 @@ pub data FinishedTrip { rack: Rack, picks: List<Slot> }
 // A tray that has been handed over, or is back in the vault.
 pub data FinishedDelivery { list: ListName, tray: Rack, was_collected: Bool }
 
+// A tray that has come in, and has reached the vault.
+pub data FinishedIntake { list: ListName, tray: Rack }
+
 // What one second brought to an end.
-pub data Finished { trip: FinishedTrip?, delivery: FinishedDelivery? }
+pub data Finished { trip: FinishedTrip?, delivery: FinishedDelivery?, intake: FinishedIntake? }
 
 pub type Machine {
   pub readonly now: Int = 0,
   pub readonly trip: Trip? = none,
   pub readonly delivery: Delivery? = none,
-  hatch_shuts_in: Size = 0,
+  pub readonly intake: Intake? = none,
+  hatch_shuts_in: Size = 0,  // After a tray has been handed over.
 }
   // **Doors.** The vault door and the outer hatch are never open together.
   claim not (@is_vault_door_open() and @is_hatch_open())
@@ -62,6 +67,10 @@ pub type Machine {
   claim if @delivery is some(delivery) and delivery.is_called_for { delivery.is_at_hatch() }
   claim if @trip is some(trip) { trip.seconds_left > 0 }
   claim if @delivery is some(delivery) { delivery.seconds_left > 0 }
+  // The robot does nothing else while a tray comes in.
+  claim if @intake is some(intake) {
+    intake.seconds_left > 0 and @trip is none and @delivery is none and @hatch_shuts_in == 0
+  }
 
 pub Machine is store.Row, Equal
 
@@ -72,18 +81,21 @@ pub fn Machine.new() -> Machine { Machine {} }
 pub fn Machine.is_vault_door_open(self) -> Bool {
   (@trip is some(trip) and trip.is_in_doorway())
     or (@delivery is some(delivery) and not delivery.is_at_hatch())
+    or (@intake is some(intake) and not intake.is_at_hatch())
 }
 
-pub fn Machine.is_hatch_open(self) -> Bool { @hatch_shuts_in > 0 }
+pub fn Machine.is_hatch_open(self) -> Bool {
+  @hatch_shuts_in > 0 or (@intake is some(intake) and intake.is_at_hatch())
+}
 
 fn door_stays_shut(current: Trip?, seconds: Size) -> Bool {
   trip = current else return true
   not trip.is_in_doorway() and trip.seconds_left - door_seconds >= seconds
 }
 
-// Every job starts by opening the vault door, so the robot holds back for a caller at the hatch.
+// A trip starts by opening the vault door, so the robot holds back for a caller at the hatch.
 pub fn Machine.is_robot_free(self) -> Bool {
-  if @trip is not none or @is_hatch_open() { return false }
+  if @trip is not none or @intake is not none or @is_hatch_open() { return false }
   delivery = @delivery else return true
   delivery.is_at_hatch() and not delivery.is_called_for
 }
@@ -99,12 +111,14 @@ pub fn Machine.racks(self) -> List<Rack> {
   var racks = List<Rack>()
   if @trip is some(trip) { racks.push(trip.rack) }
   if @delivery is some(delivery) { racks.push(delivery.tray) }
+  if @intake is some(intake) { racks.push(intake.tray) }
   racks
 }
 
 pub fn Machine.tube_at(self, name: RackName, slot: Slot) -> Tube? {
   if @trip is some(trip) and trip.rack.name == name { return trip.rack.tubes.get(slot) }
   if @delivery is some(out) and out.tray.name == name { return out.tray.tubes.get(slot) }
+  if @intake is some(intake) and intake.tray.name == name { return intake.tray.tubes.get(slot) }
   none
 }
 
@@ -127,6 +141,13 @@ pub fn Machine.start_delivery(edit self, list: ListName, take tray: Rack) {
   claim @is_vault_door_open()
 
   @delivery = Delivery(list, tray)
+}
+
+pub fn Machine.start_intake(edit self, list: ListName, take tray: Rack) {
+  proved require @is_robot_free() and @delivery is none
+  claim @is_hatch_open()
+
+  @intake = Intake(list, tray)
 }
 
 // Asks for the hatch to open as soon as it safely can. Returns false if this list's tray isn't
@@ -167,6 +188,16 @@ pub fn Machine.tick(edit self) -> Finished {
     }
   }
 
+  claim if old @intake is some(was) {
+    degrees = if was.is_at_hatch() { hatch_degrees } else { bench_degrees }
+    match result.intake {
+      none => @intake is some(intake) and is_warmed(was.tray, intake.tray, degrees)
+      some(finished) => is_warmed(was.tray, finished.tray, degrees)
+        and old @is_vault_door_open()
+        and finished.tray.recovered_at == @now + recovery_seconds
+    }
+  }
+
   // A tray is only handed over to a caller who came for it, through the open hatch.
   claim if result.delivery is some(finished) and finished.was_collected {
     old @delivery is some(was) and was.is_called_for and @is_hatch_open()
@@ -189,7 +220,8 @@ pub fn Machine.tick(edit self) -> Finished {
   delivery = advance_delivery(edit @delivery, can_open_hatch, recovered_at)
   if delivery is some(finished) and finished.was_collected { @hatch_shuts_in = hatch_open_seconds }
 
-  Finished { trip, delivery }
+  intake = advance_intake(edit @intake, recovered_at)
+  Finished { trip, delivery, intake }
 }
 
 fn advance_trip(edit current: Trip?, recovered_at: Int) -> FinishedTrip? {
@@ -218,6 +250,18 @@ fn advance_delivery(
 
   tray = delivery.tray.recovering_until(recovered_at)
   finished = FinishedDelivery { list: delivery.list, tray, was_collected }
+  current = none
+  finished
+}
+
+fn advance_intake(edit current: Intake?, recovered_at: Int) -> FinishedIntake? {
+  proved require if current is some(intake) { intake.seconds_left > 0 }
+
+  edit intake = current else return none
+  intake.pass_second()
+  if intake.seconds_left > 0 { return none }
+
+  finished = FinishedIntake { list: intake.list, tray: intake.tray.recovering_until(recovered_at) }
   current = none
   finished
 }

@@ -97,6 +97,21 @@ test "the robot has no time for a trip that would outlast the tray's wait" {
   expect not machine.has_time_for_trip(picks + 1)
 }
 
+test "a tray comes in through the hatch and then the vault door, and keeps the robot busy" {
+  var machine = Machine()
+  machine.start_intake("a", tray_with(2_640))
+  for door in "HHHHHVVVV".chars {
+    expect watch_doors(edit machine, 1) == "{door}"
+    expect not machine.is_robot_free() and not machine.call_for("a")
+  }
+
+  expect machine.is_vault_door_open()
+  finished = machine.tick().intake else panic("the way in takes 10 seconds")
+  expect exposures(finished.tray) == [400, 430]
+  expect finished.tray.recovered_at == 130
+  expect machine.is_robot_free() and watch_doors(edit machine, 1) == "-"
+}
+
 // The release that had only one wait saved this, with `small_rack` 20 seconds from going back.
 const saved_with_one_wait = "847e4346b290c33fe3e0186984f8177a54adc80cf9004161830401df309c450044"
   + "7261636b640083945c2d7a46d519d4171950c341410783945c2d7a46d519f2171950c34142181900"

@@ -7,7 +7,7 @@ pub const hatch_degrees = 60
 
 pub const door_seconds = 5        // To carry a rack or a tray through the vault door, either way.
 pub const pick_seconds = 2        // To pick one tube.
-pub const hatch_open_seconds = 5  // How long the outer hatch opens to hand a tray over.
+pub const hatch_open_seconds = 5  // How long the outer hatch opens for a tray, either way.
 pub const recovery_seconds = 120  // How long a rack stays in the vault after it has been out.
 
 // How long a tray waits to be collected. There's nothing in between, or a missed tray would use up
@@ -26,3 +26,6 @@ pub fn trip_warmth(picks: Size) -> Int { trip_seconds(picks) * bench_degrees }
 pub fn delivery_warmth(wait: HatchWait) -> Int {
   2 * door_seconds * bench_degrees + wait.seconds * hatch_degrees
 }
+
+// What a tube has to afford to be fetched at all: a trip by itself, and the short wait.
+pub fn fetch_warmth() -> Int { trip_warmth(1) + delivery_warmth(:short) }

@@ -1,0 +1,45 @@
+// A tray's way in: it's loaded through the open hatch, and then taken through the vault door.
+import server/store
+import ./bugs { bug }
+import ./lists { ListName }
+import ./physics { bench_degrees, door_seconds, fetch_warmth, hatch_degrees, hatch_open_seconds }
+import ./racks { is_warmed, Rack }
+
+const intake_seconds = hatch_open_seconds + door_seconds
+
+pub type Intake {
+  pub readonly list: ListName,
+  pub readonly tray: Rack,
+  pub readonly seconds_left: Size,
+}
+  // Every tube can afford the rest of the way in, and then to be fetched again.
+  claim @seconds_left <= intake_seconds
+    and @tray.can_take(warmth_ahead(@seconds_left) + fetch_warmth())
+
+pub Intake is store.Row, Equal
+
+fn warmth_ahead(seconds_left: Size) -> Int {
+  at_hatch = max(seconds_left - door_seconds, 0)
+  at_hatch * hatch_degrees + (seconds_left - at_hatch) * bench_degrees
+}
+
+// What a tube needs to have left if it's to be taken in.
+pub fn warmth_to_store() -> Int { warmth_ahead(intake_seconds) + fetch_warmth() }
+
+expect warmth_to_store() == 2_640
+
+pub fn Intake.new(list: ListName, take tray: Rack) -> Intake {
+  if not tray.can_take(warmth_to_store()) { bug("a STORE with a spent tube is rejected") }
+  Intake { list, tray, seconds_left: intake_seconds }
+}
+
+// Otherwise it's in the vault's doorway.
+pub fn Intake.is_at_hatch(self) -> Bool { @seconds_left > door_seconds }
+
+pub fn Intake.pass_second(edit self) {
+  proved require @seconds_left > 0
+  claim is_warmed(old @tray, @tray, if old @is_at_hatch() { hatch_degrees } else { bench_degrees })
+
+  @tray.warm(if @is_at_hatch() { hatch_degrees } else { bench_degrees })
+  @seconds_left -= 1
+}
