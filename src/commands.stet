@@ -1,6 +1,7 @@
 // The commands that write. Each one edits a draft of the State, which is discarded if the command
 // is rejected.
-import ./lists { Item, ListName, TubeList }
+import ./intakes { arriving_tube }
+import ./lists { Entry, Item, ListName, TubeList }
 import ./promises { is_awaited, keeps_promises, keeps_unfinished_lists }
 import ./protocol { Command }
 import ./rejection { Rejection }
@@ -21,6 +22,10 @@ pub fn run(edit state: State, command: Command) -> List<Text> {
   match command {
     :pick(name, barcodes) => {
       submit(edit state, name, barcodes, max_lists)
+      reports.list_report(state, name)
+    }
+    :store(name, entries) => {
+      submit_store(edit state, name, entries, max_lists)
       reports.list_report(state, name)
     }
     :collect(name) => {
@@ -109,12 +114,42 @@ spec fn is_new_item(state: State, item: Item) -> Bool {
 fn item_for(state: State, barcode: Barcode) -> Item {
   claim if succeeds { result.barcode == barcode and is_new_item(state, result) }
 
-  if state.lists.find(it => it.reserved, barcode) is not none { fail Rejection.reserved(barcode) }
+  check_unreserved(state, barcode)
   position = state.positions.get(barcode) else fail Rejection.missing(barcode)
   match position {
     :in_rack(rack, slot) => Item { barcode, rack, slot }
     :collected(_) => fail Rejection.gone(barcode)
   }
+}
+
+fn submit_store(edit state: State, name: ListName, entries: [Entry], list_limit: Size) {
+  if state.lists.get(name) is some(list) {
+    if list.entries == entries { return }  // This may be a retry.
+    fail Rejection.exists(name)
+  }
+
+  check_entries(state, entries)
+  if state.lists.size() >= list_limit { forget_oldest_finished(edit state) }
+  queue_store(edit state, name, entries)
+}
+
+fn check_entries(state: State, entries: [Entry]) {
+  for i, entry in entries {
+    barcode = entry.barcode
+    if entries[..i].any(earlier => earlier.barcode == barcode) { fail Rejection.repeated(barcode) }
+    check_unreserved(state, barcode)
+    _ = arriving_tube(entry, state.positions.get(barcode))
+  }
+}
+
+fn queue_store(edit state: State, name: ListName, take entries: List<Entry>) {
+  list = TubeList { number: state.lists_submitted + 1, items: [], stage: :queued, entries }
+  state.lists_submitted += 1
+  state.lists.insert(name, list)
+}
+
+fn check_unreserved(state: State, barcode: Barcode) {
+  if state.lists.find(it => it.reserved, barcode) is not none { fail Rejection.reserved(barcode) }
 }
 
 fn forget_oldest_finished(edit state: State) {

@@ -1,3 +1,5 @@
+import bytes
+import codec
 import ./helpers { ask, stocked }
 
 test "a new list waits for all of its tubes" {
@@ -71,4 +73,115 @@ test "the server remembers 10,000 lists, and is full if none of them has finishe
 
   expect ask(edit state, "PICK one-more TB010596") == "ERR full"
   expect ask(edit state, "PICK list-0 TB000101").starts_with("list=list-0 ")
+}
+
+// ## STORE
+
+fn new_tubes(from: Int, count: Size) -> Text {
+  List.filled_by(count, i => "N{from + i}:50000+0").join(" ")
+}
+
+test "a STORE is queued, and reserves tubes that aren't on record yet" {
+  var state = stocked(20)
+  expected = """
+    list=in stage=queued tray=tray-1 tubes=2
+    tube=N1 slot=A1
+    tube=N2 slot=A2
+    """
+  expect ask(edit state, "STORE in N1:50000+0 N2:20000+1500") == expected
+  expect ask(edit state, "STATUS in") == expected
+  expect ask(edit state, "TUBE N2") == "ERR missing N2"
+  expect ask(edit state, "RACK tray-1") == "ERR missing tray-1"
+  expect ask(edit state, "PICK p N2") == "ERR reserved N2"
+  expect ask(edit state, "STORE other N2:20000+1500") == "ERR reserved N2"
+  expect ask(edit state, "COLLECT in") == "ERR away in"
+}
+
+test "only the very same STORE can be sent again" {
+  var state = stocked(1)
+  first = ask(edit state, "STORE a N1:50000+0 N2:20000+15")
+  expect ask(edit state, "STORE a N1:50000+0 N2:20000+15") == first
+  expect ask(edit state, "STORE a N1:050000+00 N2:20000+000000015") == first
+  for other in [
+    "STORE a N1:50000+0",
+    "STORE a N2:20000+15 N1:50000+0",
+    "STORE a N1:50001+0 N2:20000+15",
+    "STORE a N1:50000+0 N2:20000+16",
+    "STORE a N1+0 N2+15",
+    "PICK a N1 N2",
+  ] {
+    expect ask(edit state, other) == "ERR exists a"
+  }
+
+  expect state.lists_submitted == 1
+}
+
+test "a rejected STORE is told its first fault, and leaves nothing behind" {
+  var state = stocked(20)
+  _ = ask(edit state, "PICK p TB000101")
+  for (line, rejection) in [
+    ("STORE", "args"),
+    ("STORE a", "args"),
+    ("STORE a {new_tubes(1, 97)}", "args"),
+    ("STORE A N1:50000+0", "bad A"),
+    ("STORE a N1:50000+0 N1:60000+0", "repeated N1"),
+    ("STORE a N1:50000+0 N1+0", "repeated N1"),
+    ("STORE a TB000101+0", "reserved TB000101"),
+    ("STORE a TB000102:50000+0", "present TB000102"),
+    ("STORE a TB000102+999999999", "present TB000102"),
+    ("STORE a N1:50000+0 N2+0 TB000102+0", "missing N2"),
+    ("STORE a N1:2639+0", "spent N1"),
+    ("STORE a N1:5+6", "spent N1"),
+    ("STORE a N1:2641+2 N1:50000+0", "spent N1"),
+    ("STORE p N1:50000+0", "exists p"),
+    ("TUBE N1", "missing N1"),
+    ("STATUS a", "missing a"),
+  ] {
+    expect ask(edit state, line) == "ERR {rejection}"
+  }
+
+  reply = ask(edit state, "STORE a {new_tubes(1, 95)} BIG:999999999+999997359")
+  expect reply.starts_with("list=a stage=queued tray=tray-2 tubes=96\n")
+  expect reply.ends_with("\ntube=BIG slot=H12")
+}
+
+test "a malformed entry is quoted whole" {
+  var state = stocked(1)
+  malformed = "N1 N1:50000 N1:1000000000+0 N1:50000+0000000000 N1+ N1:+0 N1:50000+ :50000+0 +0"
+    + " n1+0 N1+-1 N1++1 N1:-5+0 N1:+5+0 N1+0:50000 N1:5:5+0 N1+1_0 N1+1e3 ABCDEFGHIJKLMNOPQ+0"
+  for entry in malformed.words() {
+    expect ask(edit state, "STORE a {entry}") == "ERR bad {entry}"
+  }
+}
+
+test "both kinds of list count toward the limit, and are forgotten in one order" {
+  var state = stocked(1)
+  entries: List<Entry> = [Entry { barcode: "N9", allowance: 50_000, exposure: 0 }]
+  _ = ask(edit state, "STORE z N1:50000+0")
+  _ = ask(edit state, "PICK y TB000101")
+  expect submit_store(edit state, "x", entries, 2) fails :full
+  expect submit(edit state, "x", ["TB000102"], 2) fails :full
+
+  _ = state.lists.update("y", list => { list.stage = :refused })
+  _ = state.lists.update("z", list => { list.stage = :stored })
+  submit(edit state, "x", ["TB000102"], 2)
+  expect state.lists.all().keys() == ["x", "y"]
+  submit_store(edit state, "w", entries, 2)
+  expect state.lists.all().keys() == ["w", "x"]
+}
+
+// The release before STORE saved this, for a PICK of two tubes that had got its first.
+const saved_before_store =
+  "83f6097712766ba204c933e437088146d5467261636b2d3100c0f8264854423030303130"
+    + "31467261636b2d3101c072e8485442303030313032c07f6e01"
+
+test "a list that was saved before there was STORE is still a PICK" {
+  var state = stocked(1)
+  saved = codec.from_hex(saved_before_store) else panic("it's hex")
+  state.lists.put("a", bytes.read_row<TubeList>(saved) else panic("old data still opens"))
+  expect reports.list_report(state, "a") == [
+    "list=a stage=gathering waiting=1 picked=1 refused=0",
+    "tube=TB000101 outcome=picked",
+    "tube=TB000102 outcome=waiting",
+  ]
 }

@@ -1,9 +1,12 @@
 // A tray's way in: it's loaded through the open hatch, and then taken through the vault door.
 import server/store
 import ./bugs { bug }
-import ./lists { ListName }
+import ./lists { Entry, ListName }
 import ./physics { bench_degrees, door_seconds, fetch_warmth, hatch_degrees, hatch_open_seconds }
 import ./racks { is_warmed, Rack }
+import ./rejection { Rejection }
+import ./state { Position }
+import ./tubes { Tube }
 
 const intake_seconds = hatch_open_seconds + door_seconds
 
@@ -24,9 +27,25 @@ fn warmth_ahead(seconds_left: Size) -> Int {
 }
 
 // What a tube needs to have left if it's to be taken in.
-pub fn warmth_to_store() -> Int { warmth_ahead(intake_seconds) + fetch_warmth() }
+fn warmth_to_store() -> Int { warmth_ahead(intake_seconds) + fetch_warmth() }
 
 expect warmth_to_store() == 2_640
+
+// Returns the tube as it would go on record, or says why it can't come in. `position` is what's on
+// record for its barcode now.
+pub fn arriving_tube(entry: Entry, position: Position?) -> Tube {
+  var tube = match (position, entry.allowance) {
+    (some(:in_rack(_, _)), _) => fail Rejection.present(entry.barcode)
+    (some(:collected(_)), some(_)) => fail Rejection.gone(entry.barcode)
+    (none, none) => fail Rejection.missing(entry.barcode)
+    (some(:collected(was)), none) => was
+    (none, some(allowance)) => Tube(entry.barcode, allowance)
+  }
+
+  if not tube.can_take(entry.exposure + warmth_to_store()) { fail Rejection.spent(entry.barcode) }
+  tube.warm(entry.exposure)
+  tube
+}
 
 pub fn Intake.new(list: ListName, take tray: Rack) -> Intake {
   if not tray.can_take(warmth_to_store()) { bug("a STORE with a spent tube is rejected") }

@@ -1,8 +1,8 @@
-// A caller's pick list, and how far it has got.
+// A caller's list of tubes to pick or to store, and how far it has got.
 import server/store
 import ./bugs { bug }
 import ./racks { RackName, Slot, slots_per_rack }
-import ./tubes { Barcode }
+import ./tubes { Barcode, Warmth }
 
 pub type ListName = Text where is_list_name(it)
 
@@ -17,6 +17,11 @@ pub table Stage | is_finished: Bool {
   collected     | true
   returned      | true  // Nobody came, and its tray is back in the vault.
   refused       | true  // None of its tubes could be picked.
+
+  // These are a STORE's stages.
+  queued        | false  // Its tubes are still with the caller.
+  coming_in     | false  // Its tray is being loaded or shelved.
+  stored        | true
 }
 
 pub type Outcome =
@@ -27,9 +32,20 @@ pub type Outcome =
 // `rack` and `slot` are where the tube was when it was asked for.
 pub data Item { barcode: Barcode, rack: RackName, slot: Slot, outcome: Outcome = :waiting }
 
-// `number` counts the lists in the order that they came. A list has to fit on one tray.
-pub data TubeList { number: Int, items: List<Item>, stage: Stage = :gathering }
-  where 1 <= items.size <= slots_per_rack
+// A tube to be stored. One that's coming back has no `allowance`, and its `exposure` is what it
+// gained while it was away.
+pub data Entry { barcode: Barcode, allowance: Warmth?, exposure: Warmth }
+
+// `number` counts the lists in the order that they came. A PICK has only `items` and a STORE only
+// `entries`, and either has to fit on one tray.
+pub data TubeList {
+  number: Int,
+  items: List<Item>,
+  stage: Stage = :gathering,
+  entries: List<Entry> = [],
+} where (items.size == 0 or entries.size == 0) and 1 <= items.size + entries.size <= slots_per_rack
+
+pub fn TubeList.is_store(self) -> Bool { not @entries.is_empty() }
 
 pub fn TubeList.tray(self) -> RackName {
   // So lists with different numbers never share a tray.
@@ -46,7 +62,11 @@ pub spec fn tray_number(name: RackName) -> Int? {
 
 // No other list may ask for a tube that this one reserves.
 pub spec fn TubeList.reserves(self, barcode: Barcode) -> Bool {
-  not @stage.is_finished and has_unrefused(@items, barcode)
+  not @stage.is_finished and (has_unrefused(@items, barcode) or has_entry(@entries, barcode))
+}
+
+pub spec fn has_entry(entries: [Entry], barcode: Barcode) -> Bool {
+  any entry in entries { entry.barcode == barcode }
 }
 
 spec fn has_unrefused(items: [Item], barcode: Barcode) -> Bool {
@@ -114,6 +134,7 @@ pub ListIndexes is store.Indexes<ListName, TubeList> {
     if list.stage is :ready { @ready.add(list.number) }
     add_racks(edit @waiting_for, list)
     add_tubes(edit @reserved, list.items)
+    add_entries(edit @reserved, list.entries)
   }
 }
 
@@ -131,4 +152,12 @@ fn add_tubes(edit reserved: store.Index<Barcode>, items: [Item]) {
   for item in items {
     if item.outcome is not :refused(_) { reserved.add_unique(item.barcode) }
   }
+}
+
+fn add_entries(edit reserved: store.Index<Barcode>, entries: [Entry]) {
+  claim every barcode: Barcode {
+    reserved.has(barcode) == ((old reserved).has(barcode) or has_entry(entries, barcode))
+  }
+
+  for entry in entries { reserved.add_unique(entry.barcode) }
 }

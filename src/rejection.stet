@@ -8,6 +8,8 @@ pub type Rejection =
   | repeated(Text)  // The list names this tube twice.
   | reserved(Text)  // This tube is on another list that isn't finished.
   | gone(Text)      // This tube has been collected.
+  | present(Text)   // This tube is already in the freezer.
+  | spent(Text)     // This tube couldn't afford to come in and be fetched again.
   | away(Text)      // This list's tray isn't at the hatch.
   | full            // There are too many unfinished lists.
 
@@ -22,6 +24,8 @@ pub fn Rejection.words(self) -> Text {
     :repeated(barcode) => "repeated {barcode}"
     :reserved(barcode) => "reserved {barcode}"
     :gone(barcode) => "gone {barcode}"
+    :present(barcode) => "present {barcode}"
+    :spent(barcode) => "spent {barcode}"
     :away(name) => "away {name}"
     :full => "full"
   }

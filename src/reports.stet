@@ -33,6 +33,18 @@ fn open_or_shut(is_open: Bool) -> Str {
 
 pub fn list_report(state: State, name: ListName) -> List<Text> {
   list = state.lists.get(name) else fail Rejection.missing(name)
+  if list.is_store() { store_report(name, list) } else { pick_report(state, name, list) }
+}
+
+fn store_report(name: ListName, list: TubeList) -> List<Text> {
+  var lines: List<Text> = [
+    "list={name} stage={list.stage.name} tray={list.tray()} tubes={list.entries.size}",
+  ]
+  for slot, entry in list.entries { lines.push("tube={entry.barcode} slot={slot_label(slot)}") }
+  lines
+}
+
+fn pick_report(state: State, name: ListName, list: TubeList) -> List<Text> {
   waiting = list.items.count(item => item.outcome is :waiting)
   picked = list.items.count(item => item.outcome is :picked)
   refused = list.items.count(item => item.outcome is :refused(_))
