@@ -41,13 +41,21 @@ fn is_still_there(state: State, barcode: Barcode, old_position: Position?) -> Bo
 }
 
 // Each tube can still be found, with the same allowance and at least the exposure that it had. The
-// record of a collected tube never changes.
+// record of a collected tube only changes as the tube comes back in.
 pub fn tubes_are_kept(before: State, after: State) -> Bool {
   claim if is_valid(before) and is_valid(after) and counts_exposure(before, after) { result }
 
   after.vault.all_old_rows(before.vault, rack => are_all_kept(after, rack))
     and before.machine.racks().all(rack => are_all_kept(after, rack))
-    and after.positions.all_old_rows(before.positions, position => position is not :collected(_))
+    and after.positions.all_old_rows(before.positions, position => {
+      :collected(tube) = position else return true
+      is_kept(after, tube) and is_coming_in(after, tube.barcode)
+    })
+}
+
+fn is_coming_in(state: State, barcode: Barcode) -> Bool {
+  some(:in_rack(name, _)) = state.positions.get(barcode) else return false
+  state.machine.intake?.tray.name == name
 }
 
 fn are_all_kept(after: State, was: Rack) -> Bool {

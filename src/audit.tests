@@ -72,3 +72,24 @@ test "a tube can't be both collected and in its rack" {
 
   expect allowed == is_removed
 }
+
+test "a collected tube can only come back through the hatch, with its allowance and its exposure" {
+  (allowance, exposure) = each((9_000, 10), (9_000, 11), (9_000, 9), (9_001, 10))
+  way = each("hatch", "vault", "stays out")
+  var before = State {}
+  before.positions.put("LENT", :collected(Tube("LENT", 9_000, 10)))
+
+  var after = copy before, tx = saved_state.fake_tx("", Moment.epoch())
+  tube = Tube("LENT", allowance, exposure + if way == "stays out" { 2 } else { 0 })
+  if way == "hatch" {
+    after.machine.start_intake("a", rack_of("tray", [(0, tube)]))
+  }
+
+  if way == "vault" { after.shelve(rack_of("tray", [(0, tube)])) }
+  after.positions.put(
+    "LENT",
+    if way == "stays out" { :collected(tube) } else { :in_rack("tray", 0) },
+  )
+  saved_state.run_rules(before, after, edit tx)
+  expect (tx.broken_rule is none) == (way == "hatch" and allowance == 9_000 and exposure >= 10)
+}

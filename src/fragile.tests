@@ -1,5 +1,5 @@
 // What becomes of fragile tubes, over several lists. Each test starts on a new freezer of 20 racks.
-import ./helpers { ask, field, run_for, stocked }
+import ./helpers { ask, exposure, field, run_for, run_until, stocked }
 import ./scheduler
 import ./state { State }
 
@@ -12,26 +12,11 @@ fn pick(edit state: State, list: Str, barcodes: Str) {
   expect ask(edit state, "PICK {list} {barcodes}").starts_with("list={list} stage=gathering ")
 }
 
-// Runs until the list is at this stage, and returns its STATUS.
-fn run_until(edit state: State, list: Str, stage: Str) -> Text {
-  for _ in 0..1_000 {
-    status = ask(edit state, "STATUS {list}")
-    if field(status, "stage") == stage { return status }
-    run_for(edit state, 1)
-  }
-
-  panic("{list} never got to {stage}")
-}
-
 // Lets the list's tray come and go, and returns its STATUS as it arrived.
 fn miss(edit state: State, list: Str) -> Text {
   arrival = run_until(edit state, list, "at_hatch")
   _ = run_until(edit state, list, "returned")
   arrival
-}
-
-fn exposure(edit state: State, barcode: Str) -> Int? {
-  field(ask(edit state, "TUBE {barcode}"), "exposure").to_int()
 }
 
 // ## The two waits

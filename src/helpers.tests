@@ -39,6 +39,21 @@ pub fn run_for(edit state: State, seconds: Int) {
   }
 }
 
+// Runs until the list is at this stage, and returns its STATUS.
+pub fn run_until(edit state: State, list: Str, stage: Str) -> Text {
+  for _ in 0..1_000 {
+    status = ask(edit state, "STATUS {list}")
+    if field(status, "stage") == stage { return status }
+    run_for(edit state, 1)
+  }
+
+  panic("{list} never got to {stage}")
+}
+
+pub fn exposure(edit state: State, barcode: Str) -> Int? {
+  field(ask(edit state, "TUBE {barcode}"), "exposure").to_int()
+}
+
 // Returns the value of the first field with this key.
 pub fn field(reply: Str, key: Str) -> Text {
   word = reply.words().first_where(word => word.starts_with("{key}="))

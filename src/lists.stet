@@ -122,6 +122,7 @@ pub data ListIndexes {
   waiting_for: store.Index<(RackName, Int)>,
   gathering: store.Index<Int>,
   ready: store.Index<Int>,
+  queued: store.Index<Int>,
   reserved: store.Index<Barcode>,  // The tubes that no other list may ask for.
   finished: store.Index<Int>,
 }
@@ -132,6 +133,7 @@ pub ListIndexes is store.Indexes<ListName, TubeList> {
     if list.stage.is_finished { return @finished.add(list.number) }
     if list.stage is :gathering { @gathering.add(list.number) }
     if list.stage is :ready { @ready.add(list.number) }
+    if list.stage is :queued { @queued.add(list.number) }
     add_racks(edit @waiting_for, list)
     add_tubes(edit @reserved, list.items)
     add_entries(edit @reserved, list.entries)

@@ -106,6 +106,14 @@ pub fn Machine.has_time_for_trip(self, picks: Size) -> Bool {
   trip_seconds(picks) <= delivery.seconds_to_collect()
 }
 
+// The tray that's out of the vault, whichever way it's going.
+pub fn Machine.tray_out(self) -> RackName? { @delivery?.tray.name else @intake?.tray.name }
+
+pub fn Machine.is_tray_at_hatch(self) -> Bool {
+  (@delivery is some(delivery) and delivery.is_at_hatch())
+    or (@intake is some(intake) and intake.is_at_hatch())
+}
+
 // Returns the rack and the tray that are out of the vault.
 pub fn Machine.racks(self) -> List<Rack> {
   var racks = List<Rack>()

@@ -20,7 +20,7 @@ fn freezer_report(state: State) -> Text {
     "vault_door={open_or_shut(state.machine.is_vault_door_open())}",
     "outer_hatch={open_or_shut(state.machine.is_hatch_open())}",
     "rack_out={state.machine.trip?.rack.name else "none"}",
-    "tray_out={state.machine.delivery?.tray.name else "none"}",
+    "tray_out={state.machine.tray_out() else "none"}",
     "racks_in_vault={state.vault.size()}",
     "unfinished_lists={state.unfinished_lists()}",
   ]
@@ -33,12 +33,12 @@ fn open_or_shut(is_open: Bool) -> Str {
 
 pub fn list_report(state: State, name: ListName) -> List<Text> {
   list = state.lists.get(name) else fail Rejection.missing(name)
-  if list.is_store() { store_report(name, list) } else { pick_report(state, name, list) }
+  if list.is_store() { store_report(state, name, list) } else { pick_report(state, name, list) }
 }
 
-fn store_report(name: ListName, list: TubeList) -> List<Text> {
+fn store_report(state: State, name: ListName, list: TubeList) -> List<Text> {
   var lines: List<Text> = [
-    "list={name} stage={list.stage.name} tray={list.tray()} tubes={list.entries.size}",
+    "list={name} {stage_fields(state, list)} tray={list.tray()} tubes={list.entries.size}",
   ]
   for slot, entry in list.entries { lines.push("tube={entry.barcode} slot={slot_label(slot)}") }
   lines
@@ -54,6 +54,10 @@ fn pick_report(state: State, name: ListName, list: TubeList) -> List<Text> {
 }
 
 fn stage_fields(state: State, list: TubeList) -> Text {
+  if list.stage is :coming_in {
+    return if state.machine.is_tray_at_hatch() { "stage=loading" } else { "stage=shelving" }
+  }
+
   if list.stage is not :delivering { return "stage={list.stage.name}" }
   delivery = state.machine.delivery else panic("the machine has the tray that's being delivered")
   if delivery.is_called_for { return "stage=handing_over" }
@@ -102,6 +106,6 @@ fn tube_fields(tube: Tube) -> Text {
 
 fn place(state: State, rack: RackName) -> Str {
   if state.vault.has(rack) { return "vault" }
-  is_at_hatch = state.machine.delivery is some(out) and out.tray.name == rack and out.is_at_hatch()
+  is_at_hatch = state.machine.tray_out() == rack and state.machine.is_tray_at_hatch()
   if is_at_hatch { "hatch" } else { "robot" }
 }

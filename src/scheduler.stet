@@ -1,8 +1,9 @@
 // Runs the freezer: it gives the robot its next job, and puts away what the robot brings back.
 import server/store
 import ./bugs { bug }
-import ./lists { ListName }
-import ./machine { Finished, FinishedDelivery, FinishedTrip, Machine }
+import ./intakes { arriving_tube }
+import ./lists { ListName, TubeList }
+import ./machine { Finished, FinishedDelivery, FinishedIntake, FinishedTrip, Machine }
 import ./physics { delivery_warmth, recovery_seconds }
 import ./planner
 import ./promises {
@@ -11,7 +12,7 @@ import ./promises {
 }
 import ./racks { move_tube, Rack, RackName, Slot }
 import ./state { Position, State }
-import ./tubes { Barcode }
+import ./tubes { Barcode, Tube }
 import ./validity {
   can_be_picked, DeliveryLoad, is_tray_in_use, is_valid, is_valid_with, is_wanted, Load, load_after,
   load_of, TripLoad,
@@ -71,11 +72,42 @@ fn start_next_job(edit state: State) {
   claim if old state.machine.delivery is some(was) { identical(state.machine.delivery, some(was)) }
   claim is_safe_step(old state, state) and gives_trays_their_wait(old state, state)
 
-  if state.machine.delivery is none and next_ready_list(state) is some(name) {
+  if state.machine.delivery is none and next_queued_list(state) is some(name) {
+    start_intake(edit state, name)
+  } else if state.machine.delivery is none and next_ready_list(state) is some(name) {
     start_delivery(edit state, name)
   } else {
     start_next_trip(edit state)
   }
+}
+
+fn next_queued_list(state: State) -> ListName? {
+  state.lists.all_by(it => it.queued).limit(1).keys().first()
+}
+
+// The tubes go on record, with the caller's figures, in the same change that opens the hatch.
+fn start_intake(edit state: State, name: ListName) {
+  proved require state.machine.is_robot_free() and state.machine.delivery is none
+
+  tray = loaded_tray(state.list(name), state.positions)
+  record_arrivals(edit state.positions, tray)
+  state.machine.start_intake(name, tray)
+  state.edit_list(name, list => { list.stage = :coming_in })
+}
+
+fn loaded_tray(list: TubeList, positions: store.Table<Barcode, Position>) -> Rack {
+  var tubes = Map<Slot, Tube>()
+  for slot, entry in list.entries {
+    tubes[slot] = arriving_tube(entry, positions.get(entry.barcode)) catch _ {
+      bug("a queued tube is reserved, so it's as it was when it was accepted")
+    }
+  }
+
+  Rack(list.tray(), tubes)
+}
+
+fn record_arrivals(edit positions: store.Table<Barcode, Position>, tray: Rack) {
+  for slot, tube in tray.tubes { positions.put(tube.barcode, :in_rack(tray.name, slot)) }
 }
 
 fn next_ready_list(state: State) -> ListName? {
@@ -237,6 +269,8 @@ fn put_away(edit state: State, finished: Finished) {
   if finished.delivery is some(out) {
     if out.was_collected { hand_over(edit state, out) } else { shelve_tray(edit state, out) }
   }
+
+  if finished.intake is some(intake) { finish_intake(edit state, intake) }
 }
 
 // `delivery` is the tray that's out, which may have just left the machine too.
@@ -340,6 +374,12 @@ fn shelve_tray(edit state: State, delivery: FinishedDelivery) {
   state.all_recovered_at = delivery.tray.recovered_at
   state.shelve(delivery.tray)
   state.edit_list(delivery.list, list => { list.stage = :returned })
+}
+
+fn finish_intake(edit state: State, intake: FinishedIntake) {
+  state.all_recovered_at = intake.tray.recovered_at
+  state.shelve(intake.tray)
+  state.edit_list(intake.list, list => { list.stage = :stored })
 }
 
 spec fn ends_delivery(before: State, after: State, delivery: FinishedDelivery) -> Bool {

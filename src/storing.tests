@@ -1,0 +1,117 @@
+// How tubes come in. Each test starts on a new freezer of 20 racks.
+import ./helpers { ask, exposure, field, run_for, run_until, stocked }
+import ./state { State }
+
+fn submit(edit state: State, line: Str) { expect ask(edit state, line).starts_with("list=") }
+
+fn stage(edit state: State, list: Str) -> Text { field(ask(edit state, "STATUS {list}"), "stage") }
+
+// Asks for a tube, and collects it as soon as it's at the hatch.
+fn borrow(edit state: State, list: Str, barcode: Str) {
+  submit(edit state, "PICK {list} {barcode}")
+  expect field(run_until(edit state, list, "at_hatch"), "seconds_left") == "120"
+  submit(edit state, "COLLECT {list}")
+  _ = run_until(edit state, list, "collected")
+}
+
+// ## The way in
+
+test "new tubes are loaded and shelved, and can be picked once their tray has recovered" {
+  var state = stocked(20)
+  submit(edit state, "STORE in N1:50000+0 N2:20000+1500")
+  run_for(edit state, 1)
+  expect stage(edit state, "in") == "loading"
+  expect ask(edit state, "TUBE N2")
+    == "tube=N2 exposure=1500 allowance=20000 place=hatch rack=tray-1 slot=A2"
+  expect ask(edit state, "FREEZER")
+    == "vault_door=shut outer_hatch=open rack_out=none tray_out=tray-1 racks_in_vault=20 unfinished_lists=1"
+  expect ask(edit state, "COLLECT in") == "ERR away in"
+
+  run_for(edit state, 5)
+  expect stage(edit state, "in") == "shelving"
+  expect ask(edit state, "TUBE N2")
+    == "tube=N2 exposure=1800 allowance=20000 place=robot rack=tray-1 slot=A2"
+  expect ask(edit state, "FREEZER")
+    .starts_with("vault_door=open outer_hatch=shut rack_out=none tray_out=tray-1 ")
+  expect ask(edit state, "PICK p N2") == "ERR reserved N2"
+
+  run_for(edit state, 5)
+  expect stage(edit state, "in") == "stored"
+  expect ask(edit state, "COLLECT in") == "ERR away in"
+  expect ask(edit state, "RACK tray-1") == """
+    rack=tray-1 place=vault recovering=120 tubes=2
+    tube=N1 exposure=400 allowance=50000 slot=A1
+    tube=N2 exposure=1900 allowance=20000 slot=A2
+    """
+
+  submit(edit state, "PICK p N2")
+  run_for(edit state, 119)
+  expect field(ask(edit state, "FREEZER"), "rack_out") == "none"
+  run_for(edit state, 1)
+  expect field(ask(edit state, "FREEZER"), "rack_out") == "tray-1"
+  run_for(edit state, 12)
+  expect exposure(edit state, "N1") == 640
+}
+
+test "a borrowed tube comes back with its history, and gains the figure just once" {
+  var state = stocked(20)
+  borrow(edit state, "a", "TB000103")
+  lent = "tube=TB000103 exposure=400 allowance=20000 place=collected"
+  expect ask(edit state, "TUBE TB000103") == lent
+  expect ask(edit state, "STORE b TB000103:20000+0") == "ERR gone TB000103"
+  expect ask(edit state, "STORE b TB000103+16961") == "ERR spent TB000103"
+
+  submit(edit state, "STORE b TB000103+900")
+  expect ask(edit state, "TUBE TB000103") == lent
+  expect ask(edit state, "STORE c TB000103:20000+0") == "ERR reserved TB000103"
+  _ = run_until(edit state, "b", "stored")
+  expect ask(edit state, "TUBE TB000103")
+    == "tube=TB000103 exposure=1700 allowance=20000 place=vault rack=tray-2 slot=A1"
+  expect stage(edit state, "a") == "collected"
+  expect ask(edit state, "STORE c TB000103+0") == "ERR present TB000103"
+  expect ask(edit state, "STORE b TB000103+901") == "ERR exists b"
+  expect ask(edit state, "PICK b TB000103") == "ERR exists b"
+
+  borrow(edit state, "c", "TB000103")
+  expect exposure(edit state, "TB000103") == 2_100
+  expect field(ask(edit state, "STORE b TB000103+900"), "stage") == "stored"
+  run_for(edit state, 20)
+  expect ask(edit state, "TUBE TB000103")
+    == "tube=TB000103 exposure=2100 allowance=20000 place=collected"
+}
+
+test "a tube with just 2,640 left can come in, be fetched and miss its short wait" {
+  var state = stocked(20)
+  (barcode, entry, allowance) =
+    each(("N1", "N1:2640+0", 2_640), ("TB000103", "TB000103+16960", 20_000))
+  if barcode == "TB000103" { borrow(edit state, "loan", barcode) }
+  submit(edit state, "STORE a {entry}")
+  _ = run_until(edit state, "a", "stored")
+
+  submit(edit state, "PICK p {barcode}")
+  expect field(run_until(edit state, "p", "at_hatch"), "seconds_left") == "30"
+  _ = run_until(edit state, "p", "returned")
+  expect exposure(edit state, barcode) == allowance
+}
+
+// ## Taking turns
+
+test "a STORE waits until the tray at the hatch has been handed over, and the hatch has shut" {
+  var state = stocked(20)
+  submit(edit state, "PICK p TB000101")
+  _ = run_until(edit state, "p", "at_hatch")
+  submit(edit state, "STORE a N1:50000+0")
+  run_for(edit state, 20)
+  expect stage(edit state, "a") == "queued"
+  expect field(ask(edit state, "STATUS p"), "seconds_left") == "100"
+
+  submit(edit state, "COLLECT p")
+  run_for(edit state, 1)
+  expect stage(edit state, "p") == "collected"
+  run_for(edit state, 4)
+  expect stage(edit state, "a") == "queued"
+  run_for(edit state, 1)
+  expect stage(edit state, "a") == "loading"
+  _ = run_until(edit state, "a", "stored")
+  expect exposure(edit state, "N1") == 400
+}
