@@ -33,10 +33,11 @@ pub fn tick(edit state: State) {
     if is_valid(old state) { tray.can_take(delivery_warmth(:short)) }
   }
 
+  was_coming_in = state.machine.intake is not none
   pass_second(edit state)
   spec middle = state
   if state.machine.is_robot_free() {
-    start_next_job(edit state)
+    start_next_job(edit state, has_just_stored: was_coming_in)
     proof promises.starting_a_job_keeps_them(old state, middle, state)
   }
 }
@@ -67,12 +68,12 @@ pub fn is_at_rest(state: State) -> Bool {
 
 // ## Starting a job
 
-fn start_next_job(edit state: State) {
+fn start_next_job(edit state: State, has_just_stored: Bool) {
   proved require state.machine.is_robot_free()
   claim if old state.machine.delivery is some(was) { identical(state.machine.delivery, some(was)) }
   claim is_safe_step(old state, state) and gives_trays_their_wait(old state, state)
 
-  if state.machine.delivery is none and next_queued_list(state) is some(name) {
+  if state.machine.delivery is none and next_store(state, has_just_stored) is some(name) {
     start_intake(edit state, name)
   } else if state.machine.delivery is none and next_ready_list(state) is some(name) {
     start_delivery(edit state, name)
@@ -81,8 +82,15 @@ fn start_next_job(edit state: State) {
   }
 }
 
-fn next_queued_list(state: State) -> ListName? {
-  state.lists.all_by(it => it.queued).limit(1).keys().first()
+// The oldest queued STORE goes first, but picks get a turn between two of them.
+fn next_store(state: State, has_just_stored: Bool) -> ListName? {
+  oldest = try state.lists.all_by(it => it.queued).limit(1).keys().first()
+  if has_just_stored and is_picking_due(state) { none } else { oldest }
+}
+
+// With no tray out, a rack that's wanted and has recovered gets either a trip or a refusal.
+fn is_picking_due(state: State) -> Bool {
+  next_ready_list(state) is not none or next_rack(state) is not none
 }
 
 // The tubes go on record, with the caller's figures, in the same change that opens the hatch.

@@ -115,3 +115,58 @@ test "a STORE waits until the tray at the hatch has been handed over, and the ha
   _ = run_until(edit state, "a", "stored")
   expect exposure(edit state, "N1") == 400
 }
+
+// Runs for this long, and returns each change to these lists' stages, or to the rack that's out.
+fn timeline(edit state: State, lists: [Str], seconds: Int) -> Text {
+  var seen = Map<Text, Text>(), changes = List<Text>()
+  for second in 0..=seconds {
+    if second > 0 { run_for(edit state, 1) }
+    var shown = lists.map(list => (Text(list), stage(edit state, list)))
+    shown.push(("out", field(ask(edit state, "FREEZER"), "rack_out")))
+    for (name, now) in shown {
+      if seen.put(name, now) != now { changes.push("{second}:{name}={now}") }
+    }
+  }
+
+  changes.join(" ")
+}
+
+test "a STORE goes ahead of a ready tray, but two in a row don't" {
+  var state = stocked(20)
+  ten = List.filled_by(10, i => "TB0001{(i + 1).zero_pad(2)}").join(" ")
+  submit(edit state, "PICK p {ten}")
+  submit(edit state, "PICK q TB000201")
+  run_for(edit state, 1)
+  submit(edit state, "STORE a N1:50000+0")
+  submit(edit state, "STORE b N2:50000+0")
+  run_for(edit state, 30)
+
+  expect timeline(edit state, ["a", "b", "p", "q"], 150)
+    == "0:a=loading 0:b=queued 0:p=ready 0:q=gathering 0:out=none 5:a=shelving"
+      + " 10:a=stored 10:p=delivering 15:p=at_hatch 15:out=rack-2 27:q=ready 27:out=none"
+      + " 135:p=returning 140:b=loading 140:p=returned 145:b=shelving 150:b=stored 150:q=delivering"
+  expect exposure(edit state, "N1") == 400 and exposure(edit state, "N2") == 400
+}
+
+test "between two STOREs goes one trip or refusal, if it's due" {
+  (pick, expected) = each(
+    ("TB000101", "10:out=rack-1 22:b=loading 22:p=ready 22:out=none"),
+    ("TB001096", "10:p=refused 11:b=loading 16:b=shelving 21:b=stored"),
+  )
+  var state = stocked(20)
+  submit(edit state, "PICK p {pick}")
+  submit(edit state, "STORE z N1:50000+0")
+  submit(edit state, "STORE b N2:50000+0")
+  run_for(edit state, 1)
+  expect timeline(edit state, ["b", "p"], 22) == "0:b=queued 0:p=gathering 0:out=none {expected}"
+}
+
+test "a pick whose rack is still recovering doesn't hold up the next STORE" {
+  var state = stocked(20)
+  borrow(edit state, "loan", "TB000101")
+  submit(edit state, "PICK p TB000102")
+  submit(edit state, "STORE z N1:50000+0")
+  submit(edit state, "STORE b N2:50000+0")
+  _ = run_until(edit state, "z", "stored")
+  expect stage(edit state, "b") == "loading"
+}
