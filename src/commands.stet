@@ -1,7 +1,7 @@
 // The commands that write. Each one edits a draft of the State, which is discarded if the command
 // is rejected.
 import ./intakes { arriving_tube }
-import ./lists { Entry, Item, ListName, TubeList }
+import ./lists { count_new_tubes, Entry, Item, ListName, TubeList }
 import ./promises { is_awaited, keeps_promises, keeps_unfinished_lists }
 import ./protocol { Command }
 import ./rejection { Rejection }
@@ -15,6 +15,9 @@ import ./validity {
 // Finished lists are forgotten to stay within this, oldest first.
 const max_lists = 10_000
 
+// No tube is ever forgotten, so a STORE can't add new ones past this.
+const max_tubes = 200_000
+
 // Returns the lines of the reply.
 pub fn run(edit state: State, command: Command) -> List<Text> {
   claim if is_valid(old state) and succeeds { is_valid(state) and keeps_promises(old state, state) }
@@ -25,7 +28,7 @@ pub fn run(edit state: State, command: Command) -> List<Text> {
       reports.list_report(state, name)
     }
     :store(name, entries) => {
-      submit_store(edit state, name, entries, max_lists)
+      submit_store(edit state, name, entries, max_lists, max_tubes)
       reports.list_report(state, name)
     }
     :collect(name) => {
@@ -122,13 +125,20 @@ fn item_for(state: State, barcode: Barcode) -> Item {
   }
 }
 
-fn submit_store(edit state: State, name: ListName, entries: [Entry], list_limit: Size) {
+fn submit_store(
+  edit state: State,
+  name: ListName,
+  entries: [Entry],
+  list_limit: Size,
+  tube_limit: Size,
+) {
   if state.lists.get(name) is some(list) {
     if list.entries == entries { return }  // This may be a retry.
     fail Rejection.exists(name)
   }
 
   check_entries(state, entries)
+  if state.tubes_known() + count_new_tubes(entries) > tube_limit { fail Rejection.full }
   if state.lists.size() >= list_limit { forget_oldest_finished(edit state) }
   queue_store(edit state, name, entries)
 }

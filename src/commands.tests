@@ -1,6 +1,7 @@
 import bytes
 import codec
-import ./helpers { ask, stocked }
+import ./helpers { ask, run_for, run_until, stocked }
+import ./protocol
 
 test "a new list waits for all of its tubes" {
   var state = stocked(2)
@@ -159,15 +160,38 @@ test "both kinds of list count toward the limit, and are forgotten in one order"
   entries: List<Entry> = [Entry { barcode: "N9", allowance: 50_000, exposure: 0 }]
   _ = ask(edit state, "STORE z N1:50000+0")
   _ = ask(edit state, "PICK y TB000101")
-  expect submit_store(edit state, "x", entries, 2) fails :full
+  expect submit_store(edit state, "x", entries, 2, max_tubes) fails :full
   expect submit(edit state, "x", ["TB000102"], 2) fails :full
 
   _ = state.lists.update("y", list => { list.stage = :refused })
   _ = state.lists.update("z", list => { list.stage = :stored })
   submit(edit state, "x", ["TB000102"], 2)
   expect state.lists.all().keys() == ["x", "y"]
-  submit_store(edit state, "w", entries, 2)
+  submit_store(edit state, "w", entries, 2, max_tubes)
   expect state.lists.all().keys() == ["w", "x"]
+}
+
+// Sends a STORE to a freezer that may know 100 tubes.
+fn store_within_100(edit state: State, line: Str) {
+  :command(:store(name, entries)) = protocol.parse(line) else panic("it's a STORE")
+  submit_store(edit state, name, entries, max_lists, 100)
+}
+
+test "the limit on tubes counts each one once, whether it's collected, queued or coming in" {
+  var state = stocked(1)
+  _ = ask(edit state, "PICK a TB000101 TB000102")
+  _ = run_until(edit state, "a", "at_hatch")
+  _ = ask(edit state, "COLLECT a")
+  run_for(edit state, 6)
+
+  store_within_100(edit state, "STORE b {new_tubes(1, 3)}")
+  run_for(edit state, each(0, 1, 6, 11))
+  expect store_within_100(edit state, "STORE c {new_tubes(4, 2)}") fails :full
+  store_within_100(edit state, "STORE c N4:50000+0 TB000101+0")
+  expect store_within_100(edit state, "STORE d N5:50000+0") fails :full
+  expect store_within_100(edit state, "STORE d N5:50000+0 N6:5+0") fails :spent("N6")
+  store_within_100(edit state, "STORE c N4:50000+0 TB000101+0")
+  store_within_100(edit state, "STORE d TB000102+0")
 }
 
 // The release before STORE saved this, for a PICK of two tubes that had got its first.

@@ -36,6 +36,10 @@ pub data Item { barcode: Barcode, rack: RackName, slot: Slot, outcome: Outcome =
 // gained while it was away.
 pub data Entry { barcode: Barcode, allowance: Warmth?, exposure: Warmth }
 
+pub fn count_new_tubes(entries: [Entry]) -> Size {
+  entries.count(entry => entry.allowance is not none)
+}
+
 // `number` counts the lists in the order that they came. A PICK has only `items` and a STORE only
 // `entries`, and either has to fit on one tray.
 pub data TubeList {
@@ -118,11 +122,14 @@ pub fn TubeList.settle(edit self, barcode: Barcode, outcome: Outcome) {
   @stage = if @items.any(item => item.outcome is :picked) { :ready } else { :refused }
 }
 
+pub const all_lists = 0
+
 pub data ListIndexes {
   waiting_for: store.Index<(RackName, Int)>,
   gathering: store.Index<Int>,
   ready: store.Index<Int>,
   queued: store.Index<Int>,
+  new_tubes: store.Index<Int>,     // Totals those that are queued, under the one key `all_lists`.
   reserved: store.Index<Barcode>,  // The tubes that no other list may ask for.
   finished: store.Index<Int>,
 }
@@ -133,7 +140,11 @@ pub ListIndexes is store.Indexes<ListName, TubeList> {
     if list.stage.is_finished { return @finished.add(list.number) }
     if list.stage is :gathering { @gathering.add(list.number) }
     if list.stage is :ready { @ready.add(list.number) }
-    if list.stage is :queued { @queued.add(list.number) }
+    if list.stage is :queued {
+      @queued.add(list.number)
+      @new_tubes.add_amount(all_lists, count_new_tubes(list.entries))
+    }
+
     add_racks(edit @waiting_for, list)
     add_tubes(edit @reserved, list.items)
     add_entries(edit @reserved, list.entries)

@@ -11,7 +11,7 @@ pub type Rejection =
   | present(Text)   // This tube is already in the freezer.
   | spent(Text)     // This tube couldn't afford to come in and be fetched again.
   | away(Text)      // This list's tray isn't at the hatch.
-  | full            // There are too many unfinished lists.
+  | full            // There are too many unfinished lists, or would be too many tubes.
 
 // Returns what follows "ERR" in the reply.
 pub fn Rejection.words(self) -> Text {

@@ -3,7 +3,7 @@ import server/saved_state
 import server/store
 import ./audit
 import ./bugs { bug }
-import ./lists { ListIndexes, ListName, TubeList, tray_number }
+import ./lists { all_lists, ListIndexes, ListName, TubeList, tray_number }
 import ./machine { Machine }
 import ./promises {
   collects_nothing, counts_exposure, gives_trays_their_wait, hands_over_when_called, is_safe_step,
@@ -121,6 +121,11 @@ pub fn State.tube(self, barcode: Barcode) -> Tube? {
     :in_rack(name, slot) => @tube_at(name, slot)
     :collected(tube) => tube
   }
+}
+
+// This counts collected tubes, and new ones that are queued.
+pub fn State.tubes_known(self) -> Int {
+  @positions.size() + @lists.sum_by(it => it.new_tubes, all_lists)
 }
 
 // ## Lists
