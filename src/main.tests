@@ -254,6 +254,17 @@ test "a freezer that has been emptied isn't stocked again" {
   })
 }
 
+test "in an idle freezer, a tray that has been stored still finishes recovering" {
+  with_server(() => {
+    expect send("ann", "STORE a N1:50000+0").starts_with("OK ")
+    wait(15s)
+    expect stage("ann", "a") == "stored"
+    expect field(send("ann", "RACK tray-1"), "recovering") != "0"
+    wait(2m)
+    expect field(send("ann", "RACK tray-1"), "recovering") == "0"
+  })
+}
+
 test "in an idle freezer, the last rack or tray to come back still finishes recovering" {
   (comes_for_it, rack) = each((true, "rack-1"), (false, "tray-1"))
   with_server(() => {
@@ -263,6 +274,73 @@ test "in an idle freezer, the last rack or tray to come back still finishes reco
     expect field(send("ann", "RACK {rack}"), "recovering") != "0"
     wait(2m)
     expect field(send("ann", "RACK {rack}"), "recovering") == "0"
+  })
+}
+
+// ## Tubes coming in
+
+// Leaves TB000103 collected, at 400, with the hatch still open.
+fn borrow(connection: Str) {
+  expect send(connection, "PICK a TB000103").starts_with("OK ")
+  while stage(connection, "a") != "at_hatch" {}
+  expect field(send(connection, "COLLECT a"), "stage") == "handing_over"
+  while stage(connection, "a") != "collected" {}
+  expect exposure(connection, "TB000103") == 400
+}
+
+const back_in_vault =
+  "OK 1\ntube=TB000103 exposure=1700 allowance=20000 place=vault rack=tray-2 slot=A1"
+
+test "a STORE carries on after a kill at each stage, and its figure is added once" {
+  with_server(() => {
+    borrow("queued")
+    expect field(send("queued", "STORE b TB000103+900"), "stage") == "queued"
+    for (now, next) in [("queued", "loading"), ("loading", "shelving"), ("shelving", "stored")] {
+      while stage(now, "b") != now {}
+      kill()
+      wait(1m)
+      start([])
+      expect field(send(next, "STORE b TB000103+900"), "stage") == now
+    }
+
+    wait(5s)
+    expect stage("stored", "b") == "stored"
+    expect send("stored", "TUBE TB000103") == back_in_vault
+  })
+}
+
+test "whatever fails, a confirmed STORE is kept, and its figure is added once" {
+  with_server(() => {
+    borrow("before")
+    wait(5s)
+    reply = simulate(() => {
+      first_reply = send("before", "STORE b TB000103+900 N1:50000+7")
+      wait(11s)
+      first_reply
+    })
+
+    if reply.starts_with("OK ") { expect send("after", "STATUS b").starts_with("OK ") }
+    expect send("after", "STORE b TB000103+900 N1:50000+7").starts_with("OK ")
+    wait(12s)
+    expect send("after", "TUBE TB000103") == back_in_vault
+    expect exposure("after", "N1") == 407
+    expect field(send("after", "RACK tray-2"), "tubes") == "2"
+  })
+}
+
+test "when several callers bring the same tube back at once, it comes in once" {
+  names: [Str; 3] = each(["b", "c", "d"], ["b", "b", "b"])
+  with_server(() => {
+    borrow("ann")
+    replies = simulate(only: [], () => {
+      tasks.map_index(3, i => send("caller-{i}", "STORE {names[i]} TB000103+900"))
+    })
+
+    accepted = replies.count(reply => reply.starts_with("OK 2\n"))
+    expect accepted == if names[1] == "b" { 3 } else { 1 }
+    expect replies.count(reply => reply == "ERR reserved TB000103") == 3 - accepted
+    wait(30s)
+    expect send("ann", "TUBE TB000103") == back_in_vault
   })
 }
 
