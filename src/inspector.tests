@@ -23,7 +23,14 @@ table Hardiness  | allowance: Int {
   few_trips      | 520
 }
 
-type Step = pick(TubeNumber, TubeNumber, TubeNumber) | wait(Seconds) | attend(Seconds)
+type Figure = Int where 0 <= it <= 16_000
+
+type Step =
+  | pick(TubeNumber, TubeNumber, TubeNumber)
+  | wait(Seconds)
+  | attend(Seconds)
+  | bring_back(Figure)  // Offers each collected tube, in a STORE of its own.
+  | resend              // Sends every STORE again.
 
 data Sighting { place: Text, rack: Text, exposure: Int }
 
@@ -38,6 +45,10 @@ type Inspector {
   lists: Map<Text, List<Text>> = Map(),
   called_for: Set<Text> = Set(),
   tray_out: TrayOut? = none,
+  stores: Map<Text, Text> = Map(),  // Each one's entry.
+  incoming_trays: Set<Text> = Set(),
+  figures_due: Map<Text, Int> = Map(),  // For each tube that's queued.
+  returns: Map<Text, Int> = Map(),      // How often each tube has come back.
 }
 
 // The tubes are shared equally among the racks.
@@ -71,6 +82,29 @@ fn Inspector.pick(edit self, numbers: [Int]) {
   }
 }
 
+fn Inspector.bring_back(edit self, figure: Int) {
+  for barcode, seen in copy @last_seen {
+    if seen.place != "collected" or @figures_due.has(barcode) { continue }
+    name = "store-{@stores.size}"
+    reply = @ask("STORE {name} {barcode}+{figure}")
+    if seen.exposure + figure + 2_640 > number(@ask("TUBE {barcode}"), "allowance") {
+      expect reply == "ERR spent {barcode}"
+    } else {
+      expect field(reply, "stage") == "queued"
+      @stores[name] = "{barcode}+{figure}"
+      @incoming_trays.add(field(reply, "tray"))
+      @figures_due[barcode] = figure
+    }
+  }
+}
+
+fn Inspector.resend(edit self) {
+  for name, entry in copy @stores {
+    status = @ask("STATUS {name}")
+    expect @ask("STORE {name} {entry}") == status
+  }
+}
+
 // If `attends` is true, callers come for their trays.
 fn Inspector.watch(edit self, seconds: Int, attends: Bool) {
   for _ in 0..seconds {
@@ -80,7 +114,8 @@ fn Inspector.watch(edit self, seconds: Int, attends: Bool) {
     doors = @ask("FREEZER")
     expect field(doors, "vault_door") == "shut" or field(doors, "outer_hatch") == "shut"
     @inspect_tubes(doors)
-    @inspect_wait(field(doors, "tray_out"))
+    tray = field(doors, "tray_out")
+    @inspect_wait(if @incoming_trays.has(tray) { "none" } else { tray })
   }
 }
 
@@ -103,7 +138,12 @@ fn Inspector.inspect_tubes(edit self, doors: Str) {
     if place != "collected" { expect positions.add("{rack} {field(reply, "slot")}") }
 
     was = @last_seen.get("T{n}") else Sighting { place: "vault", rack, exposure: 0 }
-    @compare(was, seen, doors)
+    if was.place == "collected" and place != "collected" {
+      @check_return("T{n}", was, seen, doors)
+    } else {
+      @compare(was, seen, doors)
+    }
+
     @last_seen["T{n}"] = seen
   }
 }
@@ -126,6 +166,14 @@ fn Inspector.inspect_wait(edit self, tray: Str) {
 
   out = @tray_out else panic("it was just set")
   expect (field(reply, "place") == "hatch") == (5 <= @now - out.left_at < 5 + out.wait)
+}
+
+// A collected tube only comes back through the open hatch, with the figure that it was sent with.
+fn Inspector.check_return(edit self, barcode: Str, was: Sighting, seen: Sighting, doors: Str) {
+  expect @figures_due.swap_remove(barcode) == seen.exposure - was.exposure
+  expect seen.place == "hatch" and field(doors, "outer_hatch") == "open"
+  expect field(doors, "rack_out") == "none" and field(doors, "tray_out") == seen.rack
+  @returns.increment(barcode)
 }
 
 // Checks what one second did to a tube.
@@ -164,7 +212,7 @@ fn Inspector.see_lists_end(edit self) {
 
 // Each list has ended in a way that fits what its caller did, and only their tubes have left.
 fn Inspector.check_lists(edit self) {
-  var handed_over = Set<Text>()
+  var loans = Map<Text, Int>()
   for name, barcodes in copy @lists {
     reply = @ask("STATUS {name}")
     items = reply.lines()[1..].map(line => copy line)
@@ -182,10 +230,17 @@ fn Inspector.check_lists(edit self) {
     }
 
     expect field(reply, "stage") == stage
-    if stage == "collected" { handed_over.extend(picked) }
+    if stage == "collected" {
+      for barcode in picked { loans.increment(barcode) }
+    }
   }
 
-  expect @last_seen.all((barcode, seen) => (seen.place == "collected") == handed_over.has(barcode))
+  for name in @stores.keys() { expect field(@ask("STATUS {name}"), "stage") == "stored" }
+  expect @figures_due.is_empty()
+  for barcode, seen in @last_seen {
+    still_out = (loans.get(barcode) else 0) - (@returns.get(barcode) else 0)
+    expect still_out == if seen.place == "collected" { 1 } else { 0 }
+  }
 }
 
 fn Inspector.check_refusal(edit self, item: Str) {
@@ -197,7 +252,7 @@ fn Inspector.check_refusal(edit self, item: Str) {
 
 test "the rules hold in every second, whatever callers do" (
   hardiness: [Hardiness; 12],
-  steps: [Step; 12],
+  steps: [Step; 20],
 ) {
   set_time_limit(120s)
   var inspector = Inspector(hardiness, watched: List.filled_by(hardiness.size, n => n))
@@ -206,6 +261,8 @@ test "the rules hold in every second, whatever callers do" (
       :pick(a, b, c) => inspector.pick([a, b, c])
       :wait(seconds) => inspector.watch(seconds, attends: false)
       :attend(seconds) => inspector.watch(seconds, attends: true)
+      :bring_back(figure) => inspector.bring_back(figure)
+      :resend => inspector.resend()
     }
   }
 
@@ -222,4 +279,19 @@ test "the rules hold when a trip takes as long as a tray's wait at the hatch, or
   inspector.watch(30, attends: false)
   inspector.watch(20, attends: each(false, true))
   inspector.see_lists_end()
+}
+
+test "the rules hold for tubes that are lent again and again" {
+  var inspector = Inspector(List.filled(rack_count, Hardiness.hardy), watched: [0, 1, 2])
+  for _ in 0..3 {
+    inspector.pick([0, 1])
+    inspector.watch(170, attends: true)
+    inspector.resend()
+    inspector.pick([2])
+    inspector.bring_back(5_000)
+    inspector.watch(50, attends: true)
+  }
+
+  inspector.see_lists_end()
+  expect inspector.returns.get("T0") == 2
 }

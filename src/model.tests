@@ -7,12 +7,22 @@ import ./tubes { Barcode, Tube }
 
 // ## The model
 
-// A collected tube has no rack.
-data PlainTube { barcode: Text, allowance: Int, exposure: Int = 0, rack: Text, slot: Int }
+// A collected tube has no rack, and nor has a new one until it's loaded.
+data PlainTube {
+  barcode: Text,
+  allowance: Int,
+  exposure: Int = 0,
+  rack: Text,
+  slot: Int,
+  is_on_record: Bool = true,
+}
+
 data Wish { tube: Int, outcome: Text = "waiting" }
-data PlainList { wishes: List<Wish>, stage: Text = "gathering" }
+data Brought { tube: Int, figure: Int }
+data PlainList { wishes: List<Wish> = [], brought: List<Brought> = [], stage: Text = "gathering" }
 data PlainTrip { rack: Text, picks: List<Int>, began: Int, ends: Int }
 data PlainDelivery { list: Int, began: Int, leaves_hatch: Int, is_called_for: Bool = false }
+data PlainIntake { list: Int, began: Int }
 
 // Tubes and lists are known by their places here.
 type Model {
@@ -21,16 +31,20 @@ type Model {
   now: Int = 0,
   trip: PlainTrip? = none,
   delivery: PlainDelivery? = none,
+  intake: PlainIntake? = none,
   hatch_shuts_at: Int = 0,
   rested_at: Map<Text, Int> = Map(),
 }
 
 fn tray_name(list: Int) -> Text { "tray-{list + 1}" }
 
-fn Model.is_free(self, tube: Int) -> Bool {
-  @tubes[tube].rack != "" and not @lists.any(list => {
-    list.stage is "gathering" | "ready" | "delivering"
-      and list.wishes.any(wish => wish.tube == tube and wish.outcome != "refused")
+fn Model.is_free(self, tube: Int) -> Bool { @tubes[tube].rack != "" and not @is_reserved(tube) }
+
+fn Model.is_reserved(self, tube: Int) -> Bool {
+  @lists.any(list => {
+    list.stage is not "collected" | "returned" | "refused" | "stored"
+      and (list.wishes.any(wish => wish.tube == tube and wish.outcome != "refused")
+        or list.brought.any(brought => brought.tube == tube))
   })
 }
 
@@ -55,7 +69,21 @@ fn Model.tick(edit self) {
     @warm(tray_name(out.list), if @is_tray_at_hatch() { 60 } else { 20 })
   }
 
+  if @intake is some(intake) {
+    @warm(tray_name(intake.list), if @now < intake.began + 5 { 60 } else { 20 })
+  }
+
   @now += 1
+
+  var has_just_stored = false
+  if copy @intake is some(intake) {
+    if @now == intake.began + 5 { @lists[intake.list].stage = "shelving" }
+    if @now < intake.began + 10 { return }
+    @lists[intake.list].stage = "stored"
+    @rested_at[tray_name(intake.list)] = @now + 120
+    @intake = none
+    has_just_stored = true
+  }
 
   if copy @trip is some(trip) and trip.ends == @now {
     for tube in trip.picks { @settle(tube, "picked") }
@@ -66,11 +94,35 @@ fn Model.tick(edit self) {
   @end_delivery_if_due()
   if @trip is not none or @now < @hatch_shuts_at { return }
   if @delivery is some(out) and (out.is_called_for or not @is_tray_at_hatch()) { return }
+  if not has_just_stored and @start_loading() { return }
+  if not @start_picking() { _ = @start_loading() }
+}
+
+// This and the next return whether there was anything to do.
+fn Model.start_loading(edit self) -> Bool {
+  if @delivery is not none { return false }
+  oldest = @lists.find_where(list => list.stage == "queued") else return false
+  for slot, brought in @lists[oldest].brought {
+    edit tube = @tubes[brought.tube]
+    tube.exposure += brought.figure
+    tube.rack = tray_name(oldest)
+    tube.slot = slot
+    tube.is_on_record = true
+  }
+
+  @lists[oldest].stage = "loading"
+  @intake = PlainIntake { list: oldest, began: @now }
+  @hatch_shuts_at = @now + 5
+  true
+}
+
+fn Model.start_picking(edit self) -> Bool {
   if @delivery is none and @lists.find_where(list => list.stage == "ready") is some(oldest) {
     @lists[oldest].stage = "delivering"
     on_tray = @tubes.filter(tube => tube.rack == tray_name(oldest))
     wait = if on_tray.all(tube => tube.allowance - tube.exposure >= 7_400) { 120 } else { 30 }
     @delivery = PlainDelivery { list: oldest, began: @now, leaves_hatch: @now + 5 + wait }
+    true
   } else {
     @start_trip()
   }
@@ -93,11 +145,11 @@ fn Model.end_delivery_if_due(edit self) {
   }
 }
 
-fn Model.start_trip(edit self) {
+fn Model.start_trip(edit self) -> Bool {
   wishes = @lists.flat_map(list => list.wishes.filter(wish => wish.outcome == "waiting"))
   waiting = wishes.map(wish => wish.tube)
-  first =
-    waiting.first_where(tube => (@rested_at.get(@tubes[tube].rack) else 0) <= @now) else return
+  first = waiting.first_where(tube => (@rested_at.get(@tubes[tube].rack) else 0) <= @now)
+    else return false
   rack = @tubes[first].rack
   wanted = @lists.flat_map(list => @in_order_tried(list, rack))
 
@@ -112,6 +164,8 @@ fn Model.start_trip(edit self) {
   } else if not (@delivery is some(out) and ends > out.leaves_hatch) {
     @trip = PlainTrip { rack, picks, began: @now, ends }
   }
+
+  true
 }
 
 // Again and again, takes the first of the list's tubes that has the least allowance left.
@@ -154,11 +208,13 @@ fn Model.settle(edit self, tube: Int, outcome: Str) {
 // ## What it expects to be told
 
 fn Model.freezer_line(self) -> Text {
-  is_door_open = @trip_needs_door(1) or (@delivery is not none and not @is_tray_at_hatch())
+  is_door_open = @trip_needs_door(1)
+    or (@delivery is not none and not @is_tray_at_hatch())
+    or @lists.any(list => list.stage == "shelving")
   "vault_door={if is_door_open { "open" } else { "shut" }}"
     + " outer_hatch={if @now < @hatch_shuts_at { "open" } else { "shut" }}"
     + " rack_out={@trip?.rack else "none"}"
-    + " tray_out={@delivery.map(out => tray_name(out.list)) else "none"} "
+    + " tray_out={(@delivery?.list else @intake?.list).map(list => tray_name(list)) else "none"} "
 }
 
 fn Model.stage(self, list: Int) -> Text {
@@ -172,11 +228,13 @@ fn Model.stage(self, list: Int) -> Text {
 }
 
 fn Model.tube_line(self, tube: PlainTube) -> Text {
+  if not tube.is_on_record { return "ERR missing {tube.barcode}" }
   fields = "tube={tube.barcode} exposure={tube.exposure} allowance={tube.allowance}"
   if tube.rack == "" { return "{fields} place=collected" }
   is_delivered = @delivery is some(out) and tray_name(out.list) == tube.rack
-  is_out = is_delivered or @trip?.rack == tube.rack
-  place = if is_delivered and @is_tray_at_hatch() {
+  is_coming_in = @intake is some(intake) and tray_name(intake.list) == tube.rack
+  is_out = is_delivered or is_coming_in or @trip?.rack == tube.rack
+  place = if (is_delivered and @is_tray_at_hatch()) or (is_coming_in and @now < @hatch_shuts_at) {
     "hatch"
   } else if is_out {
     "robot"
@@ -217,7 +275,23 @@ table Batch          | tubes: Int {
 // The last of these is the large rack's first.
 type TubeNumber = Int where 0 <= it <= small_tubes
 type Seconds = Int where 1 <= it <= 150
-type Step = pick(TubeNumber, TubeNumber) | pick_many(Batch) | wait(Seconds) | attend(Seconds)
+
+// What a tube has left when it's brought to the hatch.
+table Margin | left: Int {
+  plenty     | 12_000
+  full_wait  | 8_040
+  short_wait | 8_039
+  just_in    | 2_640
+  spent      | 2_639
+}
+
+type Step =
+  | pick(TubeNumber, TubeNumber)
+  | pick_many(Batch)
+  | wait(Seconds)
+  | attend(Seconds)
+  | store(Margin, Margin)  // One new tube, and then all that are away on loan.
+  | pick_stored            // The tubes of the latest STORE that has finished.
 
 type Pair { state: State, model: Model }
 
@@ -245,13 +319,43 @@ fn Pair.new(hardiness: [Hardiness]) -> Pair {
 }
 
 fn Pair.pick(edit self, tubes: [Int]) {
-  barcodes = tubes.map(n => "T{n}").join(" ")
+  barcodes = tubes.map(n => @model.tubes[n].barcode).join(" ")
   reply = ask(edit @state, "PICK {list_name(@model.lists.size)} {barcodes}")
   is_valid = not tubes.is_empty() and tubes.all(tube => @model.is_free(tube))
   expect reply.starts_with("list=") == is_valid
   if is_valid {
     @model.lists.push(PlainList { wishes: tubes.map(tube => Wish { tube }) })
   }
+}
+
+fn Pair.store(edit self, of_new: Margin, of_lent: Margin) {
+  new_tube = @model.tubes.size
+  var brought: List<Brought> = [Brought { tube: new_tube, figure: 20_000 - of_new.left }]
+  var line = "STORE {list_name(@model.lists.size)} N{new_tube}:20000+{brought[0].figure}"
+  var spent: Text? = if of_new.left < 2_640 { "N{new_tube}" } else { none }
+  for n, tube in @model.tubes {
+    if tube.rack != "" or @model.is_reserved(n) { continue }
+    figure = max(tube.allowance - tube.exposure - of_lent.left, 0)
+    brought.push(Brought { tube: n, figure })
+    line.add(" {tube.barcode}+{figure}")
+    if spent is none and tube.exposure + figure + 2_640 > tube.allowance { spent = tube.barcode }
+  }
+
+  reply = ask(edit @state, line)
+  if spent is some(barcode) {
+    expect reply == "ERR spent {barcode}"
+    return
+  }
+
+  expect field(reply, "tray") == tray_name(@model.lists.size)
+  @model.lists.push(PlainList { brought, stage: "queued" })
+  @model.tubes.push(PlainTube {
+    barcode: "N{new_tube}",
+    allowance: 20_000,
+    rack: "",
+    slot: 0,
+    is_on_record: false,
+  })
 }
 
 fn Pair.run(edit self, seconds: Int, attends: Bool) {
@@ -275,8 +379,13 @@ fn Pair.compare_lists_and_tubes(edit self) {
       expect field(reply, "seconds_left") == "{out.leaves_hatch - @model.now}"
     }
 
-    expect reply.lines()[1..].map(line => field(line, "outcome"))
-      == list.wishes.map(wish => wish.outcome)
+    if list.brought.is_empty() {
+      expect reply.lines()[1..].map(line => field(line, "outcome"))
+        == list.wishes.map(wish => wish.outcome)
+    } else {
+      expect reply.lines()[1..].map(line => field(line, "tube"))
+        == list.brought.map(brought => @model.tubes[brought.tube].barcode)
+    }
   }
 
   for tube in @model.tubes {
@@ -295,6 +404,11 @@ fn compare(hardiness: [Hardiness], steps: [Step]) {
       }
       :wait(seconds) => pair.run(seconds, attends: false)
       :attend(seconds) => pair.run(seconds, attends: true)
+      :store(of_new, of_lent) => pair.store(of_new, of_lent)
+      :pick_stored => {
+        latest = pair.model.lists.last_where(list => list.stage == "stored") else continue
+        pair.pick(latest.brought.map(brought => brought.tube))
+      }
     }
 
     pair.compare_lists_and_tubes()
@@ -310,7 +424,7 @@ fn compare(hardiness: [Hardiness], steps: [Step]) {
 
 test "the robot does the same work as the model, in the same order" (
   hardiness: [Hardiness; 10],
-  steps: [Step; 10],
+  steps: [Step; 15],
 ) {
   set_time_limit(120s)
   compare(hardiness, steps)
@@ -353,5 +467,23 @@ test "they agree on which of a list's tubes is served first" {
   compare(
     [each(Hardiness.sturdy, :three_picks, :one_pick), :one_pick, :sturdy],
     [each(Step.pick(0, 1), :pick(1, 0)), :pick(2, 2), :attend(150)],
+  )
+}
+
+test "they agree on loans that come back while picks are waiting" {
+  compare(
+    [],
+    [
+      :pick(0, 3),
+      :attend(40),
+      :pick(6, 1),
+      :wait(each(1, 12, 100)),
+      :store(:plenty, each(Margin.plenty, :just_in, :spent)),
+      :store(:just_in, :plenty),
+      :attend(150),
+      :pick_stored,
+      :store(:short_wait, :full_wait),
+      :attend(150),
+    ],
   )
 }
