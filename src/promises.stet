@@ -10,7 +10,7 @@ import ./racks { Rack, RackName, Slot }
 import ./state { Position, State }
 import ./tubes { Barcode, Tube }
 import ./validity {
-  DeliveryLoad, is_valid, is_valid_with, Load, load_after, load_of, TripLoad, tube_in,
+  is_valid, is_valid_with, Load, load_after, load_of, TrayLoad, TripLoad, tube_in,
 }
 
 pub spec fn keeps_promises(before: State, after: State) -> Bool {

@@ -46,7 +46,7 @@ spec fn has_ticked(before: State, after: State, finished: Finished) -> Bool {
     and is_fresh_from(after.machine, finished)
     and validity.is_a_second_later(load_of(before.machine), load)
     and if before.machine.delivery is some(was) {
-      load.delivery is some(out)
+      load.tray_out is some(out)
         and racks.is_warmed(was.tray, out.tray, if was.is_at_hatch() { 60 } else { 20 })
         and match finished.delivery {
           some(done) => done.was_collected == was.is_called_for
@@ -125,19 +125,19 @@ pub spec fn records_collection(
   }
 }
 
-pub proof fn handing_over_is_safe(before: State, after: State, trip: TripLoad?, out: DeliveryLoad) {
+pub proof fn handing_over_is_safe(before: State, after: State, trip: TripLoad?, out: TrayLoad) {
   require identical(after, State { ..before, positions: after.positions, lists: after.lists })
   require records_collection(before.positions, after.positions, out.tray)
   require after.lists.differs_only_at(before.lists, out.list)
   require before.lists.row(out.list) is some(list)
     and after.lists.row(out.list) == TubeList { ..list, stage: :collected }
-  claim is_safe_step_with(before, Load { trip, delivery: out }, after, Load {
+  claim is_safe_step_with(before, Load { trip, tray_out: out }, after, Load {
     trip,
-    delivery: none,
+    tray_out: none,
   })
 
-  was = Load { trip, delivery: out }
-  load = Load { trip, delivery: none }
+  was = Load { trip, tray_out: out }
+  load = Load { trip, tray_out: none }
   if is_valid_with(before, was) {
     prove every slot, tube in out.tray.tubes { tube_in(before, was, out.tray.name, slot) == tube }
     prove every slot, tube in out.tray.tubes {

@@ -14,8 +14,8 @@ import ./racks { move_tube, Rack, RackName, Slot }
 import ./state { Position, State }
 import ./tubes { Barcode, Tube }
 import ./validity {
-  can_be_picked, DeliveryLoad, is_tray_in_use, is_valid, is_valid_with, is_wanted, Load, load_after,
-  load_of, TripLoad,
+  can_be_picked, is_tray_in_use, is_valid, is_valid_with, is_wanted, Load, load_after, load_of,
+  TrayLoad, TripLoad,
 }
 
 // Lets one second pass on the freezer's clock.
@@ -272,8 +272,8 @@ fn put_away(edit state: State, finished: Finished) {
   proved require is_fresh_from(state.machine, finished)
   claim is_put_away(old state, finished, state)
 
-  spec delivery = load_after(state.machine, finished).delivery
-  if finished.trip is some(trip) { finish_trip(edit state, trip, proof_only(delivery)) }
+  spec tray_out = load_after(state.machine, finished).tray_out
+  if finished.trip is some(trip) { finish_trip(edit state, trip, proof_only(tray_out)) }
   if finished.delivery is some(out) {
     if out.was_collected { hand_over(edit state, out) } else { shelve_tray(edit state, out) }
   }
@@ -281,13 +281,13 @@ fn put_away(edit state: State, finished: Finished) {
   if finished.intake is some(intake) { finish_intake(edit state, intake) }
 }
 
-// `delivery` is the tray that's out, which may have just left the machine too.
-fn finish_trip(edit state: State, trip: FinishedTrip, delivery: ProofOnly<DeliveryLoad?>) {
-  spec load = unloading(trip.rack, trip.picks, delivery)
+// `tray_out` may have just left the machine too.
+fn finish_trip(edit state: State, trip: FinishedTrip, tray_out: ProofOnly<TrayLoad?>) {
+  spec load = unloading(trip.rack, trip.picks, tray_out)
   proved require trip.rack.recovered_at == state.machine.now + recovery_seconds
   claim identical(state.machine, old state.machine)
   claim is_emptied(trip.rack, trip.picks) or is_just_back(state, trip.rack.name)
-  claim is_safe_step_with(old state, load, state, Load { trip: none, delivery })
+  claim is_safe_step_with(old state, load, state, Load { trip: none, tray_out })
   claim if is_valid_with(old state, load) { collects_nothing(old state, state) }
 
   var rack = copy trip.rack
@@ -299,18 +299,18 @@ fn finish_trip(edit state: State, trip: FinishedTrip, delivery: ProofOnly<Delive
       old state,
       load,
       state,
-      unloading(rack, trip.picks[done..], delivery),
+      unloading(rack, trip.picks[done..], tray_out),
     )
 
-    move_to_tray(edit state, edit rack, slot, proof_only(trip.picks[done..]), delivery)
+    move_to_tray(edit state, edit rack, slot, proof_only(trip.picks[done..]), tray_out)
   }
 
   state.all_recovered_at = rack.recovered_at
   state.shelve(rack)
 }
 
-spec fn unloading(rack: Rack, picks: [Slot], delivery: DeliveryLoad?) -> Load {
-  Load { trip: TripLoad { rack, picks, seconds_left: 0 }, delivery }
+spec fn unloading(rack: Rack, picks: [Slot], tray_out: TrayLoad?) -> Load {
+  Load { trip: TripLoad { rack, picks, seconds_left: 0 }, tray_out }
 }
 
 // A list's tray stays in the vault while it's being filled, and has the tubes in the list's order.
@@ -320,25 +320,25 @@ fn move_to_tray(
   edit rack: Rack,
   slot: Slot,
   picks: ProofOnly<List<Slot>>,
-  delivery: ProofOnly<DeliveryLoad?>,
+  tray_out: ProofOnly<TrayLoad?>,
 ) {
   proved require picks.first() == slot
   claim identical(state.machine, old state.machine)
   claim is_safe_step_with(
     old state,
-    unloading(old rack, picks, delivery),
+    unloading(old rack, picks, tray_out),
     state,
-    unloading(rack, picks[1..], delivery),
+    unloading(rack, picks[1..], tray_out),
   )
-  claim if is_valid_with(old state, unloading(old rack, picks, delivery)) {
+  claim if is_valid_with(old state, unloading(old rack, picks, tray_out)) {
     collects_nothing(old state, state)
   }
 
   claim before bug(_) {
-    not is_valid_with(old state, unloading(old rack, picks, delivery))
+    not is_valid_with(old state, unloading(old rack, picks, tray_out))
   }
 
-  spec was = unloading(rack, picks, delivery)
+  spec was = unloading(rack, picks, tray_out)
   barcode = rack.barcode_at(slot)
   name = state.list_reserving(barcode)
   list = state.list(name)
@@ -352,7 +352,7 @@ fn move_to_tray(
   state.shelve(tray)
   state.edit_list(name, stored => stored.settle(barcode, :picked))
 
-  spec load = unloading(rack, picks[1..], delivery)
+  spec load = unloading(rack, picks[1..], tray_out)
   prove if is_valid_with(old state, was) {
     validity.is_picked(old state, was, state, load, name, tray_slot)
   }
@@ -367,7 +367,7 @@ fn hand_over(edit state: State, delivery: FinishedDelivery) {
 
   record_collected(edit state.positions, delivery.tray)
   state.edit_list(delivery.list, list => { list.stage = :collected })
-  proof promises.handing_over_is_safe(old state, state, load_of(state.machine).trip, DeliveryLoad {
+  proof promises.handing_over_is_safe(old state, state, load_of(state.machine).trip, TrayLoad {
     list: delivery.list,
     tray: delivery.tray,
   })
@@ -392,11 +392,11 @@ fn finish_intake(edit state: State, intake: FinishedIntake) {
 
 spec fn ends_delivery(before: State, after: State, delivery: FinishedDelivery) -> Bool {
   trip = load_of(before.machine).trip
-  out = DeliveryLoad { list: delivery.list, tray: delivery.tray }
+  out = TrayLoad { list: delivery.list, tray: delivery.tray }
   identical(after.machine, before.machine)
-    and is_safe_step_with(before, Load { trip, delivery: out }, after, Load {
+    and is_safe_step_with(before, Load { trip, tray_out: out }, after, Load {
       trip,
-      delivery: none,
+      tray_out: none,
     })
 }
 

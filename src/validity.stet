@@ -10,9 +10,9 @@ import ./state { State }
 import ./tubes { Barcode, Tube }
 
 // What's out of the vault. The machine has it, until the scheduler puts it away.
-pub spec data Load { trip: TripLoad?, delivery: DeliveryLoad? }
+pub spec data Load { trip: TripLoad?, tray_out: TrayLoad? }
 pub spec data TripLoad { rack: Rack, picks: List<Slot>, seconds_left: Int }
-pub spec data DeliveryLoad { list: ListName, tray: Rack }
+pub spec data TrayLoad { list: ListName, tray: Rack }
 
 pub spec fn load_of(machine: Machine) -> Load {
   Load {
@@ -21,8 +21,8 @@ pub spec fn load_of(machine: Machine) -> Load {
     } else {
       none
     },
-    delivery: if machine.delivery is some(out) {
-      DeliveryLoad { list: out.list, tray: out.tray }
+    tray_out: if machine.delivery is some(out) {
+      TrayLoad { list: out.list, tray: out.tray }
     } else {
       none
     },
@@ -37,10 +37,10 @@ pub spec fn load_after(machine: Machine, finished: Finished) -> Load {
     } else {
       load_of(machine).trip
     },
-    delivery: if finished.delivery is some(out) {
-      DeliveryLoad { list: out.list, tray: out.tray }
+    tray_out: if finished.delivery is some(out) {
+      TrayLoad { list: out.list, tray: out.tray }
     } else {
-      load_of(machine).delivery
+      load_of(machine).tray_out
     },
   }
 }
@@ -96,7 +96,7 @@ pub proof fn my_tray_holds_my_tubes(state: State, slot: Slot) {
 
 pub spec fn rack_named(state: State, load: Load, name: RackName) -> Rack? {
   if load.trip is some(trip) and trip.rack.name == name { return trip.rack }
-  if load.delivery is some(out) and out.tray.name == name { return out.tray }
+  if load.tray_out is some(out) and out.tray.name == name { return out.tray }
   state.vault.row(name)
 }
 
@@ -110,8 +110,8 @@ spec fn racks_are_apart(state: State, load: Load) -> Bool {
     if state.vault.row(name) is some(rack) { rack.name == name }
   })
     and (if load.trip is some(trip) { state.vault.row(trip.rack.name) is none })
-    and (if load.delivery is some(out) { state.vault.row(out.tray.name) is none })
-    and if load.trip is some(trip) and load.delivery is some(out) {
+    and (if load.tray_out is some(out) { state.vault.row(out.tray.name) is none })
+    and if load.trip is some(trip) and load.tray_out is some(out) {
       trip.rack.name != out.tray.name
     }
 }
@@ -246,14 +246,14 @@ spec fn trays_hold_their_picks(state: State, load: Load) -> Bool {
 
 // The tray that's out is that of the one list that's being delivered.
 spec fn delivery_fits_its_list(state: State, load: Load) -> Bool {
-  (if load.delivery is some(out) {
+  (if load.tray_out is some(out) {
     state.lists.row(out.list) is some(list)
       and list.stage is :delivering
       and list.tray() == out.tray.name
   })
     and every name: ListName {
       if state.lists.row(name) is some(list) and list.stage is :delivering {
-        load.delivery is some(out) and out.list == name
+        load.tray_out is some(out) and out.list == name
       }
     }
 }

@@ -21,7 +21,7 @@ pub spec fn is_a_second_later(before: Load, after: Load) -> Bool {
     else => false
   }
 
-  trips_match and match (before.delivery, after.delivery) {
+  trips_match and match (before.tray_out, after.tray_out) {
     (some(was), some(out)) => out.list == was.list
       and (is_warmed(was.tray, out.tray, bench_degrees)
         or is_warmed(was.tray, out.tray, hatch_degrees))
@@ -55,7 +55,7 @@ pub proof fn pick_is_awaited(state: State, load: Load, name: ListName, index: Sl
       and list.items[index].outcome is :waiting
       and identical(rack_named(state, load, list.tray()), state.vault.row(list.tray()))
       and load.trip?.rack.name != list.tray()
-      and load.delivery?.tray.name != list.tray()
+      and load.tray_out?.tray.name != list.tray()
       and tube_in(state, load, list.tray(), index) is none
   }
 }
@@ -82,7 +82,7 @@ pub spec fn is_picked(
     and trip.seconds_left == 0
     and trip.picks == old_trip.picks[1..]
     and trip.rack.name == old_trip.rack.name
-    and identical(load.delivery, was.delivery)
+    and identical(load.tray_out, was.tray_out)
     and after.lists_submitted == before.lists_submitted
     and after.vault.differs_only_at(before.vault, tray)
     and after.vault.row(tray)?.name == tray
