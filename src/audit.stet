@@ -1,5 +1,5 @@
 // The checks that run after every change to the State. They only look at what changed.
-import ./promises { counts_exposure }
+import ./promises { counts_exposure, takes_tubes_in_once }
 import ./racks { Rack }
 import ./state { Position, State }
 import ./tubes { Barcode, Tube }
@@ -8,7 +8,12 @@ import ./validity { is_valid }
 // Each tube in a rack is recorded as being in that slot, and each record leads to its tube. A
 // barcode has one record and a slot holds one tube, so no tube is in two places or shares one.
 pub fn positions_agree(before: State, after: State) -> Bool {
-  claim if is_valid(before) and is_valid(after) and counts_exposure(before, after) { result }
+  claim if is_valid(before)
+      and is_valid(after)
+      and counts_exposure(before, after)
+      and takes_tubes_in_once(before, after) {
+    result
+  }
 
   racks_are_recorded = after.vault.all_changes(before.vault, (name, _, new_rack) => {
     rack = new_rack else return true
@@ -43,7 +48,12 @@ fn is_still_there(state: State, barcode: Barcode, old_position: Position?) -> Bo
 // Each tube can still be found, with the same allowance and at least the exposure that it had. The
 // record of a collected tube only changes as the tube comes back in.
 pub fn tubes_are_kept(before: State, after: State) -> Bool {
-  claim if is_valid(before) and is_valid(after) and counts_exposure(before, after) { result }
+  claim if is_valid(before)
+      and is_valid(after)
+      and counts_exposure(before, after)
+      and takes_tubes_in_once(before, after) {
+    result
+  }
 
   after.vault.all_old_rows(before.vault, rack => are_all_kept(after, rack))
     and before.machine.racks().all(rack => are_all_kept(after, rack))

@@ -1,6 +1,6 @@
 // The commands that write. Each one edits a draft of the State, which is discarded if the command
 // is rejected.
-import ./intakes { arriving_tube }
+import ./intakes { arriving_tube, can_come_in }
 import ./lists { count_new_tubes, Entry, Item, ListName, TubeList }
 import ./promises { is_awaited, keeps_promises, keeps_unfinished_lists }
 import ./protocol { Command }
@@ -9,7 +9,8 @@ import ./reports
 import ./state { State }
 import ./tubes { Barcode }
 import ./validity {
-  has_no_repeated_tube, is_reserved, is_reserved_by, is_valid, load_of, rack_named,
+  has_no_repeated_entry, has_no_repeated_tube, is_reserved, is_reserved_by, is_valid, load_of,
+  rack_named,
 }
 
 // Finished lists are forgotten to stay within this, oldest first.
@@ -132,6 +133,15 @@ fn submit_store(
   list_limit: Size,
   tube_limit: Size,
 ) {
+  // **Storing.** The list that's saved has just these entries, and sending it again changes
+  // nothing.
+  claim if succeeds { state.lists.row(name)?.entries == entries }
+  claim if (old state).lists.row(name) is some(list) {
+    identical(state, old state) and succeeds == (list.entries == entries)
+  }
+
+  claim if is_valid(old state) and succeeds { is_valid(state) and keeps_promises(old state, state) }
+
   if state.lists.get(name) is some(list) {
     if list.entries == entries { return }  // This may be a retry.
     fail Rejection.exists(name)
@@ -144,6 +154,9 @@ fn submit_store(
 }
 
 fn check_entries(state: State, entries: [Entry]) {
+  // **Faults.** A STORE passes just when none of its entries is faulty.
+  claim succeeds == is_faultless(state, entries)
+
   for i, entry in entries {
     barcode = entry.barcode
     if entries[..i].any(earlier => earlier.barcode == barcode) { fail Rejection.repeated(barcode) }
@@ -152,8 +165,20 @@ fn check_entries(state: State, entries: [Entry]) {
   }
 }
 
+spec fn is_faultless(state: State, entries: [Entry]) -> Bool {
+  has_no_repeated_entry(entries) and every entry in entries {
+    not is_reserved(state, entry.barcode) and can_come_in(entry, state.positions.row(entry.barcode))
+  }
+}
+
 fn queue_store(edit state: State, name: ListName, take entries: List<Entry>) {
+  claim if is_valid(old state) and is_faultless(old state, entries) { is_valid(state) }
+
   list = TubeList { number: state.lists_submitted + 1, items: [], stage: :queued, entries }
+  prove if is_valid(state) {
+    rack_named(state, load_of(state.machine), list.tray()) is none
+  }
+
   state.lists_submitted += 1
   state.lists.insert(name, list)
 }

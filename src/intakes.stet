@@ -34,6 +34,12 @@ expect warmth_to_store() == 2_640
 // Returns the tube as it would go on record, or says why it can't come in. `position` is what's on
 // record for its barcode now.
 pub fn arriving_tube(entry: Entry, position: Position?) -> Tube {
+  // **Arriving.** Just the faultless entries are let in, each with just its figure added.
+  claim succeeds == can_come_in(entry, position)
+  claim if succeeds {
+    arrives_as(entry, position, result) and result.can_take(2_640)
+  }
+
   var tube = match (position, entry.allowance) {
     (some(:in_rack(_, _)), _) => fail Rejection.present(entry.barcode)
     (some(:collected(_)), some(_)) => fail Rejection.gone(entry.barcode)
@@ -45,6 +51,27 @@ pub fn arriving_tube(entry: Entry, position: Position?) -> Tube {
   if not tube.can_take(entry.exposure + warmth_to_store()) { fail Rejection.spent(entry.barcode) }
   tube.warm(entry.exposure)
   tube
+}
+
+// It's new and unknown, or it's coming back and has been collected, and it has 2,640 left.
+pub spec fn can_come_in(entry: Entry, position: Position?) -> Bool {
+  match (position, entry.allowance) {
+    (none, some(allowance)) => entry.exposure + 2_640 <= allowance
+    (some(:collected(was)), none) => was.exposure + entry.exposure + 2_640 <= was.allowance
+    else => false
+  }
+}
+
+pub spec fn arrives_as(entry: Entry, position: Position?, tube: Tube) -> Bool {
+  if position is some(:collected(was)) {
+    tube.barcode == was.barcode
+      and tube.allowance == was.allowance
+      and tube.exposure == was.exposure + entry.exposure
+  } else {
+    tube.barcode == entry.barcode
+      and tube.allowance == entry.allowance
+      and tube.exposure == entry.exposure
+  }
 }
 
 pub fn Intake.new(list: ListName, take tray: Rack) -> Intake {

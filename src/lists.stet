@@ -101,7 +101,7 @@ pub fn TubeList.slots_wanted_from(self, rack: RackName) -> List<Slot> {
 
 // Records what became of a tube, and ends the gathering if it was the last.
 pub fn TubeList.settle(edit self, barcode: Barcode, outcome: Outcome) {
-  claim @number == old @number and @items.size == old @items.size
+  claim @number == old @number and @items.size == old @items.size and @entries == old @entries
   claim every i in 0..@items.size {
     was = (old @items)[i]
     is_settled = (old @items).find_where(item => item.barcode == barcode) == i

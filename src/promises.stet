@@ -4,13 +4,14 @@ part promises_lemmas
 
 import server/store
 import ./deliveries { Delivery }
-import ./lists { ListName, TubeList }
+import ./intakes { arrives_as }
+import ./lists { has_entry, ListName, TubeList }
 import ./machine { Finished, Machine }
 import ./racks { Rack, RackName, Slot }
 import ./state { Position, State }
 import ./tubes { Barcode, Tube }
 import ./validity {
-  is_valid, is_valid_with, Load, load_after, load_of, TrayLoad, TripLoad, tube_in,
+  holds_entries, is_valid, is_valid_with, Load, load_after, load_of, TrayLoad, TripLoad, tube_in,
 }
 
 pub spec fn keeps_promises(before: State, after: State) -> Bool {
@@ -19,6 +20,8 @@ pub spec fn keeps_promises(before: State, after: State) -> Bool {
     and keeps_unfinished_lists(before, after)
     and hands_over_when_called(before, after)
     and gives_trays_their_wait(before, after)
+    and takes_tubes_in_once(before, after)
+    and shelves_what_comes_in(before, after)
 }
 
 // The tube that this barcode's record leads to.
@@ -38,13 +41,15 @@ spec fn degrees_at(state: State, barcode: Barcode) -> Int {
       and out.tray.name == name
       and 5 < out.seconds_left <= 5 + seconds_to_wait(out) {
     60
+  } else if state.machine.intake is some(intake) and intake.seconds_left > 5 {
+    60
   } else {
     20
   }
 }
 
 // At most a second passes. No tube is lost, and each gets just that second's warmth. The record of
-// a collected tube never changes.
+// a collected tube never changes, unless it's arriving, which `takes_tubes_in_once` covers.
 pub spec fn counts_exposure(before: State, after: State) -> Bool {
   if after.machine.now == before.machine.now {
     keeps_tubes(before, load_of(before.machine), after, load_of(after.machine))
@@ -55,25 +60,30 @@ pub spec fn counts_exposure(before: State, after: State) -> Bool {
 }
 
 pub spec fn warms_tubes(before: State, after: State, load: Load) -> Bool {
-  keeps_collected(before, after) and every barcode: Barcode {
-    if tube_of(before, load_of(before.machine), barcode) is some(was) {
-      tube_of(after, load, barcode) is some(tube)
-        and tube.allowance == was.allowance
-        and tube.exposure == was.exposure + degrees_at(before, barcode)
+  every barcode: Barcode {
+    if not is_arriving(before, after, barcode) {
+      stays_collected(before, after, barcode)
+        and if tube_of(before, load_of(before.machine), barcode) is some(was) {
+          tube_of(after, load, barcode) is some(tube)
+            and tube.allowance == was.allowance
+            and tube.exposure == was.exposure + degrees_at(before, barcode)
+        }
     }
   }
 }
 
 spec fn keeps_collected(before: State, after: State) -> Bool {
-  every barcode: Barcode {
-    if before.positions.row(barcode) is some(:collected(tube)) {
-      after.positions.row(barcode) == :collected(tube)
-    }
+  every barcode: Barcode { stays_collected(before, after, barcode) }
+}
+
+spec fn stays_collected(before: State, after: State, barcode: Barcode) -> Bool {
+  if before.positions.row(barcode) is some(:collected(tube)) {
+    after.positions.row(barcode) == :collected(tube)
   }
 }
 
 // A rack or a tray that comes back is marked as recovering for 120 seconds, and stays in the vault
-// with that mark until they've passed.
+// untouched until they've passed.
 pub spec fn rests_racks(before: State, after: State) -> Bool {
   keeps_marks(before, after)
     and marks_rack_on_return(before, after)
@@ -83,7 +93,7 @@ pub spec fn rests_racks(before: State, after: State) -> Bool {
 pub spec fn keeps_marks(before: State, after: State) -> Bool {
   every name: RackName {
     if before.vault.row(name) is some(rack) and rack.recovered_at > after.machine.now {
-      after.vault.row(name)?.recovered_at == rack.recovered_at
+      identical(after.vault.row(name), some(rack))
     }
   }
 }
@@ -127,10 +137,13 @@ pub spec fn keeps_unfinished_lists(before: State, after: State) -> Bool {
 
 // Only the outcomes of tubes that were waiting may differ.
 spec fn is_same_list(was: TubeList, list: TubeList) -> Bool {
-  list.number == was.number and list.items.size == was.items.size and every i, item in was.items {
-    list.items[i].barcode == item.barcode
-      and (item.outcome is :waiting or list.items[i].outcome == item.outcome)
-  }
+  list.number == was.number
+    and list.entries == was.entries
+    and list.items.size == was.items.size
+    and every i, item in was.items {
+      list.items[i].barcode == item.barcode
+        and (item.outcome is :waiting or list.items[i].outcome == item.outcome)
+    }
 }
 
 // A tray that has been called for stays at the hatch until it's handed over. Then the hatch is
@@ -158,7 +171,7 @@ pub spec fn collects(before: State, after: State, list: ListName, tray: Rack) ->
 
 pub spec fn collects_nothing(before: State, after: State) -> Bool {
   every barcode: Barcode {
-    is_collected(after, barcode) == is_collected(before, barcode)
+    if is_collected(after, barcode) { is_collected(before, barcode) }
   }
 }
 
@@ -193,6 +206,60 @@ spec fn seconds_to_wait(out: Delivery) -> Int {
   if out.wait is :full { 120 } else { 30 }
 }
 
+// The tube is on a STORE that was queued, and is now coming in.
+spec fn is_arriving(before: State, after: State, barcode: Barcode) -> Bool {
+  after.machine.intake is some(intake)
+    and before.lists.row(intake.list) is some(list)
+    and list.stage is :queued
+    and has_entry(list.entries, barcode)
+}
+
+// A STORE only leaves the queue by being loaded, and no list ever goes back to it.
+pub spec fn takes_tubes_in_once(before: State, after: State) -> Bool {
+  every name: ListName {
+    if before.lists.row(name) is some(was) and after.lists.row(name) is some(list) {
+      if list.stage is :queued {
+        was.stage is :queued
+      } else {
+        if was.stage is :queued { is_loaded(before, after, name, was) }
+      }
+    }
+  }
+}
+
+// Its tray has the whole way in ahead of it, and each tube has gained just the caller's figure.
+spec fn is_loaded(before: State, after: State, name: ListName, list: TubeList) -> Bool {
+  intake = after.machine.intake else return false
+  intake.list == name
+    and intake.seconds_left == 10
+    and holds_entries(intake.tray, list.entries)
+    and every slot, tube in intake.tray.tubes {
+      list.entries.get(slot) is some(entry)
+        and arrives_as(entry, before.positions.row(entry.barcode), tube)
+    }
+}
+
+// Only the clock moves a tray that's coming in, until it's shelved.
+pub spec fn shelves_what_comes_in(before: State, after: State) -> Bool {
+  was = before.machine.intake else return true
+  seconds_left = was.seconds_left - (after.machine.now - before.machine.now)
+  if seconds_left == 0 { return is_just_stored(after, was.list) }
+  after.machine.intake is some(intake)
+    and intake.list == was.list
+    and intake.seconds_left == seconds_left
+}
+
+// Its tray is in the vault with just its tubes, and 120 seconds to recover. Each tube has 240 left
+// for a trip by itself, and 2,000 for the short wait.
+pub spec fn is_just_stored(state: State, name: ListName) -> Bool {
+  state.lists.row(name) is some(list)
+    and list.stage is :stored
+    and state.vault.row(list.tray()) is some(tray)
+    and tray.recovered_at == state.machine.now + 120
+    and holds_entries(tray, list.entries)
+    and every _, tube in tray.tubes { tube.exposure + 240 + 2_000 <= tube.allowance }
+}
+
 // ## Steps that take no time
 
 // Tubes may have been moved, but each is just as it was.
@@ -202,10 +269,16 @@ pub spec fn keeps_tubes(before: State, was: Load, after: State, load: Load) -> B
   }
 }
 
+// They're the same lists, and no STORE has started loading or been reopened.
 pub spec fn keeps_lists(before: State, after: State) -> Bool {
   every name: ListName {
     if before.lists.row(name) is some(was) {
-      after.lists.row(name) is some(list) and is_same_list(was, list)
+      after.lists.row(name) is some(list)
+        and is_same_list(was, list)
+        and (list.stage is :queued) == (was.stage is :queued)
+        and if was.stage is :stored { list.stage is :stored }
+    } else {
+      after.lists.row(name) is none
     }
   }
 }

@@ -1,14 +1,15 @@
 // Runs the freezer: it gives the robot its next job, and puts away what the robot brings back.
 import server/store
 import ./bugs { bug }
-import ./intakes { arriving_tube }
+import ./intakes { arrives_as, arriving_tube, can_come_in }
 import ./lists { ListName, TubeList }
 import ./machine { Finished, FinishedDelivery, FinishedIntake, FinishedTrip, Machine }
 import ./physics { delivery_warmth, recovery_seconds }
 import ./planner
 import ./promises {
   collects, collects_nothing, gives_trays_their_wait, is_emptied, is_fresh_from, is_just_back,
-  is_put_away, is_safe_step, is_safe_step_with, keeps_promises,
+  is_just_stored, is_put_away, is_safe_step, is_safe_step_with, keeps_lists, keeps_promises,
+  starts_a_job,
 }
 import ./racks { move_tube, Rack, RackName, Slot }
 import ./state { Position, State }
@@ -44,6 +45,7 @@ pub fn tick(edit state: State) {
 
 fn pass_second(edit state: State) {
   claim if is_valid(old state) { is_valid(state) and keeps_promises(old state, state) }
+  claim if is_valid(old state) { keeps_lists(old state, state) }
 
   finished = state.machine.tick()
   spec ticked = state
@@ -71,7 +73,8 @@ pub fn is_at_rest(state: State) -> Bool {
 fn start_next_job(edit state: State, has_just_stored: Bool) {
   proved require state.machine.is_robot_free()
   claim if old state.machine.delivery is some(was) { identical(state.machine.delivery, some(was)) }
-  claim is_safe_step(old state, state) and gives_trays_their_wait(old state, state)
+  claim starts_a_job(old state, state) and gives_trays_their_wait(old state, state)
+  claim collects_nothing(old state, state)
 
   if state.machine.delivery is none and next_store(state, has_just_stored) is some(name) {
     start_intake(edit state, name)
@@ -84,26 +87,63 @@ fn start_next_job(edit state: State, has_just_stored: Bool) {
 
 // The oldest queued STORE goes first, but picks get a turn between two of them.
 fn next_store(state: State, has_just_stored: Bool) -> ListName? {
+  proved require state.machine.is_robot_free()
+  claim if result is some(name) { state.lists.row(name)?.stage == :queued }
+
+  // **Turns.** The oldest queued STORE goes. It only waits just after another has been shelved, and
+  // always does then if a tray is ready.
+  claim every name: ListName {
+    if state.lists.row(name) is some(list) and list.stage is :queued {
+      match result {
+        some(first) => state.lists.row(first) is some(oldest) and oldest.number <= list.number
+        none => has_just_stored
+      }
+    }
+  }
+
+  claim every name: ListName {
+    if has_just_stored and state.lists.row(name)?.stage == :ready { result is none }
+  }
+
   oldest = try state.lists.all_by(it => it.queued).limit(1).keys().first()
   if has_just_stored and is_picking_due(state) { none } else { oldest }
 }
 
 // With no tray out, a rack that's wanted and has recovered gets either a trip or a refusal.
 fn is_picking_due(state: State) -> Bool {
+  proved require state.machine.is_robot_free()
+  claim before bug(_) { not is_valid(state) }
+
   next_ready_list(state) is not none or next_rack(state) is not none
 }
 
 // The tubes go on record, with the caller's figures, in the same change that opens the hatch.
 fn start_intake(edit state: State, name: ListName) {
   proved require state.machine.is_robot_free() and state.machine.delivery is none
+  proved require state.lists.row(name)?.stage == :queued
+  claim state.machine.intake?.list == name and starts_a_job(old state, state)
+  claim collects_nothing(old state, state)
+  claim before bug(_) { not is_valid(old state) }
 
   tray = loaded_tray(state.list(name), state.positions)
   record_arrivals(edit state.positions, tray)
   state.machine.start_intake(name, tray)
   state.edit_list(name, list => { list.stage = :coming_in })
+  prove if is_valid(old state) { promises.loads(old state, state, name) }
+  proof promises.loading_keeps_it_valid(old state, state, name)
 }
 
 fn loaded_tray(list: TubeList, positions: store.Table<Barcode, Position>) -> Rack {
+  claim result.name == list.tray() and result.can_take(2_640)
+  claim every i in 0..list.entries.size { result.tubes.has(i) }
+  claim every slot, tube in result.tubes {
+    list.entries.get(slot) is some(entry) and arrives_as(entry, positions.row(entry.barcode), tube)
+  }
+
+  claim before bug(_) {
+    any entry in list.entries { not can_come_in(entry, positions.row(entry.barcode)) }
+  }
+
   var tubes = Map<Slot, Tube>()
   for slot, entry in list.entries {
     tubes[slot] = arriving_tube(entry, positions.get(entry.barcode)) catch _ {
@@ -115,6 +155,8 @@ fn loaded_tray(list: TubeList, positions: store.Table<Barcode, Position>) -> Rac
 }
 
 fn record_arrivals(edit positions: store.Table<Barcode, Position>, tray: Rack) {
+  claim promises.records_arrival(old positions, positions, tray)
+
   for slot, tube in tray.tubes { positions.put(tube.barcode, :in_rack(tray.name, slot)) }
 }
 
@@ -184,6 +226,7 @@ fn pull_rack(edit state: State, take rack: Rack, take picks: List<Slot>) {
 
 // Returns the first rack that has recovered, of those that the oldest lists are waiting for.
 fn next_rack(state: State) -> Rack? {
+  claim before bug(_) { not (is_valid(state) and state.machine.trip is none) }
   claim if result is some(rack) { rack.recovered_at <= state.machine.now }
   claim if is_valid(state) and result is some(rack) {
     identical(state.vault.row(rack.name), some(rack))
@@ -192,6 +235,8 @@ fn next_rack(state: State) -> Rack? {
   for row in state.lists.all_by(it => it.gathering) {
     for item in row.value().items {
       if item.outcome is not :waiting { continue }
+      prove is_wanted(state, item.rack, item.slot)
+      proof validity.wanted_tube_is_there(state, item.rack, item.slot)
       rack = state.vault.get(item.rack) else bug("a waiting tube's rack is in the vault")
       if rack.recovered_at <= state.machine.now { return rack }
     }
@@ -385,6 +430,17 @@ fn shelve_tray(edit state: State, delivery: FinishedDelivery) {
 }
 
 fn finish_intake(edit state: State, intake: FinishedIntake) {
+  spec was = Load {
+    trip: none,
+    tray_out: TrayLoad { list: intake.list, tray: intake.tray, is_coming_in: true },
+  }
+
+  proved require intake.tray.recovered_at == state.machine.now + recovery_seconds
+  proved require intake.tray.can_take(2_240)
+  claim identical(state.machine, old state.machine) and collects_nothing(old state, state)
+  claim is_safe_step_with(old state, was, state, Load { trip: none, tray_out: none })
+  claim if is_valid_with(old state, was) { is_just_stored(state, intake.list) }
+
   state.all_recovered_at = intake.tray.recovered_at
   state.shelve(intake.tray)
   state.edit_list(intake.list, list => { list.stage = :stored })

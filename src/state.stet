@@ -7,7 +7,7 @@ import ./lists { all_lists, ListIndexes, ListName, TubeList, tray_number }
 import ./machine { Machine }
 import ./promises {
   collects_nothing, counts_exposure, gives_trays_their_wait, hands_over_when_called, is_safe_step,
-  keeps_unfinished_lists, rests_racks,
+  keeps_unfinished_lists, rests_racks, shelves_what_comes_in, takes_tubes_in_once,
 }
 import ./racks { Rack, RackName, Slot }
 import ./tubes { Barcode, Tube }
@@ -59,6 +59,13 @@ pub State is saved_state.Stored {
       // **Waiting.** A tray gets the full wait if it can afford that, and else the short one.
       proved require if is_valid(before) { gives_trays_their_wait(before, after) }
 
+      // **Taking in.** A STORE's figures are added just once, as its tray is loaded.
+      proved require if is_valid(before) { takes_tubes_in_once(before, after) }
+
+      // **Storing.** A tray that comes in is shelved with just its tubes, which can each be
+      // fetched.
+      proved require if is_valid(before) { shelves_what_comes_in(before, after) }
+
       // **Audit.** So the checks above never refuse a change, which would stop the clock for good.
       proved require if is_valid(before) { positions_agree and tubes_are_kept }
     }
@@ -82,6 +89,9 @@ pub fn State.stock(edit self, racks: [Rack]) {
 fn State.add_rack(edit self, rack: Rack) {
   // `insert` refuses a name that's in use, but wouldn't see that of a rack that's out.
   require @machine.trip is none
+
+  // Nor would it see a barcode that's queued.
+  require @lists.size() == 0
   claim if is_new_rack(rack) { is_safe_step(old self, self) }
   claim collects_nothing(old self, self)
 

@@ -1,18 +1,19 @@
 // What's true of every State that the server saves. None of this runs: it's only for proofs.
 part validity_lemmas
 
-import ./lists { Item, ListName, tray_number }
+import ./intakes { can_come_in }
+import ./lists { Entry, Item, ListName, tray_number }
 import ./machine { Finished, Machine }
 import ./physics { bench_degrees, delivery_warmth, hatch_degrees, recovery_seconds }
 import ./planner { has_no_repeats }
-import ./racks { is_warmed, Rack, RackName, Slot }
+import ./racks { is_warmed, Rack, RackName, Slot, slots_per_rack }
 import ./state { State }
 import ./tubes { Barcode, Tube }
 
 // What's out of the vault. The machine has it, until the scheduler puts it away.
 pub spec data Load { trip: TripLoad?, tray_out: TrayLoad? }
 pub spec data TripLoad { rack: Rack, picks: List<Slot>, seconds_left: Int }
-pub spec data TrayLoad { list: ListName, tray: Rack }
+pub spec data TrayLoad { list: ListName, tray: Rack, is_coming_in: Bool = false }
 
 pub spec fn load_of(machine: Machine) -> Load {
   Load {
@@ -23,6 +24,8 @@ pub spec fn load_of(machine: Machine) -> Load {
     },
     tray_out: if machine.delivery is some(out) {
       TrayLoad { list: out.list, tray: out.tray }
+    } else if machine.intake is some(intake) {
+      TrayLoad { list: intake.list, tray: intake.tray, is_coming_in: true }
     } else {
       none
     },
@@ -39,6 +42,8 @@ pub spec fn load_after(machine: Machine, finished: Finished) -> Load {
     },
     tray_out: if finished.delivery is some(out) {
       TrayLoad { list: out.list, tray: out.tray }
+    } else if finished.intake is some(intake) {
+      TrayLoad { list: intake.list, tray: intake.tray, is_coming_in: true }
     } else {
       load_of(machine).tray_out
     },
@@ -55,9 +60,10 @@ pub spec fn is_valid_with(state: State, load: Load) -> Bool {
     and trays_are_numbered(state, load)
     and tubes_are_reserved_once(state)
     and items_are_in_place(state)
+    and entries_are_in_place(state, load)
     and stages_fit_items(state)
     and trays_hold_their_picks(state, load)
-    and delivery_fits_its_list(state, load)
+    and tray_out_fits_its_list(state, load)
     and trip_fits_the_lists(state, load)
     and marks_are_in_range(state)
 }
@@ -180,11 +186,13 @@ spec fn trays_are_numbered(state: State, load: Load) -> Bool {
 spec fn tubes_are_reserved_once(state: State) -> Bool {
   every name: ListName {
     if state.lists.row(name) is some(list) {
-      has_no_repeated_tube(list.items) and every other: ListName {
-        every barcode: Barcode {
-          if list.reserves(barcode) and is_reserved_by(state, other, barcode) { other == name }
+      has_no_repeated_tube(list.items)
+        and has_no_repeated_entry(list.entries)
+        and every other: ListName {
+          every barcode: Barcode {
+            if list.reserves(barcode) and is_reserved_by(state, other, barcode) { other == name }
+          }
         }
-      }
     }
   }
 }
@@ -196,6 +204,12 @@ pub spec fn is_reserved_by(state: State, name: ListName, barcode: Barcode) -> Bo
 pub spec fn has_no_repeated_tube(items: [Item]) -> Bool {
   every j in 0..items.size {
     every i in 0..j { items[i].barcode != items[j].barcode }
+  }
+}
+
+pub spec fn has_no_repeated_entry(entries: [Entry]) -> Bool {
+  every j in 0..entries.size {
+    every i in 0..j { entries[i].barcode != entries[j].barcode }
   }
 }
 
@@ -216,21 +230,44 @@ spec fn items_are_in_place(state: State) -> Bool {
   }
 }
 
+// A queued STORE has no tray yet, and is still faultless. Once it's coming in, its tray holds its
+// tubes in its order, and no others.
+spec fn entries_are_in_place(state: State, load: Load) -> Bool {
+  every name: ListName {
+    if state.lists.row(name) is some(list) {
+      (if list.stage is :queued {
+        rack_named(state, load, list.tray()) is none
+          and every entry in list.entries { can_come_in(entry, state.positions.row(entry.barcode)) }
+      })
+        and if list.stage is :coming_in {
+          load.tray_out is some(out) and holds_entries(out.tray, list.entries)
+        }
+    }
+  }
+}
+
+pub spec fn holds_entries(tray: Rack, entries: [Entry]) -> Bool {
+  (every slot, _ in tray.tubes { slot < entries.size }) and every i, entry in entries {
+    i < slots_per_rack and tray.tubes.get(i)?.barcode == entry.barcode
+  }
+}
+
 spec fn stages_fit_items(state: State) -> Bool {
   every name: ListName {
     if state.lists.row(name) is some(list) {
       (list.stage is :gathering) == (any item in list.items { item.outcome is :waiting })
-        and if list.stage is not :gathering {
+        and (list.stage is :queued | :coming_in | :stored) == (list.entries.size > 0)
+        and if list.entries.size == 0 and list.stage is not :gathering {
           (list.stage is :refused) != (any item in list.items { item.outcome is :picked })
         }
     }
   }
 }
 
-// A list's tray holds nothing but its picks, and until it leaves, each can afford the short wait.
+// A PICK's tray holds nothing but its picks, and until it leaves, each can afford the short wait.
 spec fn trays_hold_their_picks(state: State, load: Load) -> Bool {
   every name: ListName {
-    if state.lists.row(name) is some(list) and not list.stage.is_finished {
+    if state.lists.row(name) is some(list) and list.stage is :gathering | :ready | :delivering {
       every slot: Slot {
         if tube_in(state, load, list.tray(), slot) is some(tube) {
           list.items.get(slot) is some(item)
@@ -244,15 +281,15 @@ spec fn trays_hold_their_picks(state: State, load: Load) -> Bool {
   }
 }
 
-// The tray that's out is that of the one list that's being delivered.
-spec fn delivery_fits_its_list(state: State, load: Load) -> Bool {
+// The tray that's out is that of the one list that's being delivered, or is coming in.
+spec fn tray_out_fits_its_list(state: State, load: Load) -> Bool {
   (if load.tray_out is some(out) {
     state.lists.row(out.list) is some(list)
-      and list.stage is :delivering
+      and (if out.is_coming_in { list.stage is :coming_in } else { list.stage is :delivering })
       and list.tray() == out.tray.name
   })
     and every name: ListName {
-      if state.lists.row(name) is some(list) and list.stage is :delivering {
+      if state.lists.row(name) is some(list) and list.stage is :delivering | :coming_in {
         load.tray_out is some(out) and out.list == name
       }
     }

@@ -3,6 +3,38 @@ part of validity
 
 pub proof fn wanted_tube_is_there(state: State, rack: RackName, slot: Slot) {
   claim if is_valid(state) and is_wanted(state, rack, slot) { can_be_picked(state, rack, slot) }
+
+  prove every name: ListName {
+    if is_valid(state)
+        and is_wanted(state, rack, slot)
+        and state.lists.row(name) is some(list)
+        and not list.stage.is_finished {
+      list.tray() != rack
+    }
+  } by {
+    tray_is_reserved(state, load_of(state.machine), name, slot)
+  }
+}
+
+// Whatever is on an unfinished list's tray is reserved by that list, which isn't waiting for it.
+pub proof fn tray_is_reserved(state: State, load: Load, name: ListName, slot: Slot) {
+  claim if is_valid_with(state, load)
+      and state.lists.row(name) is some(list)
+      and not list.stage.is_finished
+      and tube_in(state, load, list.tray(), slot) is some(tube) {
+    list.reserves(tube.barcode)
+      and every item in list.items { item.barcode != tube.barcode or item.outcome is :picked }
+  }
+
+  if is_valid_with(state, load)
+      and state.lists.row(name) is some(list)
+      and list.stage is :coming_in
+      and tube_in(state, load, list.tray(), slot) is some(tube) {
+    prove load.tray_out is some(out)
+      and out.tray.tubes.get(slot) == tube
+      and holds_entries(out.tray, list.entries)
+    prove slot < list.entries.size and list.entries[slot].barcode == tube.barcode
+  }
 }
 
 pub proof fn ready_tray_is_shelved(state: State, name: ListName) {
@@ -23,6 +55,7 @@ pub spec fn is_a_second_later(before: Load, after: Load) -> Bool {
 
   trips_match and match (before.tray_out, after.tray_out) {
     (some(was), some(out)) => out.list == was.list
+      and out.is_coming_in == was.is_coming_in
       and (is_warmed(was.tray, out.tray, bench_degrees)
         or is_warmed(was.tray, out.tray, hatch_degrees))
     (none, none) => true
@@ -101,6 +134,7 @@ pub spec fn is_picked(
     and after.positions.row(tube.barcode) == :in_rack(tray, index)
     and after.lists.differs_only_at(before.lists, name)
     and list.number == old_list.number
+    and list.entries == old_list.entries
     and list.items.size == old_list.items.size
     and (every i in 0..list.items.size {
       list.items[i]
@@ -140,6 +174,7 @@ pub proof fn picking_keeps_it_valid(
 
     prove tubes_are_reserved_once(after)
     prove items_are_in_place(after)
+    prove entries_are_in_place(after, load)
     prove trays_hold_their_picks(after, load)
     prove trip_fits_the_lists(after, load)
   }
