@@ -30,9 +30,6 @@ pub proof fn tray_is_reserved(state: State, load: Load, name: ListName, slot: Sl
       and state.lists.row(name) is some(list)
       and list.stage is :coming_in
       and tube_in(state, load, list.tray(), slot) is some(tube) {
-    prove load.tray_out is some(out)
-      and out.tray.tubes.get(slot) == tube
-      and holds_entries(out.tray, list.entries)
     prove slot < list.entries.size and list.entries[slot].barcode == tube.barcode
   }
 }
