@@ -80,6 +80,7 @@ pub spec fn is_new_rack(rack: Rack) -> Bool {
 }
 
 pub fn State.stock(edit self, racks: [Rack]) {
+  require @lists.size() == 0  // Or a STORE might have queued one of these barcodes.
   claim if (every rack in racks { is_new_rack(rack) }) { is_safe_step(old self, self) }
   claim collects_nothing(old self, self)
 
@@ -89,9 +90,7 @@ pub fn State.stock(edit self, racks: [Rack]) {
 fn State.add_rack(edit self, rack: Rack) {
   // `insert` refuses a name that's in use, but wouldn't see that of a rack that's out.
   require @machine.trip is none
-
-  // Nor would it see a barcode that's queued.
-  require @lists.size() == 0
+  proved require @lists.size() == 0
   claim if is_new_rack(rack) { is_safe_step(old self, self) }
   claim collects_nothing(old self, self)
 

@@ -1,5 +1,5 @@
 #!/usr/bin/env python3
-"""Fills the built server to its limit of 200,000 tubes, by the longest STORE lines, and kills it."""
+"""Fills the built server to its limit of 200,000 tubes, by the longest lines, across kills."""
 import os
 import socket
 import subprocess
