@@ -1,6 +1,6 @@
 # Robotic sample freezer
 
-A TCP server that plays a biobank's automated freezer. You submit a list of barcodes, poll its progress, and collect a tray at the hatch. Fetching a tube warms every other tube in its rack, so the freezer shares trips between lists, rests racks between trips, and refuses a pick that would put any tube over its lifetime allowance.
+A TCP server that plays a biobank's automated freezer. You submit a list of barcodes, poll its progress, and collect a tray at the hatch, where you can also hand in new tubes and borrowed ones. Fetching a tube warms every other tube in its rack, so the freezer shares trips between lists, rests racks between trips, and refuses a pick that would put any tube over its lifetime allowance.
 
 ## Running it
 
@@ -14,9 +14,9 @@ A TCP server that plays a biobank's automated freezer. You submit a list of barc
 | `--racks N` | How many racks a new freezer is stocked with, up to 1,000 (20). |
 | `--speed N` | How many times faster than real time it runs, up to 1,000 if the disk keeps up (1). |
 
-Allow it 512 MB, since it keeps everything in memory. With 1,000 racks and 10,000 long lists it uses about 170 MB. If memory runs short, a PICK gets `ERR down` and the freezer's clock may stop.
+Allow it 512 MB, since it keeps everything in memory. With all 200,000 tubes and 10,000 long lists it uses about 230 MB. If memory runs short, a PICK or a STORE gets `ERR down` and the freezer's clock may stop.
 
-Take care when you copy the data. The server still starts from a log that has been cut short, so a bad copy can lose the latest lists and exposure.
+Take care when you copy the data. The server still starts from a log that has been cut short, so a bad copy can lose the latest lists and exposure. Data from before there was STORE still opens, but keep a copy if you may want to go back, since that release refuses what this one saves.
 
 Then connect, as with `nc 127.0.0.1 7000`. Your lines are marked with `>`. At this speed, the tray reaches the hatch after about 2 seconds and waits for 12.
 
@@ -42,6 +42,25 @@ Then connect, as with `nc 127.0.0.1 7000`. Your lines are marked with `>`. At th
     OK 1
     tube=TB000103 exposure=280 allowance=20000 place=vault rack=rack-1 slot=A3
 
+TB000101 is now on loan. When you bring it back, say how much it gained while it was away. Here a new tube comes in with it.
+
+    > TUBE TB000101
+    OK 1
+    tube=TB000101 exposure=1520 allowance=200000 place=collected
+    > STORE back-7 TB000101+900 N1:50000+0
+    OK 3
+    list=back-7 stage=queued tray=tray-2 tubes=2
+    tube=TB000101 slot=A1
+    tube=N1 slot=A2
+    > STATUS back-7
+    OK 3
+    list=back-7 stage=stored tray=tray-2 tubes=2
+    tube=TB000101 slot=A1
+    tube=N1 slot=A2
+    > TUBE TB000101
+    OK 1
+    tube=TB000101 exposure=2820 allowance=200000 place=vault rack=tray-2 slot=A1
+
 ## The freezer
 Exposure is in degree-seconds above the vault's −80 °C. Times are on the freezer's own clock.
 
@@ -51,13 +70,17 @@ Exposure is in degree-seconds above the vault's −80 °C. Times are on the free
 | A rack's recovery in the vault | 120 s | nothing |
 | A tray's way to the hatch, or back | 5 s | 20 a second |
 | A tray's wait at the hatch | up to 120 s, or up to 30 s | 60 a second |
-| Opening the outer hatch | 5 s | nothing |
+| Opening the outer hatch to hand a tray over | 5 s | nothing |
+| Loading a STORE's tray through the open hatch | 5 s | 60 a second |
+| That tray's way to the vault | 5 s | 20 a second |
 
 **You may have only 30 seconds to collect your tray.** That happens when any tube on it has less than 7,400 of its allowance left as the tray leaves the vault. Otherwise you have 120. Once the tray is at the hatch, STATUS counts down from its wait in `seconds_left`.
 
 A missed tray costs each of its tubes 7,400 after the full wait and 2,000 after the short one, including the way out and back. So a tube is only picked if it can afford its trip and then 2,000. Missing a tray can still leave a tube too little for another trip, and then nothing on that tray can be fetched again.
 
-The racks are `rack-1`, `rack-2` and so on, with 96 slots from A1 to H12. A barcode is `TB`, four digits for the rack and two for the slot that it started in. Allowances are 200,000, 50,000 and 20,000 in turn. The last tube of every tenth rack is worn, with only 600 left, so try those racks to see refusals.
+**Store a worn tube by itself.** A tube is taken in if it has 2,640 left, which pays for the way in, one trip by itself and a short wait. But a STORE's tray becomes one rack, and every trip warms all of it. So fetching its neighbors can use up a worn tube, which then locks in the rest of its tray for good.
+
+The racks are `rack-1`, `rack-2` and so on, with 96 slots from A1 to H12. A stocked tube's barcode is `TB`, four digits for the rack and two for the slot that it started in. Allowances are 200,000, 50,000 and 20,000 in turn. The last tube of every tenth rack is worn, with only 600 left, so try those racks to see refusals.
 
 ## The protocol
 A request is one line of ASCII words. The reply is `OK n` and then n lines of `key=value` fields, or one `ERR` line.
@@ -65,13 +88,18 @@ A request is one line of ASCII words. The reply is `OK n` and then n lines of `k
 | Request | Reply |
 |-|-|
 | `PICK list barcode…` | Submits 1 to 96 tubes, under a name of up to 64 of `a-z`, `0-9` and `-`. Replies as STATUS does. |
-| `STATUS list` | The list's stage, and each tube's outcome: `waiting`, `picked`, or `refused` with the tube that this `protects`. |
+| `STORE list entry…` | Hands in 1 to 96 tubes, under a name as for PICK. Replies as STATUS does. |
+| `STATUS list` | The list's stage. For a PICK, each tube's outcome: `waiting`, `picked`, or `refused` with the tube that this `protects`. For a STORE, its tray and each tube's slot. |
 | `COLLECT list` | Claims the tray at the hatch. It's handed over as soon as the hatch can open. Replies as STATUS does. |
 | `TUBE barcode` | Its lifetime exposure, its allowance and its place: `vault`, `robot`, `hatch` or `collected`. |
 | `RACK name` | A rack or a tray, how many more seconds it's `recovering`, and its tubes. |
 | `FREEZER` | Both doors, what's out of the vault, and how many racks and unfinished lists there are. |
 
-A list goes through `gathering`, `ready`, `delivering` and `at_hatch`. Then it's `handing_over` and `collected`, or if nobody comes, `returning` and `returned`. If nothing could be picked, it ends as `refused`.
+A PICK goes through `gathering`, `ready`, `delivering` and `at_hatch`. Then it's `handing_over` and `collected`, or if nobody comes, `returning` and `returned`. If nothing could be picked, it ends as `refused`.
+
+A STORE's entry is `BARCODE:ALLOWANCE+EXPOSURE` for a new tube, or `BARCODE+EXPOSURE` for a collected one that's coming back, whose figure is added to its record. A barcode is up to 16 of `A-Z` and `0-9`, and a number is one to nine digits.
+
+A STORE goes through `queued`, `loading`, `shelving` and `stored`. It's queued until the robot is free, the hatch is shut and no tray is out, and its tubes only go on record as loading starts. It goes ahead of picks, but they get a turn between two STOREs. Its tubes can be picked once the tray has recovered.
 
 | Error | Meaning |
 |-|-|
@@ -79,9 +107,10 @@ A list goes through `gathering`, `ready`, `delivering` and `at_hatch`. Then it's
 | `missing NAME` | There's no such tube, rack or list. |
 | `exists LIST` | A different list has that name. |
 | `repeated BARCODE`, `reserved BARCODE`, `gone BARCODE` | The tube is named twice, is on another unfinished list, or has been collected. |
-| `away LIST` | Its tray isn't at the hatch. |
-| `full` | There are 10,000 unfinished lists. |
-| `down` | The request may not have been saved. It's safe to send the same PICK or COLLECT again, as it is if no reply comes. |
+| `present BARCODE`, `spent BARCODE` | The tube to be stored is already in the freezer, or has less than 2,640 left, counting your figure. |
+| `away LIST` | Its tray isn't at the hatch, or it's a STORE. |
+| `full` | There are 10,000 unfinished lists, or the new tubes would make more than 200,000, counting collected and queued ones. |
+| `down` | The request may not have been saved. It's safe to send the same PICK, STORE or COLLECT again, as it is if no reply comes, for as long as its list is among the 10,000 that are remembered. |
 | `unknown`, `long`, `crowded` | The line isn't a command or is over 4,096 bytes, or there are too many connections. The connection is closed. |
 
 ## How sure it is
@@ -90,34 +119,39 @@ A list goes through `gathering`, `ready`, `delivering` and `at_hatch`. Then it's
 - A tray's wait is 120 seconds if all of its tubes have 7,400 left as it leaves the vault, and otherwise 30. That wait never changes, and the tray gets all of it unless it's collected first.
 - Every tube is in exactly one position, no two share one, and none is lost.
 - The vault door and the outer hatch are never open together.
-- Each second that a tube is out adds exactly that second's warmth to it, and nothing else changes its exposure or its allowance.
+- Each second that a tube is out adds exactly that second's warmth to it. Apart from a STORE's figure, nothing else changes its exposure or its allowance.
 - A rack or a tray that comes back stays in the vault for 120 seconds, unless it has been emptied. The freezer doesn't count as idle while one is recovering.
-- A list is saved with just the tubes that were asked for, and its tray goes to the hatch with those that were picked and no others. No tube is reserved by two lists.
+- A PICK is saved with just the tubes that were asked for, and its tray goes to the hatch with those that were picked and no others. No tube is reserved by two lists.
 - A list isn't forgotten before it has finished, and until then a tube's outcome is final once it's picked or refused. A list only stops gathering when none of its tubes is waiting.
-- A new list of free tubes is accepted if there's room for it. How much room there is, is only tested.
+- A new PICK of free tubes is accepted if there's room for it. How much room there is, is only tested.
 - Of the trays that are ready, the one that's chosen for the hatch is the oldest list's.
 - The planner finds a trip if any of the picks that it's given could be fetched safely by itself, and picks nothing else. It leaves out no pick that would still fit. That it's given all that are wanted is only tested.
 - Sorting a list's picks keeps them all, and puts none ahead of a tube with less allowance left. How ties go, and that picks are then tried in that order, oldest list first, is only tested.
 - A COLLECT for a tray that's at the hatch is accepted, and that tray then never starts back to the vault. It only leaves through the open hatch, and its list and its tubes are then recorded as collected. No other tube ever is.
+- A STORE is saved with just the entries that were sent, and only if none is faulty. Sending it again changes nothing while its list is remembered. Which fault is named, and that a faultless STORE is accepted if there's room, are only tested.
+- A STORE's tubes go on record just once, as its tray is loaded. A new tube gets the caller's figures. One that comes back keeps its allowance and its exposure, and gains just the caller's figure. Nothing else changes a collected tube's record.
+- Ten seconds after loading starts, the list is stored, and its tray is in the vault with just its tubes, in its order. Each of them can then afford a trip by itself and a short wait. No other rack or tray is out meanwhile.
+- Of the STOREs that are queued, the one that's chosen is the oldest. How they take turns with picks is only tested.
 - None of the freezer's own checks can fail as a second passes, which would stop its clock for good.
 
 **Where the proofs stop:**
 - They start from a new freezer, and show that each change keeps it valid (src/validity.stet). Nothing checks all of that for data that's read from disk.
 - They take the store's word that it saves, finds and reads back rows as it says. A full disk or full memory can still refuse a request or stop the clock.
 - The proof that no check fails leaves out the store's own panics, and the compiler's guards, such as the one on the clock's overflow.
-- They take the machine's word for when a door is open. That the vault door is open for the whole of each passage is only tested.
+- They take the machine's word for when a door is open. That the vault door is open for the whole of each passage, and the hatch for the whole of loading, is only tested.
 - They're about the saved state, and not about how a request is read or a reply is written. None says that the robot gets round to a list.
 
-**Also checked at run time,** in case the data isn't valid: a change isn't saved unless the tubes that it touches are each in one position, with no exposure lost, and no tube is reserved twice. A tray that can't afford its delivery doesn't leave.
+**Also checked at run time,** in case the data isn't valid: a change isn't saved unless the tubes that it touches are each in one position, with no exposure lost, and no tube is reserved twice. A tray that can't afford its delivery doesn't leave, and one that couldn't be fetched again isn't loaded.
 
-**Only tested:** the protocol, its limits and what it reports, the order of trips and picks, which tube a refusal names, that every list ends and only counts as `returned` once its tray has been to the hatch, that the clock runs at its speed (up to 250) while there's work to do, that confirmed requests survive a crash, a power failure or a bad disk, and that a tray's wait survives a restart, even if it was saved before there were two waits.
+**Only tested:** the protocol, its limits and what it reports, the order of trips and picks, which tube a refusal names, that every list ends and only counts as `returned` once its tray has been to the hatch, that the clock runs at its speed (up to 250) while there's work to do, that confirmed requests survive a crash, a power failure or a bad disk, that a STORE then carries on from any stage, and that a tray's wait survives a restart, even if it was saved before there were two waits.
 - src/inspector.tests checks the rules every second against generated callers.
 - src/model.tests compares the robot's work, second by second, with a plain model.
 - src/fragile.tests follows fragile tubes through both waits, over many lists.
-- test/largest.py runs the built server at full size, and test/crowded.py with too many connections.
+- src/storing.tests follows new and borrowed tubes in.
+- test/largest.py runs the built server with 1,000 racks all on order, test/most_tubes.py with 200,000 tubes, and test/crowded.py with too many connections.
 
 ## The code
-- **tubes**, **racks**, **deliveries** and **machine** are the physical freezer, with its numbers in **physics** and its made-up tubes in **stock**.
+- **tubes**, **racks**, **deliveries**, **intakes** and **machine** are the physical freezer, with its numbers in **physics** and its made-up tubes in **stock**.
 - **planner** decides what a trip can afford, **scheduler** gives the robot its jobs, and **pacer** runs the clock.
 - **state** and **lists** are what's saved, and **audit** checks each change to it.
 - **validity** and **promises** are what's proved of each State and each change, and never run. **bugs** stops a change whose assumptions are false.
