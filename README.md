@@ -14,7 +14,7 @@ A TCP server that plays a biobank's automated freezer. You submit a list of barc
 | `--racks N` | How many racks a new freezer is stocked with, up to 1,000 (20). |
 | `--speed N` | How many times faster than real time it runs, up to 1,000 if the disk keeps up (1). |
 
-Allow it 512 MB, since it keeps everything in memory. With all 200,000 tubes and 10,000 long lists it uses about 230 MB. If memory runs short, a PICK or a STORE gets `ERR down` and the freezer's clock may stop.
+Allow it 512 MB, since it keeps everything in memory. With all 200,000 tubes and 10,000 long lists it uses about 230 MB, or 260 MB if each tube was stored by itself. If memory runs short, a PICK or a STORE gets `ERR down` and the freezer's clock may stop.
 
 Take care when you copy the data. The server still starts from a log that has been cut short, so a bad copy can lose the latest lists and exposure. Data from before there was STORE still opens, but keep a copy if you may want to go back, since that release refuses what this one saves.
 
