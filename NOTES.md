@@ -1,20 +1,22 @@
 # Notes
 
 ## Open questions about the spec
-- **How long must a STORE be safe to resend?** Rule 9 says "whatever I resend", but the server only remembers 10,000 lists. Once a STORE has been forgotten, the same line is a new list. It gets `ERR present` while its tubes are in the freezer, but if all of them have been collected again, it can't be told from their next return, and its figures are added again. For now, that's accepted.
+- **What should HOLD do when a tube can't afford the extra minute?** The ticket has it add 60 seconds to any tray at the hatch, but those cost each tube 3,600, and rule 1 comes first. So a tray is only held if each of its tubes had 11,000 left as it left the vault for the full wait, or 5,600 for the short one. Otherwise HOLD changes nothing, and replies as STATUS does. It could give part of the minute, but missing that tray would use up all that a tube has left, and lock in its neighbors. It could also get an error of its own.
 
 ## Rules that must always hold
-1. A rack isn't pulled if the trip would put any tube in it over its allowance, and nothing else puts a tube over it either, whichever wait its tray gets and whether or not anyone comes.
+1. A rack isn't pulled if the trip would put any tube in it over its allowance, and nothing else puts a tube over it either, whichever wait its tray gets, whether or not it's held, and whether or not anyone comes.
 2. Every tube is in exactly one position, and no two tubes share one.
 3. The vault door and the outer hatch are never open together.
 4. A tube's exposure counts every second that it has spent in the freezer but out of the vault, and never goes down, even after a crash.
 5. A rack gets its full time to recover before it's pulled again.
 6. My tray holds only tubes that I asked for. If I come for it in time I get it, and otherwise it goes back to the cold.
 7. A PICK that was accepted isn't lost, and each of its tubes ends up picked or refused with a reason.
-8. A tray waits the full 120 seconds whenever all of its tubes can afford that, and never less than 30, unless it's collected first.
-9. A tube that comes back keeps its allowance and all its exposure, and gains my figure exactly once, whatever I resend and whenever the server is killed. Nothing else changes a collected tube's record.
+8. A tray waits at least the full 120 seconds whenever all of its tubes can afford that, and never less than 30, unless it's collected first.
+9. A tube that comes back keeps its allowance and all its exposure, and gains my figure exactly once, whenever the server is killed, and however often I resend the STORE while its list is among the 10,000 that are remembered. Nothing else changes a collected tube's record.
 10. The freezer never takes in a tube that it couldn't give back: as its tray is shelved, each tube can afford a trip by itself and a short wait.
 11. An accepted STORE is never lost, and ends with just its tubes in the vault.
+12. HOLD never shortens a wait. However often I send it, a list gains 60 seconds at most.
+13. The `seconds_left` in HOLD's reply is time that I really have, even if the server is killed and started again.
 
 ## Other rules
 - The freezer's clock stands still while the server is down or can't save. Nothing warms, recovers or times out meanwhile, and afterward it makes up at most 10 ms of real time.
@@ -24,6 +26,7 @@
 - A STORE is rejected whole. A malformed word is reported first, then a name that's in use, then the first faulty entry, and `full` last.
 - An entry's fault is the first that fits of `repeated`, `reserved`, `present`, `gone`, `missing` and `spent`.
 - A STORE is the same one again if it has the same entries in the same order. Leading zeros in a figure make no difference.
+- Once a STORE has been forgotten, the same line is a new list, so its figures are added again if all of its tubes have been collected since.
 - A queued STORE reserves its tubes, but they gain nothing, and only go on record with their figures as the hatch opens for them.
 - Loading only starts when the robot is free, the hatch is shut and no tray is out. The oldest queued STORE then goes ahead of ready trays and trips, and the robot does nothing else until it's shelved.
 - At the moment that a STORE is shelved, a ready tray, trip or refusal that's due goes before the next STORE. A refusal takes that second's turn, so the next STORE starts a second later.
@@ -34,8 +37,9 @@
 - A rack may be stuck for good, once one of its tubes can't afford the shortest trip. There's no override of an allowance.
 - A picked tube is warmed for the whole trip, like its neighbors. It then waits on its list's tray, in the vault, in the slot that matches its place in the list.
 - A tray's wait is settled as it leaves the vault, and a restart doesn't change it. It's the full 120 seconds if every tube on it has at least 7,400 left, and otherwise the short 30. There's nothing in between.
-- The hatch holds one tray. While it waits, the robot only starts a trip that will end before the tray has to go back, and doesn't skip ahead to a shorter one.
-- Anyone who knows a list's name may collect it.
+- Only HOLD lengthens a wait: by 60 seconds, once, while the list is `at_hatch`, and if every tube can afford those, the rest of the wait and the way back. A HOLD that comes too early isn't remembered.
+- The hatch holds one tray. While it waits, the robot only starts a trip that will end before the tray has to go back, counting a minute that HOLD has added, and doesn't skip ahead to a shorter one.
+- Anyone who knows a list's name may collect it or hold it.
 - After a COLLECT, the robot starts nothing until the tray has been handed over and the hatch has shut.
 - An uncollected tray is shelved as one more rack, and a new list can ask for its tubes.
 - A tray is named `tray-N`, for the Nth list of either kind. A rack or a tray that has been emptied is removed.
@@ -45,4 +49,4 @@
 - A connection is closed if it's silent for five minutes, or takes over 30 seconds to send one line.
 - The server may need 512 MB. With less, it can accept lists that it has no room to gather, and its clock then stops.
 - It still starts from a log that has been cut short, and logs a line. Whatever was cut off is lost.
-- Data from before there was STORE, or two waits, still opens, and a tray that's out in it keeps the time that it had.
+- Data from before there was HOLD, STORE or two waits still opens. A tray that's out in it keeps the time that it had, and can be held.
