@@ -170,6 +170,15 @@ pub fn Machine.call_for(edit self, list: ListName) -> Bool {
   true
 }
 
+// Gives the tray more time at the hatch, if it may have it. Returns false if this list's tray isn't
+// there.
+pub fn Machine.hold(edit self, list: ListName) -> Bool {
+  edit delivery = @delivery else return false
+  if delivery.list != list or not delivery.is_at_hatch() { return false }
+  delivery.hold()
+  true
+}
+
 // ## Time
 
 pub fn Machine.tick(edit self) -> Finished {

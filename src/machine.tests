@@ -97,6 +97,39 @@ test "the robot has no time for a trip that would outlast the tray's wait" {
   expect not machine.has_time_for_trip(picks + 1)
 }
 
+test "a tray is held for one more minute, in any second of its wait, if every tube can afford it" {
+  (margin, wait, gain) = each(
+    (11_000, 120, 60),
+    (10_999, 120, 0),
+    (7_400, 120, 0),
+    (7_399, 30, 60),
+    (5_600, 30, 60),
+    (5_599, 30, 0),
+    (2_000, 30, 0),
+  )
+  waited = each(0, 1, wait - 1)
+  var machine = with_tray_at_hatch(tray_with(margin))
+  _ = watch_doors(edit machine, waited)
+  for left in reverse 1..=wait + gain - waited {
+    expect machine.hold("a")
+    expect machine.delivery?.seconds_to_collect() == left
+    expect watch_doors(edit machine, 1) == "-"
+  }
+
+  expect not machine.hold("a")
+  expect watch_doors(edit machine, 4) == "VVVV"
+  finished = machine.tick().delivery else panic("the tray is back")
+  cost = 200 + (wait + gain) * 60
+  expect exposures(finished.tray) == [cost, 30 + cost]
+}
+
+test "a tray isn't held by another list, or once it has been called for" {
+  var machine = with_tray_at_hatch()
+  expect not machine.hold("b")
+  expect machine.call_for("a") and machine.hold("a")
+  expect machine.delivery?.seconds_to_collect() == 120
+}
+
 test "a tray comes in through the hatch and then the vault door, and keeps the robot busy" {
   var machine = Machine()
   machine.start_intake("a", tray_with(2_640))
@@ -125,4 +158,20 @@ test "a tray that was saved before there were two waits keeps the time that it h
 
   finished = machine.tick().delivery else panic("the tray is back")
   expect exposures(finished.tray) == [7_400, 7_430]
+}
+
+// The release before HOLD saved this, with `tray_with(7_000)` 20 seconds from going back.
+const saved_before_hold = "857e43738f46b290c33fe3e0e00f85f8177a548ec5adc80cf9004161c0f7d1830401df30"
+  + "9c45004474726179640083945c2d7a46d519bc021950c341410783945c2d7a46d519da0219761b4142181900"
+
+test "a tray that was saved at the hatch before there was HOLD can be held" {
+  (hex, cost) = each((saved_with_one_wait, 11_000), (saved_before_hold, 5_600))
+  saved = codec.from_hex(hex) else panic("it's hex")
+  var machine = bytes.read_row<Machine>(saved) else panic("old data still opens")
+  expect machine.delivery?.seconds_to_collect() == 20
+  expect machine.hold("a")
+  expect watch_doors(edit machine, 84) == "-".repeat(80) + "VVVV"
+
+  finished = machine.tick().delivery else panic("the tray is back")
+  expect exposures(finished.tray) == [cost, 30 + cost]
 }
