@@ -36,6 +36,10 @@ pub fn run(edit state: State, command: Command) -> List<Text> {
       collect(edit state, name)
       reports.list_report(state, name)
     }
+    :hold(name) => {
+      hold(edit state, name)
+      reports.list_report(state, name)
+    }
   }
 }
 
@@ -212,6 +216,12 @@ fn collect(edit state: State, name: ListName) {
   list = state.lists.get(name) else fail Rejection.missing(name)
   if list.stage is :collected { return }  // This may be a retry.
   if not state.machine.call_for(name) { fail Rejection.away(name) }
+}
+
+fn hold(edit state: State, name: ListName) {
+  list = state.lists.get(name) else fail Rejection.missing(name)
+  if list.stage is :collected { return }
+  if not state.machine.hold(name) { fail Rejection.away(name) }
 }
 
 spec fn is_at_hatch(state: State, name: ListName) -> Bool {

@@ -8,7 +8,11 @@ pub type Request = query(Query) | command(Command)
 
 pub type Query = rack(RackName) | tube(Barcode) | status(ListName) | freezer
 
-pub type Command = pick(ListName, List<Barcode>) | store(ListName, List<Entry>) | collect(ListName)
+pub type Command =
+  | pick(ListName, List<Barcode>)
+  | store(ListName, List<Entry>)
+  | collect(ListName)
+  | hold(ListName)
 
 const max_figure_digits = 9
 
@@ -24,11 +28,12 @@ pub fn parse(line: [u8]) -> Request {
     ["STORE", name, _, ..] if words.size - 2 <= slots_per_rack =>
       :command(:store(parse_name(name), words[2..].map(word => parse_entry(word))))
     ["COLLECT", name] => :command(:collect(parse_name(name)))
+    ["HOLD", name] => :command(:hold(parse_name(name)))
     ["STATUS", name] => :query(:status(parse_name(name)))
     ["RACK", name] => :query(:rack(name))
     ["TUBE", barcode] => :query(:tube(parse_barcode(barcode)))
     ["FREEZER"] => :query(:freezer)
-    ["PICK" | "STORE" | "COLLECT" | "STATUS" | "RACK" | "TUBE" | "FREEZER", ..] =>
+    ["PICK" | "STORE" | "COLLECT" | "HOLD" | "STATUS" | "RACK" | "TUBE" | "FREEZER", ..] =>
       fail Rejection.args
     else => fail Rejection.unknown
   }
