@@ -344,6 +344,81 @@ test "when several callers bring the same tube back at once, it comes in once" {
   })
 }
 
+// ## Holding a tray
+
+// Asks for TB000101 as list p, and returns when its tray has this long left at the hatch.
+fn wait_at_hatch(connection: Str, seconds_left: Int) {
+  expect send(connection, "PICK p TB000101").starts_with("OK ")
+  while stage(connection, "p") != "at_hatch" { wait(1s) }
+  while field(send(connection, "STATUS p"), "seconds_left") != "{seconds_left}" { wait(200ms) }
+}
+
+// Lets list p's tray go back, and returns how long it was at the hatch. The trip and the way out
+// and back add 440.
+fn seconds_waited(connection: Str) -> Int {
+  while stage(connection, "p") != "returned" { wait(5s) }
+  (exposure(connection, "TB000101") - 440) / 60
+}
+
+test "a held tray keeps its time through a restart, and gains no more" {
+  with_server(() => {
+    wait_at_hatch("before", 100)
+    expect send("before", "HOLD p") == """
+      OK 2
+      list=p stage=at_hatch seconds_left=160 waiting=0 picked=1 refused=0
+      tube=TB000101 outcome=picked
+      """
+
+    if each(true, false) { kill() } else { power_loss() }
+    wait(1m)
+    start([])
+    expect field(send("after", "STATUS p"), "seconds_left") == "160"
+    expect field(send("after", "HOLD p"), "seconds_left") == "160"
+    while stage("after", "p") != "returned" { wait(5s) }
+    expect exposure("after", "TB000101") == 11_240
+  })
+}
+
+// One of the two HOLDs changes nothing, and mustn't be confirmed before the other has been saved.
+test "whatever fails, a confirmed HOLD is kept, and a list gains just one minute" {
+  set_time_limit(120s)
+  scenarios.run(main, settings: ["--port", "8090", "--racks", "1"], () => {
+    wait_at_hatch("before", 118)
+    replies = simulate(() => tasks.map(["ann", "bob"], name => send(name, "HOLD p")))
+
+    if not replies.any(reply => reply.starts_with("OK ")) {
+      expect send("after", "HOLD p").starts_with("OK ")
+    }
+
+    expect seconds_waited("after") == 180
+  })
+}
+
+test "a HOLD that races the tray's return either gets its minute or is told that it's away" {
+  scenarios.run(main, settings: ["--port", "8090", "--racks", "1"], () => {
+    wait_at_hatch("ann", 1)
+
+    // The last of these waits is too long.
+    wait(each(0ms, 600ms, 800ms, 1s))
+    replies = simulate(only: [], () => tasks.map(["ann", "bob"], name => send(name, "HOLD p")))
+
+    was_held = replies.any(reply => reply.starts_with("OK "))
+    if not was_held { expect replies == ["ERR away p", "ERR away p"] }
+    expect seconds_waited("ann") == if was_held { 180 } else { 120 }
+  })
+}
+
+test "a HOLD that races a COLLECT doesn't keep the tray from being handed over" {
+  with_server(() => {
+    wait_at_hatch("ann", 118)
+    replies =
+      simulate(only: [], () => tasks.map(["HOLD", "COLLECT"], verb => send(verb, "{verb} p")))
+    expect replies.all(reply => reply.starts_with("OK "))
+    wait(2s)
+    expect stage("ann", "p") == "collected"
+  })
+}
+
 // ## The clock
 
 // Runs the scenario as a trip for a whole rack begins, which lasts 202 of the freezer's seconds.
