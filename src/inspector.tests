@@ -11,13 +11,16 @@ const small_rack = 4
 type TubeNumber = Int where 0 <= it < rack_count * small_rack
 type Seconds = Int where 1 <= it <= 150
 
-// These are around what a trip, a few trips and a whole delivery cost, with either wait.
+// These are around what a trip, a few trips and a whole delivery cost, with either wait, held or
+// not.
 table Hardiness  | allowance: Int {
   sturdy         | 100_000
   hardy          | 16_000
   two_deliveries | 15_280
+  held_full      | 11_240
   just_full      | 7_640
   nearly_full    | 7_639
+  nearly_held    | 5_839
   just_enough    | 2_240
   short          | 2_239
   few_trips      | 520
@@ -29,12 +32,13 @@ type Step =
   | pick(TubeNumber, TubeNumber, TubeNumber)
   | wait(Seconds)
   | attend(Seconds)
+  | hold(Seconds)       // Sends HOLD every second, for each tray that's at the hatch.
   | bring_back(Figure)  // Offers each collected tube, in a STORE of its own.
   | resend              // Sends every STORE again.
 
 data Sighting { place: Text, rack: Text, exposure: Int }
 
-data TrayOut { name: Text, left_at: Int, wait: Int }
+data TrayOut { name: Text, left_at: Int, wait: Int, gained: Int = 0 }
 
 type Inspector {
   state: State,
@@ -124,6 +128,26 @@ fn Inspector.call_for_trays(edit self) {
     if field(@ask("STATUS {name}"), "stage") != "at_hatch" { continue }
     expect field(@ask("COLLECT {name}"), "stage") == "handing_over"
     @called_for.add(name)
+  }
+}
+
+// The tray is then owed whatever the reply says, which is never less, or over a minute more in all.
+fn Inspector.hold_trays(edit self) {
+  for name in @lists.keys() {
+    if field(@ask("STATUS {name}"), "stage") != "at_hatch" { continue }
+    seconds_left = number(@ask("HOLD {name}"), "seconds_left")
+    edit out = @tray_out else panic("its tray is out")
+    gain = @now + seconds_left - (out.left_at + 5 + out.wait)
+    out.wait += gain
+    out.gained += gain
+    expect gain >= 0 and out.gained <= 60
+  }
+}
+
+fn Inspector.keep_holding(edit self, seconds: Int) {
+  for _ in 0..seconds {
+    @watch(1, attends: false)
+    @hold_trays()
   }
 }
 
@@ -252,7 +276,7 @@ fn Inspector.check_refusal(edit self, item: Str) {
 
 test "the rules hold in every second, whatever callers do" (
   hardiness: [Hardiness; 12],
-  steps: [Step; 20],
+  steps: [Step; 24],
 ) {
   set_time_limit(120s)
   var inspector = Inspector(hardiness, watched: List.filled_by(hardiness.size, n => n))
@@ -261,6 +285,7 @@ test "the rules hold in every second, whatever callers do" (
       :pick(a, b, c) => inspector.pick([a, b, c])
       :wait(seconds) => inspector.watch(seconds, attends: false)
       :attend(seconds) => inspector.watch(seconds, attends: true)
+      :hold(seconds) => inspector.keep_holding(seconds)
       :bring_back(figure) => inspector.bring_back(figure)
       :resend => inspector.resend()
     }
@@ -278,6 +303,16 @@ test "the rules hold when a trip takes as long as a tray's wait at the hatch, or
   inspector.pick([112, 1])
   inspector.watch(30, attends: false)
   inspector.watch(20, attends: each(false, true))
+  inspector.see_lists_end()
+}
+
+test "the rules hold for a caller who sends HOLD every second and never comes" {
+  var inspector = Inspector(List.filled(rack_count, each(Hardiness.all)), watched: [0, 1, 2])
+  for _ in 0..2 {
+    inspector.pick([0])
+    inspector.keep_holding(330)
+  }
+
   inspector.see_lists_end()
 }
 

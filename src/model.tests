@@ -21,7 +21,15 @@ data Wish { tube: Int, outcome: Text = "waiting" }
 data Brought { tube: Int, figure: Int }
 data PlainList { wishes: List<Wish> = [], brought: List<Brought> = [], stage: Text = "gathering" }
 data PlainTrip { rack: Text, picks: List<Int>, began: Int, ends: Int }
-data PlainDelivery { list: Int, began: Int, leaves_hatch: Int, is_called_for: Bool = false }
+
+data PlainDelivery {
+  list: Int,
+  began: Int,
+  leaves_hatch: Int,
+  is_called_for: Bool = false,
+  is_held: Bool = false,
+}
+
 data PlainIntake { list: Int, began: Int }
 
 // Tubes and lists are known by their places here.
@@ -126,6 +134,20 @@ fn Model.start_picking(edit self) -> Bool {
   } else {
     @start_trip()
   }
+}
+
+// Returns whether a HOLD for this list is accepted.
+fn Model.hold(edit self, list: Int) -> Bool {
+  if @stage(list) != "at_hatch" { return @stage(list) is "handing_over" | "collected" }
+  edit out = @delivery else panic("its tray is out")
+  if_missed = (out.leaves_hatch + 60 - @now) * 60 + 5 * 20
+  on_tray = @tubes.filter(tube => tube.rack == tray_name(list))
+  if not out.is_held and on_tray.all(tube => tube.exposure + if_missed <= tube.allowance) {
+    out.leaves_hatch += 60
+    out.is_held = true
+  }
+
+  true
 }
 
 fn Model.end_delivery_if_due(edit self) {
@@ -253,15 +275,17 @@ fn Model.tube_line(self, tube: PlainTube) -> Text {
 const small_tubes = 9
 const large_tubes = 60
 
-table Hardiness | allowance: Int {
-  sturdy        | 100_000
-  hardy         | 16_000
-  full_of_three | 7_720
-  full_of_one   | 7_640
-  few_trips     | 2_500
-  three_picks   | 2_320
-  one_pick      | 2_240
-  undeliverable | 2_239
+table Hardiness  | allowance: Int {
+  sturdy         | 100_000
+  hardy          | 16_000
+  full_and_held  | 11_240
+  full_of_three  | 7_720
+  full_of_one    | 7_640
+  short_and_held | 5_840
+  few_trips      | 2_500
+  three_picks    | 2_320
+  one_pick       | 2_240
+  undeliverable  | 2_239
 }
 
 table Batch          | tubes: Int {
@@ -290,6 +314,7 @@ type Step =
   | pick_many(Batch)
   | wait(Seconds)
   | attend(Seconds)
+  | hold(Seconds)          // Waits, and then sends HOLD for every list.
   | store(Margin, Margin)  // One new tube, and then all that are away on loan.
   | pick_stored            // The tubes of the latest STORE that has finished.
 
@@ -358,6 +383,15 @@ fn Pair.store(edit self, of_new: Margin, of_lent: Margin) {
   })
 }
 
+fn Pair.hold_all(edit self) {
+  for list in 0..@model.lists.size {
+    name = list_name(list)
+    reply = ask(edit @state, "HOLD {name}")
+    is_accepted = @model.hold(list)
+    expect reply == if is_accepted { ask(edit @state, "STATUS {name}") } else { "ERR away {name}" }
+  }
+}
+
 fn Pair.run(edit self, seconds: Int, attends: Bool) {
   for _ in 0..seconds {
     if attends and @model.is_tray_at_hatch() and edit @model.delivery is some(out) {
@@ -404,6 +438,10 @@ fn compare(hardiness: [Hardiness], steps: [Step]) {
       }
       :wait(seconds) => pair.run(seconds, attends: false)
       :attend(seconds) => pair.run(seconds, attends: true)
+      :hold(seconds) => {
+        pair.run(seconds, attends: false)
+        pair.hold_all()
+      }
       :store(of_new, of_lent) => pair.store(of_new, of_lent)
       :pick_stored => {
         latest = pair.model.lists.last_where(list => list.stage == "stored") else continue
@@ -424,7 +462,7 @@ fn compare(hardiness: [Hardiness], steps: [Step]) {
 
 test "the robot does the same work as the model, in the same order" (
   hardiness: [Hardiness; 10],
-  steps: [Step; 15],
+  steps: [Step; 18],
 ) {
   set_time_limit(120s)
   compare(hardiness, steps)
@@ -452,6 +490,20 @@ test "they agree on a trip that's wanted during a short wait" {
       :pick_many(each(Batch.too_long_for_short, :just_fits_short)),
       :wait(each(18, 19, 47, 48)),
       :attend(150),
+    ],
+  )
+}
+
+test "they agree on a trip that's wanted while a tray is held, or can't be" {
+  compare(
+    [each(Hardiness.full_and_held, :full_of_one, :short_and_held, :one_pick)],
+    [
+      :pick(0, 0),
+      :pick_many(each(Batch.too_long, :too_long_for_short)),
+      :hold(each(16, 17, 46, 47)),
+      :hold(40),
+      :attend(each(1, 150)),
+      :hold(1),
     ],
   )
 }
