@@ -2,7 +2,7 @@
 // is rejected.
 import ./intakes { arriving_tube, can_come_in }
 import ./lists { count_new_tubes, Entry, Item, ListName, TubeList }
-import ./promises { is_awaited, keeps_promises, keeps_unfinished_lists }
+import ./promises { can_be_held, is_awaited, keeps_promises, keeps_unfinished_lists }
 import ./protocol { Command }
 import ./rejection { Rejection }
 import ./reports
@@ -22,6 +22,11 @@ const max_tubes = 200_000
 // Returns the lines of the reply.
 pub fn run(edit state: State, command: Command) -> List<Text> {
   claim if is_valid(old state) and succeeds { is_valid(state) and keeps_promises(old state, state) }
+
+  // No other command changes how long a tray has.
+  claim if command is not :hold(_) {
+    state.machine.delivery?.seconds_left == (old state).machine.delivery?.seconds_left
+  }
 
   match command {
     :pick(name, barcodes) => {
@@ -219,6 +224,22 @@ fn collect(edit state: State, name: ListName) {
 }
 
 fn hold(edit state: State, name: ListName) {
+  // **Holding.** A HOLD is accepted just when its tray is at the hatch or has been collected.
+  claim if is_valid(old state) {
+    succeeds == (is_at_hatch(old state, name) or (old state).lists.row(name)?.stage == :collected)
+  }
+
+  // This list's tray gains 60 seconds if it can be held, and otherwise nothing changes.
+  claim if is_valid(old state) {
+    if (old state).machine.delivery is some(was) and was.list == name and can_be_held(was) {
+      state.machine.delivery?.seconds_left == was.seconds_left + 60
+    } else {
+      identical(state, old state)
+    }
+  }
+
+  claim if is_valid(old state) { is_valid(state) and keeps_promises(old state, state) }
+
   list = state.lists.get(name) else fail Rejection.missing(name)
   if list.stage is :collected { return }
   if not state.machine.hold(name) { fail Rejection.away(name) }

@@ -111,7 +111,8 @@ spec fn marks_tray_on_return(before: State, after: State) -> Bool {
   was = before.machine.delivery else return true
   is_still_out = after.machine.delivery is some(out)
     and out.tray.name == was.tray.name
-    and out.seconds_left == was.seconds_left - (after.machine.now - before.machine.now)
+    and out.seconds_left
+      == was.seconds_left - (after.machine.now - before.machine.now) + seconds_gained(was, out)
   is_still_out
     or was.is_called_for
     or was.tray.tubes.is_empty()
@@ -179,15 +180,16 @@ spec fn is_collected(state: State, barcode: Barcode) -> Bool {
   state.positions.row(barcode) is some(:collected(_))
 }
 
-// A tray leaves the vault with the whole of its wait ahead of it. That wait never changes, and only
-// the clock counts it down, until the tray is back or its caller has it.
+// A tray leaves the vault with the whole of its wait ahead of it. It may gain a minute, once, at
+// the hatch. Otherwise only the clock counts it down, until the tray is back or its caller has it.
 pub spec fn gives_trays_their_wait(before: State, after: State) -> Bool {
   seconds = after.machine.now - before.machine.now
   if before.machine.delivery is some(was) and was.seconds_left > seconds {
     match after.machine.delivery {
       some(out) => out.list == was.list
         and out.wait == was.wait
-        and out.seconds_left == was.seconds_left - seconds
+        and out.seconds_left == was.seconds_left - seconds + seconds_gained(was, out)
+        and (out.is_held == was.is_held or (seconds == 0 and can_be_held(was)))
       none => was.is_called_for
     }
   } else {
@@ -195,15 +197,33 @@ pub spec fn gives_trays_their_wait(before: State, after: State) -> Bool {
   }
 }
 
+spec fn seconds_gained(was: Delivery, out: Delivery) -> Int {
+  if out.is_held and not was.is_held { 60 } else { 0 }
+}
+
+// It's waiting at the hatch and hasn't been held yet. In the README's numbers, each tube can afford
+// the rest of the wait and 60 seconds more at 60 degrees, and then 5 seconds back at 20.
+pub spec fn can_be_held(out: Delivery) -> Bool {
+  seconds_to_go = out.seconds_left - 5
+  not out.is_held
+    and not out.is_called_for
+    and 0 < seconds_to_go <= seconds_to_wait(out)
+    and every _, tube in out.tray.tubes {
+      tube.exposure + (seconds_to_go + 60) * 60 + 5 * 20 <= tube.allowance
+    }
+}
+
 // In the README's numbers: 5 seconds out, 120 at the hatch if every tube has 7,400 left and
 // otherwise 30, and 5 back.
 pub spec fn has_whole_wait_ahead(out: Delivery) -> Bool {
   can_afford_full = every _, tube in out.tray.tubes { tube.exposure + 7_400 <= tube.allowance }
-  (out.wait is :full) == can_afford_full and out.seconds_left == 5 + seconds_to_wait(out) + 5
+  (out.wait is :full) == can_afford_full
+    and not out.is_held
+    and out.seconds_left == 5 + seconds_to_wait(out) + 5
 }
 
 spec fn seconds_to_wait(out: Delivery) -> Int {
-  if out.wait is :full { 120 } else { 30 }
+  (if out.wait is :full { 120 } else { 30 }) + if out.is_held { 60 } else { 0 }
 }
 
 // The tube is on a STORE that was queued, and is now coming in.

@@ -75,6 +75,7 @@ spec fn has_ticked(before: State, after: State, finished: Finished) -> Bool {
           none => after.machine.delivery?.seconds_left == was.seconds_left - 1
             and after.machine.delivery?.is_called_for == was.is_called_for
             and after.machine.delivery?.wait == was.wait
+            and after.machine.delivery?.is_held == was.is_held
         }
     }
 }

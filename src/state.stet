@@ -56,7 +56,8 @@ pub State is saved_state.Stored {
       // **Collecting.** Tubes only leave on a tray that's been called for, which never goes back.
       proved require if is_valid(before) { hands_over_when_called(before, after) }
 
-      // **Waiting.** A tray gets the full wait if it can afford that, and else the short one.
+      // **Waiting.** A tray gets the full wait if it can afford that, and else the short one. It
+      // never loses time, and gains a minute at most.
       proved require if is_valid(before) { gives_trays_their_wait(before, after) }
 
       // **Taking in.** A STORE's figures are added just once, as its tray is loaded.
