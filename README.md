@@ -16,7 +16,7 @@ A TCP server that plays a biobank's automated freezer. You submit a list of barc
 
 Allow it 512 MB, since it keeps everything in memory. With all 200,000 tubes and 10,000 long lists it uses about 230 MB, or 260 MB if each tube was stored by itself. If memory runs short, a PICK or a STORE gets `ERR down` and the freezer's clock may stop.
 
-Take care when you copy the data. The server still starts from a log that has been cut short, so a bad copy can lose the latest lists and exposure. Data from before there was STORE still opens, but keep a copy if you may want to go back, since that release refuses what this one saves.
+Take care when you copy the data. The server still starts from a log that has been cut short, so a bad copy can lose the latest lists and exposure. Data from before there was HOLD or STORE still opens, but keep a copy if you may want to go back, since those releases refuse what this one saves.
 
 Then connect, as with `nc 127.0.0.1 7000`. Your lines are marked with `>`. At this speed, the tray reaches the hatch after about 2 seconds and waits for 12.
 
@@ -69,14 +69,16 @@ Exposure is in degree-seconds above the vault's −80 °C. Times are on the free
 | A rack's trip to the robot's bench | 5 s out, 2 s for each pick, 5 s back | 20 a second |
 | A rack's recovery in the vault | 120 s | nothing |
 | A tray's way to the hatch, or back | 5 s | 20 a second |
-| A tray's wait at the hatch | up to 120 s, or up to 30 s | 60 a second |
+| A tray's wait at the hatch | up to 120 s, or up to 30 s, and 60 s more if it's held | 60 a second |
 | Opening the outer hatch to hand a tray over | 5 s | nothing |
 | Loading a STORE's tray through the open hatch | 5 s | 60 a second |
 | That tray's way to the vault | 5 s | 20 a second |
 
 **You may have only 30 seconds to collect your tray.** That happens when any tube on it has less than 7,400 of its allowance left as the tray leaves the vault. Otherwise you have 120. Once the tray is at the hatch, STATUS counts down from its wait in `seconds_left`.
 
-A missed tray costs each of its tubes 7,400 after the full wait and 2,000 after the short one, including the way out and back. So a tube is only picked if it can afford its trip and then 2,000. Missing a tray can still leave a tube too little for another trip, and then nothing on that tray can be fetched again.
+**If you're running late, send HOLD, and read its `seconds_left`.** While your tray is at the hatch, HOLD adds 60 seconds to either wait, once. But it adds nothing if a tube couldn't afford them all, which is when it had less than 11,000 left as the tray left the vault for the full wait, or less than 5,600 for the short one.
+
+A missed tray costs each of its tubes 7,400 after the full wait and 2,000 after the short one, including the way out and back, and 3,600 more if it was held. A tube is only picked if it can afford its trip and then 2,000. Missing a tray can still leave a tube too little for another trip, and then nothing on that tray can be fetched again.
 
 **Store a worn tube by itself.** A tube is taken in if it has 2,640 left, which pays for the way in, one trip by itself and a short wait. But a STORE's tray becomes one rack, and every trip warms all of it. So fetching its neighbors can use up a worn tube, which then locks in the rest of its tray for good.
 
@@ -91,6 +93,7 @@ A request is one line of ASCII words. The reply is `OK n` and then n lines of `k
 | `STORE list entry…` | Hands in 1 to 96 tubes, under a name as for PICK. Replies as STATUS does. |
 | `STATUS list` | The list's stage. For a PICK, each tube's outcome: `waiting`, `picked`, or `refused` with the tube that this `protects`. For a STORE, its tray and each tube's slot. |
 | `COLLECT list` | Claims the tray at the hatch. It's handed over as soon as the hatch can open. Replies as STATUS does. |
+| `HOLD list` | Adds 60 seconds to the tray's wait while it's `at_hatch`, if its tubes can afford that. It changes nothing if it's sent again, or once the list is `handing_over` or `collected`. Replies as STATUS does. |
 | `TUBE barcode` | Its lifetime exposure, its allowance and its place: `vault`, `robot`, `hatch` or `collected`. |
 | `RACK name` | A rack or a tray, how many more seconds it's `recovering`, and its tubes. |
 | `FREEZER` | Both doors, what's out of the vault, and how many racks and unfinished lists there are. |
@@ -110,13 +113,15 @@ A STORE goes through `queued`, `loading`, `shelving` and `stored`. It's queued u
 | `present BARCODE`, `spent BARCODE` | The tube to be stored is already in the freezer, or has less than 2,640 left, counting your figure. |
 | `away LIST` | Its tray isn't at the hatch, or it's a STORE. |
 | `full` | There are 10,000 unfinished lists, or the new tubes would make more than 200,000, counting collected and queued ones. |
-| `down` | The request may not have been saved. It's safe to send the same PICK, STORE or COLLECT again, as it is if no reply comes, for as long as its list is among the 10,000 that are remembered. |
+| `down` | The request may not have been saved. It's safe to send the same PICK, STORE, COLLECT or HOLD again, as it is if no reply comes, for as long as its list is among the 10,000 that are remembered. |
 | `unknown`, `long`, `crowded` | The line isn't a command or is over 4,096 bytes, or there are too many connections. The connection is closed. |
 
 ## How sure it is
 **Proved:**
-- No tube is ever over its allowance. A rack is only pulled if every tube in it can afford the whole trip, and a tray only leaves the vault if its tubes can afford the whole of its wait and the way back.
-- A tray's wait is 120 seconds if all of its tubes have 7,400 left as it leaves the vault, and otherwise 30. That wait never changes, and the tray gets all of it unless it's collected first.
+- No tube is ever over its allowance. A rack is only pulled if every tube in it can afford the whole trip, and a tray only leaves the vault if its tubes can afford the whole of its wait and the way back. It's only held if they can afford the extra minute too.
+- A tray's wait is 120 seconds if all of its tubes have 7,400 left as it leaves the vault, and otherwise 30. Only HOLD changes that wait, and the tray gets all of it unless it's collected first.
+- HOLD never shortens a wait, and a tray gains 60 seconds at most while it's out. It gains them just when the HOLD is for its list, it's at the hatch, it hasn't been held or called for, and every tube can afford them. Any other HOLD changes nothing.
+- A HOLD is accepted just when its list's tray is at the hatch or has been collected. Which error the others get, and that the reply shows the time that the tray has, are only tested.
 - Every tube is in exactly one position, no two share one, and none is lost.
 - The vault door and the outer hatch are never open together.
 - Each second that a tube is out adds exactly that second's warmth to it. Apart from a STORE's figure, nothing else changes its exposure or its allowance.
@@ -143,10 +148,11 @@ A STORE goes through `queued`, `loading`, `shelving` and `stored`. It's queued u
 
 **Also checked at run time,** in case the data isn't valid: a change isn't saved unless the tubes that it touches are each in one position, with no exposure lost, and no tube is reserved twice. A tray that can't afford its delivery doesn't leave, and one that couldn't be fetched again isn't loaded.
 
-**Only tested:** the protocol, its limits and what it reports, the order of trips and picks, which tube a refusal names, that every list ends and only counts as `returned` once its tray has been to the hatch, that the clock runs at its speed (up to 250) while there's work to do, that confirmed requests survive a crash, a power failure or a bad disk, that a STORE then carries on from any stage, and that a tray's wait survives a restart, even if it was saved before there were two waits.
+**Only tested:** the protocol, its limits and what it reports, the order of trips and picks, which tube a refusal names, that every list ends and only counts as `returned` once its tray has been to the hatch, that the clock runs at its speed (up to 250) while there's work to do, that confirmed requests survive a crash, a power failure or a bad disk, that a STORE then carries on from any stage, and that a tray's wait survives a restart, even if it was held, or was saved by an earlier release.
 - src/inspector.tests checks the rules every second against generated callers.
 - src/model.tests compares the robot's work, second by second, with a plain model.
 - src/fragile.tests follows fragile tubes through both waits, over many lists.
+- src/holding.tests follows trays that are held, and those that can't be.
 - src/storing.tests follows new and borrowed tubes in.
 - test/largest.py runs the built server with 1,000 racks all on order, test/most_tubes.py with 200,000 tubes, and test/crowded.py with too many connections.
 
