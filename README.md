@@ -117,38 +117,49 @@ A STORE goes through `queued`, `loading`, `shelving` and `stored`. It's queued u
 | `unknown`, `long`, `crowded` | The line isn't a command or is over 4,096 bytes, or there are too many connections. The connection is closed. |
 
 ## How sure it is
-**Proved:**
-- No tube is ever over its allowance. A rack is only pulled if every tube in it can afford the whole trip, and a tray only leaves the vault if its tubes can afford the whole of its wait and the way back. It's only held if they can afford the extra minute too.
-- A tray's wait is 120 seconds if all of its tubes have 7,400 left as it leaves the vault, and otherwise 30. Only HOLD changes that wait, and the tray gets all of it unless it's collected first.
-- HOLD never shortens a wait, and a tray gains 60 seconds at most while it's out. It gains them just when the HOLD is for its list, it's at the hatch, it hasn't been held or called for, and every tube can afford them. Any other HOLD changes nothing.
-- A HOLD is accepted just when its list's tray is at the hatch or has been collected. Which error the others get, and that the reply shows the time that the tray has, are only tested.
-- Every tube is in exactly one position, no two share one, and none is lost.
+**Proved, of tubes and racks:**
+- No tube is ever over its allowance. A rack is only pulled if every tube in it can afford the whole trip. A tray only leaves the vault, or is held, if its tubes can afford the whole of its wait and the way back.
+- Every tube is in exactly one position, no two share one, and none is lost. No tube is reserved by two lists.
 - The vault door and the outer hatch are never open together.
-- Each second that a tube is out adds exactly that second's warmth to it. Apart from a STORE's figure, nothing else changes its exposure or its allowance.
-- A rack or a tray that comes back stays in the vault for 120 seconds, unless it has been emptied. The freezer doesn't count as idle while one is recovering.
-- A PICK is saved with just the tubes that were asked for, and its tray goes to the hatch with those that were picked and no others. No tube is reserved by two lists.
-- A list isn't forgotten before it has finished, and until then a tube's outcome is final once it's picked or refused. A list only stops gathering when none of its tubes is waiting.
-- A new PICK of free tubes is accepted if there's room for it. How much room there is, is only tested.
-- Of the trays that are ready, the one that's chosen for the hatch is the oldest list's.
-- The planner finds a trip if any of the picks that it's given could be fetched safely by itself, and picks nothing else. It leaves out no pick that would still fit. That it's given all that are wanted is only tested.
-- Sorting a list's picks keeps them all, and puts none ahead of a tube with less allowance left. How ties go, and that picks are then tried in that order, oldest list first, is only tested.
-- A COLLECT for a tray that's at the hatch is accepted, and that tray then never starts back to the vault. It only leaves through the open hatch, and its list and its tubes are then recorded as collected. No other tube ever is.
-- A STORE is saved with just the entries that were sent, and only if none is faulty. Sending it again changes nothing while its list is remembered. Which fault is named, and that a faultless STORE is accepted if there's room, are only tested.
-- A STORE's tubes go on record just once, as its tray is loaded. A new tube gets the caller's figures. One that comes back keeps its allowance and its exposure, and gains just the caller's figure. Nothing else changes a collected tube's record.
-- Ten seconds after loading starts, the list is stored, and its tray is in the vault with just its tubes, in its order. Each of them can then afford a trip by itself and a short wait. No other rack or tray is out meanwhile.
-- Of the STOREs that are queued, the one that's chosen is the oldest. How they take turns with picks is only tested.
+- Each second that a tube is out adds exactly that second's warmth to it. Only that and a STORE's figure change its exposure, and nothing changes its allowance.
+- A rack or a tray that comes back stays in the vault for 120 seconds, unless it has been emptied. The freezer doesn't count as idle meanwhile.
 - None of the freezer's own checks can fail as a second passes, which would stop its clock for good.
 
+**Proved, of lists:**
+- A new PICK of free tubes is accepted if there's room, and is saved with just those tubes. Its tray goes to the hatch with those that were picked and no others.
+- A list isn't forgotten before it has finished. Until then, a tube that's picked or refused stays so, and the list keeps gathering while any is waiting.
+- If a wanted tube can safely be fetched by itself, the plan for its rack has a trip. That trip takes only wanted tubes, and leaves out none that would still fit. Finding all the wanted tubes is only tested.
+- A list's picks from a rack are sorted with the least allowance left first, and none is dropped. The oldest ready tray is chosen for the hatch, and the oldest queued STORE for loading. That the robot follows these choices is only tested.
+- A STORE is saved with just the entries that were sent. Sending it again changes nothing while its list is remembered.
+- A queued STORE has no faulty entry, and its tubes go on record just once, as its tray is loaded. A new tube gets the caller's figures, and one that comes back gains just the caller's figure. Nothing else changes a collected tube's record. That a faultless STORE is accepted, and that an accepted one joins the queue, are only tested.
+- Ten seconds after loading starts, the list is stored, and its tray is in the vault with just its tubes, in its order. No other rack or tray is out meanwhile. Any one of those tubes can then afford a trip by itself and a short wait, but fetching it may leave the others too little.
+
+**Proved, of the hatch:**
+- A tray's wait is 120 seconds if all of its tubes have 7,400 left as it leaves the vault, and otherwise 30. The tray gets all of that wait unless it's claimed first, and only HOLD changes it.
+- A HOLD is accepted if its list's tray is at the hatch or has been collected, and otherwise isn't.
+- HOLD adds 60 seconds if that tray is at the hatch, hasn't been held or claimed, and has no tube that can't afford them. Otherwise it changes nothing. So it never shortens a wait, and a tray gains 60 seconds at most.
+- A COLLECT for a tray that's at the hatch is accepted, and claims it. A claimed tray never starts back to the vault. It only leaves through the open hatch, and its list and its tubes are then recorded as collected.
+- Only the tubes of a claimed tray are ever recorded as collected. That nothing but its own COLLECT claims a tray is only tested.
+
 **Where the proofs stop:**
+- They're about the saved state. Reading a request, passing it to the right command, and writing the reply are only tested. That includes which error you get, and the `seconds_left` that you're shown.
+- They count seconds on the freezer's clock, and not real ones. None says that the robot gets round to a list.
 - They start from a new freezer, and show that each change keeps it valid (src/validity.stet). Nothing checks all of that for data that's read from disk.
 - They take the store's word that it saves, finds and reads back rows as it says. A full disk or full memory can still refuse a request or stop the clock.
 - The proof that no check fails leaves out the store's own panics, and the compiler's guards, such as the one on the clock's overflow.
-- They take the machine's word for when a door is open. That the vault door is open for the whole of each passage, and the hatch for the whole of loading, is only tested.
-- They're about the saved state, and not about how a request is read or a reply is written. None says that the robot gets round to a list.
+- They take the machine's word for when a door is open. That the vault door is open for the whole of each passage, and the hatch for the whole of loading or handing over, is only tested.
 
 **Also checked at run time,** in case the data isn't valid: a change isn't saved unless the tubes that it touches are each in one position, with no exposure lost, and no tube is reserved twice. A tray that can't afford its delivery doesn't leave, and one that couldn't be fetched again isn't loaded.
 
-**Only tested:** the protocol, its limits and what it reports, the order of trips and picks, which tube a refusal names, that every list ends and only counts as `returned` once its tray has been to the hatch, that the clock runs at its speed (up to 250) while there's work to do, that confirmed requests survive a crash, a power failure or a bad disk, that a STORE then carries on from any stage, and that a tray's wait survives a restart, even if it was held, or was saved by an earlier release.
+**Also only tested:**
+- The limits on lines, connections, lists and tubes.
+- The order of trips and picks, how STOREs take turns with them, and which tube a refusal names.
+- That every list ends, and at the right stage: `collected` only if its tray was handed over, and `returned` only if it went to the hatch and came back.
+- That the clock runs at its speed (up to 250) while there's work to do.
+- That confirmed requests survive a crash, a power failure or a bad disk, and that a STORE then carries on from any stage.
+- That a tray's wait survives a restart, even if it was held, or was saved by an earlier release. The clock does run on for up to 4 real seconds after SIGTERM, while the server waits for busy connections and accepts no new ones.
+
+**The main tests:**
 - src/inspector.tests checks the rules every second against generated callers.
 - src/model.tests compares the robot's work, second by second, with a plain model.
 - src/fragile.tests follows fragile tubes through both waits, over many lists.
