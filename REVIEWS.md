@@ -24,3 +24,25 @@ I saw each of these. None counts as a bug, since it's written down already or is
 7. **A bad copy of a killed server's data starts with only a log line.** With `state.1` cut short, a collected tube was back in its rack at exposure 0, and a confirmed STORE was gone. After a clean stop, such cuts make it exit with 4, though README.md and NOTES.md say that it starts.
 8. **Swapping the data folder under a running server can lose a confirmed request.** One PICK got `OK` before the `ERR down`s began, and was missing after a restart.
 9. **HOLD replies `OK` when it adds nothing** to a fragile tray, and only `seconds_left` shows that. This is the open question in NOTES.md.
+
+## 2027-01-07, a second look
+**No bug found.** I looked where the review above didn't, and didn't go through README.md's proved list again.
+
+### Tried on the built server
+- Both doors, second by second, with a COLLECT at each second of trips for 1, 2, 3 and 8 picks, and a STORE queued. In all 76 runs, each door was open for just the right seconds, and the exposures were exact.
+- Real time. At `--speed 1`, a held tray waited 180.0 seconds, and connections were closed after just 30 seconds or five minutes. Speeds of 3, 7, 333 and 999 were right to within 1%.
+- Nearly 200,000 tubes and 10,000 lists of 96, with the longest names and barcodes, under `STET_MEMORY=512M`. It used 189 MB, and restarted in 0.3 seconds.
+- 75 kills and stops while that freezer's log was being rewritten, over 109,000 more PICKs. It always started, with the latest 300 confirmed lists and 300 others that I sampled.
+- 60 kills around the stocking of a new freezer, which was never left half stocked.
+- Each data file removed or emptied. It either lost nothing or exited with 4. Also odd `--data` paths, one data folder inside another, and a port that's in use.
+- Going back to the release before HOLD, and forward again, which lost nothing. That release only refused the data while a held tray was out, so README.md's warning is stronger than it need be.
+- CR LF, a STORE cut off in the middle of its figure, a HOLD ahead of 1,000 other requests, and a caller who's slow to read 5,000 replies.
+
+### For the owner to decide
+I saw each of these, and number them on from those above. None counts as a bug, since the rules allow it or it takes far less memory than README.md asks for.
+
+10. **A pick that can never be made holds up its list while newer lists use the rack.** Store `W:2640+0` with 15 healthy tubes, and fetch one of those, which leaves W too little to be fetched. Send `PICK me W TB000101`, while someone else asks for the healthy tubes one at a time. W stayed `waiting` through eight trips of its rack, and was only refused after about 1,170 seconds, with TB000101 on the tray all that time. With no other caller, the tray came in about 120. NOTES.md says that allowances are judged "when the rack's turn comes". If that means its first turn, this is a bug.
+11. **A STORE can't be corrected or withdrawn, even while it's queued.** Borrow TB000101 and TB000102, and bring back the first, but type `STORE a TB000102+900`. TB000102 is then shown in the vault, and its real return, with 30,000 to add, gets `ERR present`. After a mistyped allowance, the right one gets `ERR exists`, or `ERR reserved` under a new name.
+12. **Abandoned lists tie up the hatch, and nobody can cancel them.** Ask for TB000101 to TB000130 as 30 lists while rack-1 is recovering, and leave. A PICK from rack-2 that's sent as the first tray arrives waits 65 minutes for its own, while each of the 30 goes out for its full wait.
+13. **A newer list can cut my wait from 120 seconds to 30.** Once `STORE a F:8100+0 H1:200000+0 H2:200000+0` is stored, `PICK me F` gets 120. If `PICK other H1 H2` follows it before the trip, they share that trip, and it gets 30. STATUS doesn't say so until the count has begun.
+14. **With far too little memory, the clock runs on while nobody is answered.** On 1,000 racks, HOLD replied with `seconds_left=180`. I killed the server, and started it with `STET_MEMORY=16M`. It printed `listening` and logged that memory was short, but never answered COLLECT, and the tray went back. The large freezer above gave no answers at 165 MB. README.md and NOTES.md only warn of `ERR down` and a stopped clock, and its clock did stop at 170 to 200 MB.
