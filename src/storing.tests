@@ -94,6 +94,50 @@ test "a tube with just 2,640 left can come in, be fetched and miss its short wai
   expect exposure(edit state, barcode) == allowance
 }
 
+// ## Giving a whole STORE back
+
+// Returns N1, N2 and so on, each followed by `figures`.
+fn numbered(count: Size, figures: Str = "") -> Text {
+  List.filled_by(count, i => "N{i + 1}{figures}").join(" ")
+}
+
+test "each of three tubes needs 2,720, and they can then all be fetched and miss a short wait" {
+  var state = stocked(20)
+  expect ask(edit state, "STORE a W1:2640+0 W2:2640+0 H1:200000+0") == "ERR spent W1"
+  expect ask(edit state, "STORE a W1:2720+0 W2:2720+1 H1:200000+0") == "ERR spent W2"
+  submit(edit state, "STORE a W1:2720+0 W2:2720+0 H1:200000+0")
+  _ = run_until(edit state, "a", "stored")
+
+  submit(edit state, "PICK p W1 W2 H1")
+  expect run_until(edit state, "p", "at_hatch").lines()[0]
+    == "list=p stage=at_hatch seconds_left=30 waiting=0 picked=3 refused=0"
+  _ = run_until(edit state, "p", "returned")
+  for barcode in ["W1", "W2", "H1"] { expect exposure(edit state, barcode) == 2_720 }
+  submit(edit state, "STORE b N1:2640+0")
+}
+
+test "each of 96 tubes needs 6,440, and one list then gets them all" {
+  var state = stocked(20)
+  expect ask(edit state, "STORE a {numbered(96, ":5000+0")}") == "ERR spent N1"
+  expect ask(edit state, "STORE a {numbered(96, ":6439+0")}") == "ERR spent N1"
+  submit(edit state, "STORE a {numbered(96, ":6440+0")}")
+  _ = run_until(edit state, "a", "stored")
+
+  submit(edit state, "PICK p {numbered(96)}")
+  expect run_until(edit state, "p", "at_hatch").lines()[0]
+    == "list=p stage=at_hatch seconds_left=30 waiting=0 picked=96 refused=0"
+}
+
+test "a tube that comes back pays for the whole tray too, and the first faulty entry is named" {
+  var state = stocked(20)
+  borrow(edit state, "loan", "TB000103")
+  expect exposure(edit state, "TB000103") == 400
+  expect ask(edit state, "STORE b TB000103+16921 X1:50000+0") == "ERR spent TB000103"
+  expect ask(edit state, "STORE b TB000103+16921 X1+0") == "ERR spent TB000103"
+  expect ask(edit state, "STORE b X1+0 TB000103+16921") == "ERR missing X1"
+  submit(edit state, "STORE b TB000103+16920 X1:50000+0")
+}
+
 // ## Taking turns
 
 test "a STORE waits until the tray at the hatch has been handed over, and the hatch has shut" {
