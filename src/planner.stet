@@ -50,6 +50,9 @@ pub fn choose_picks(rack: Rack, wanted: [Slot]) -> List<Slot> {
   // It takes all that fit: one that's left out would harm a tube if it were added.
   claim every slot in wanted { result.has(slot) or not is_harmless(rack, result + [slot]) }
 
+  // So if one trip can afford them all, it takes them all.
+  claim if is_harmless(rack, wanted) { result == wanted }
+
   var picks = List<Slot>()
   for slot in wanted {
     picks.push(slot)

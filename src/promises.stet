@@ -5,7 +5,7 @@ part promises_lemmas
 import server/store
 import ./deliveries { Delivery }
 import ./intakes { arrives_as }
-import ./lists { has_entry, ListName, TubeList }
+import ./lists { Entry, has_entry, ListName, TubeList }
 import ./machine { Finished, Machine }
 import ./racks { Rack, RackName, Slot }
 import ./state { Position, State }
@@ -20,6 +20,7 @@ pub spec fn keeps_promises(before: State, after: State) -> Bool {
     and keeps_unfinished_lists(before, after)
     and hands_over_when_called(before, after)
     and gives_trays_their_wait(before, after)
+    and accepts_what_it_can_give_back(before, after)
     and takes_tubes_in_once(before, after)
     and shelves_what_comes_in(before, after)
 }
@@ -224,6 +225,27 @@ pub spec fn has_whole_wait_ahead(out: Delivery) -> Bool {
 
 spec fn seconds_to_wait(out: Delivery) -> Int {
   (if out.wait is :full { 120 } else { 30 }) + if out.is_held { 60 } else { 0 }
+}
+
+// Each tube of a STORE that has just been accepted can afford its whole stay, in the README's
+// numbers: 5 seconds at 60 degrees and 5 at 20 to come in, one trip that picks the whole tray, and
+// a missed short wait.
+pub spec fn accepts_what_it_can_give_back(before: State, after: State) -> Bool {
+  every name: ListName {
+    if before.lists.row(name) is none and after.lists.row(name) is some(list) {
+      every entry in list.entries {
+        left_on_arrival(entry, before.positions.row(entry.barcode))
+          >= 5 * 60 + 5 * 20 + (10 + 2 * list.entries.size) * 20 + 10 * 20 + 30 * 60
+      }
+    }
+  }
+}
+
+spec fn left_on_arrival(entry: Entry, position: Position?) -> Int {
+  match position {
+    some(:collected(was)) => was.allowance - was.exposure - entry.exposure
+    else => (entry.allowance else 0) - entry.exposure
+  }
 }
 
 // The tube is on a STORE that was queued, and is now coming in.

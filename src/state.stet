@@ -6,7 +6,7 @@ import ./bugs { bug }
 import ./lists { all_lists, ListIndexes, ListName, TubeList, tray_number }
 import ./machine { Machine }
 import ./promises {
-  collects_nothing, counts_exposure, gives_trays_their_wait, hands_over_when_called, is_safe_step,
+  accepts_what_it_can_give_back, collects_nothing, counts_exposure, gives_trays_their_wait, hands_over_when_called, is_safe_step,
   keeps_unfinished_lists, rests_racks, shelves_what_comes_in, takes_tubes_in_once,
 }
 import ./racks { Rack, RackName, Slot }
@@ -59,6 +59,9 @@ pub State is saved_state.Stored {
       // **Waiting.** A tray gets the full wait if it can afford that, and else the short one. It
       // never loses time, and gains a minute at most.
       proved require if is_valid(before) { gives_trays_their_wait(before, after) }
+
+      // **Giving back.** A STORE is only accepted if all of its tubes can be fetched together.
+      proved require if is_valid(before) { accepts_what_it_can_give_back(before, after) }
 
       // **Taking in.** A STORE's figures are added just once, as its tray is loaded.
       proved require if is_valid(before) { takes_tubes_in_once(before, after) }

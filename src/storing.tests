@@ -1,5 +1,6 @@
 // How tubes come in. Each test starts on a new freezer of 20 racks.
 import ./helpers { ask, exposure, field, run_for, run_until, stocked }
+import ./racks { Slot }
 import ./state { State }
 
 fn submit(edit state: State, line: Str) { expect ask(edit state, line).starts_with("list=") }
@@ -136,6 +137,45 @@ test "a tube that comes back pays for the whole tray too, and the first faulty e
   expect ask(edit state, "STORE b TB000103+16921 X1+0") == "ERR spent TB000103"
   expect ask(edit state, "STORE b X1+0 TB000103+16921") == "ERR missing X1"
   submit(edit state, "STORE b TB000103+16920 X1:50000+0")
+}
+
+type TubeCount = Int where 1 <= it <= 96
+
+// TB000103 is coming back at 400, and the others are new. All but the worn ones have 10,000 left.
+fn store_line(barcodes: [Text], worn: [Text], worn_left: Int) -> Text {
+  entries = barcodes.map(barcode => {
+    left = if worn.has(barcode) { worn_left } else { 10_000 }
+    if barcode == "TB000103" { "{barcode}+{19_600 - left}" } else { "{barcode}:{left}+0" }
+  })
+
+  "STORE a {entries.join(" ")}"
+}
+
+// Hands in these tubes, with some of them as worn as the freezer will accept.
+fn store_with_worn_tubes(edit state: State, barcodes: [Text], worn: [Text]) {
+  least_accepted = List.filled_by(10_000, left => left).partition_point(left => {
+    var trial = copy state
+    ask(edit trial, store_line(barcodes, worn, left)) == "ERR spent {worn[0]}"
+  })
+
+  submit(edit state, store_line(barcodes, worn, least_accepted))
+}
+
+test "if the first list to want a STORE's tubes asks for them all, they're all picked" (
+  count: TubeCount,
+  healthy: Slot,
+  is_hatch_busy: Bool,
+) {
+  set_time_limit(120s)
+  var state = stocked(2)
+  borrow(edit state, "loan", "TB000103")
+  barcodes = List.filled_by(count, i => if i == count - 1 { "TB000103" } else { "N{i}" })
+  store_with_worn_tubes(edit state, barcodes, worn: barcodes[healthy % count..])
+  _ = run_until(edit state, "a", "stored")
+
+  if is_hatch_busy { submit(edit state, "PICK other TB000201") }
+  submit(edit state, "PICK p {barcodes.reversed().join(" ")}")
+  expect field(run_until(edit state, "p", "at_hatch"), "picked") == "{count}"
 }
 
 // ## Taking turns
