@@ -13,7 +13,7 @@
 7. A PICK that was accepted isn't lost, and each of its tubes ends up picked or refused with a reason.
 8. A tray waits at least the full 120 seconds whenever all of its tubes can afford that, and never less than 30, unless it's collected first.
 9. A tube that comes back keeps its allowance and all its exposure, and gains my figure exactly once, whenever the server is killed, and however often I resend the STORE while its list is among the 10,000 that are remembered. Nothing else changes a collected tube's record.
-10. The freezer never takes in a tube that it couldn't give back: as its tray is shelved, each tube can afford a trip by itself and a short wait.
+10. The freezer never accepts tubes that it couldn't give back: if the first list to want a new STORE's tubes asks for them all, they're all picked. As any STORE's tray is shelved, each tube can afford a trip by itself and a short wait.
 11. An accepted STORE is never lost, and ends with just its tubes in the vault.
 12. HOLD never shortens a wait. However often I send it, a list gains 60 seconds at most.
 13. The `seconds_left` in HOLD's reply is time that I really have, even if the server is killed and started again.
@@ -26,6 +26,7 @@
 - A STORE is rejected whole. A malformed word is reported first, then a name that's in use, then the first faulty entry, and `full` last.
 - An entry's fault is the first that fits of `repeated`, `reserved`, `present`, `gone`, `missing` and `spent`.
 - A STORE is the same one again if it has the same entries in the same order. Leading zeros in a figure make no difference.
+- A STORE that an earlier release accepted still goes in, and can be resent, even if its tubes only have the 2,640 that a trip for one takes. They may not all be fetched.
 - Once a STORE has been forgotten, the same line is a new list, so its figures are added again if all of its tubes have been collected since.
 - A queued STORE reserves its tubes, but they gain nothing, and only go on record with their figures as the hatch opens for them.
 - Loading only starts when the robot is free, the hatch is shut and no tray is out. The oldest queued STORE then goes ahead of ready trays and trips, and the robot does nothing else until it's shelved.

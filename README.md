@@ -80,7 +80,7 @@ Exposure is in degree-seconds above the vault's −80 °C. Times are on the free
 
 A missed tray costs each of its tubes 7,400 after the full wait and 2,000 after the short one, including the way out and back, and 3,600 more if it was held. A tube is only picked if it can afford its trip and then 2,000. Missing a tray can still leave a tube too little for another trip, and then nothing on that tray can be fetched again.
 
-**Store a worn tube by itself.** A tube is taken in if it has 2,640 left, which pays for the way in, one trip by itself and a short wait. But a STORE's tray becomes one rack, and every trip warms all of it. So fetching its neighbors can use up a worn tube, which then locks in the rest of its tray for good.
+**Store a worn tube by itself.** A tube is taken in if it has 2,600 left, plus 40 for each entry in its STORE. That's 2,640 for one tube and 6,440 for 96, and pays for the way in, one trip for the whole tray and a short wait. So if the first list to want those tubes asks for them all, it gets them all. But a STORE's tray becomes one rack, and every trip warms all of it. So fetching just some of its neighbors can use up a worn tube, which then locks in the rest of its tray for good.
 
 The racks are `rack-1`, `rack-2` and so on, with 96 slots from A1 to H12. A stocked tube's barcode is `TB`, four digits for the rack and two for the slot that it started in. Allowances are 200,000, 50,000 and 20,000 in turn. The last tube of every tenth rack is worn, with only 600 left, so try those racks to see refusals.
 
@@ -110,7 +110,7 @@ A STORE goes through `queued`, `loading`, `shelving` and `stored`. It's queued u
 | `missing NAME` | There's no such tube, rack or list. |
 | `exists LIST` | A different list has that name. |
 | `repeated BARCODE`, `reserved BARCODE`, `gone BARCODE` | The tube is named twice, is on another unfinished list, or has been collected. |
-| `present BARCODE`, `spent BARCODE` | The tube to be stored is already in the freezer, or has less than 2,640 left, counting your figure. |
+| `present BARCODE`, `spent BARCODE` | The tube to be stored is already in the freezer, or, counting your figure, has less than 2,600 left plus 40 for each entry in the STORE. |
 | `away LIST` | Its tray isn't at the hatch, or it's a STORE. |
 | `full` | There are 10,000 unfinished lists, or the new tubes would make more than 200,000, counting collected and queued ones. |
 | `down` | The request may not have been saved. It's safe to send the same PICK, STORE, COLLECT or HOLD again, as it is if no reply comes, for as long as its list is among the 10,000 that are remembered. |
@@ -128,10 +128,11 @@ A STORE goes through `queued`, `loading`, `shelving` and `stored`. It's queued u
 **Proved, of lists:**
 - A new PICK of free tubes is accepted if there's room, and is saved with just those tubes. Its tray goes to the hatch with those that were picked and no others.
 - A list isn't forgotten before it has finished. Until then, a tube that's picked or refused stays so, and the list keeps gathering while any is waiting.
-- If a wanted tube can safely be fetched by itself, the plan for its rack has a trip. That trip takes only wanted tubes, and leaves out none that would still fit. Finding all the wanted tubes is only tested.
+- If a wanted tube can safely be fetched by itself, the plan for its rack has a trip. That trip takes only wanted tubes, leaves out none that would still fit, and takes them all if one trip can afford that. Finding all the wanted tubes is only tested.
 - A list's picks from a rack are sorted with the least allowance left first, and none is dropped. The oldest ready tray is chosen for the hatch, and the oldest queued STORE for loading. That the robot follows these choices is only tested.
 - A STORE is saved with just the entries that were sent. Sending it again changes nothing while its list is remembered.
-- A queued STORE has no faulty entry, and its tubes go on record just once, as its tray is loaded. A new tube gets the caller's figures, and one that comes back gains just the caller's figure. Nothing else changes a collected tube's record. That a faultless STORE is accepted, and that an accepted one joins the queue, are only tested.
+- A new STORE is only accepted if each of its tubes can afford the way in, one trip for the whole tray and a short wait. That the first list to ask for them all then gets them all is only tested.
+- A queued STORE has no faulty entry, except that it may only afford a trip for one, as earlier releases allowed. Its tubes go on record just once, as its tray is loaded. A new tube gets the caller's figures, and one that comes back gains just the caller's figure. Nothing else changes a collected tube's record. That a faultless STORE is accepted, and that an accepted one joins the queue, are only tested.
 - Ten seconds after loading starts, the list is stored, and its tray is in the vault with just its tubes, in its order. No other rack or tray is out meanwhile. Any one of those tubes can then afford a trip by itself and a short wait, but fetching it may leave the others too little.
 
 **Proved, of the hatch:**

@@ -170,13 +170,14 @@ fn check_entries(state: State, entries: [Entry]) {
     barcode = entry.barcode
     if entries[..i].any(earlier => earlier.barcode == barcode) { fail Rejection.repeated(barcode) }
     check_unreserved(state, barcode)
-    _ = arriving_tube(entry, state.positions.get(barcode))
+    _ = arriving_tube(entry, state.positions.get(barcode), picks: entries.size)
   }
 }
 
 spec fn is_faultless(state: State, entries: [Entry]) -> Bool {
   has_no_repeated_entry(entries) and every entry in entries {
-    not is_reserved(state, entry.barcode) and can_come_in(entry, state.positions.row(entry.barcode))
+    not is_reserved(state, entry.barcode)
+      and can_come_in(entry, state.positions.row(entry.barcode), picks: entries.size)
   }
 }
 

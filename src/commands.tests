@@ -1,6 +1,6 @@
 import bytes
 import codec
-import ./helpers { ask, run_for, run_until, stocked }
+import ./helpers { ask, exposure, field, run_for, run_until, stocked }
 import ./protocol
 
 test "a new list waits for all of its tubes" {
@@ -141,7 +141,7 @@ test "a rejected STORE is told its first fault, and leaves nothing behind" {
     expect ask(edit state, line) == "ERR {rejection}"
   }
 
-  reply = ask(edit state, "STORE a {new_tubes(1, 95)} BIG:999999999+999997359")
+  reply = ask(edit state, "STORE a {new_tubes(1, 95)} BIG:999999999+999993559")
   expect reply.starts_with("list=a stage=queued tray=tray-2 tubes=96\n")
   expect reply.ends_with("\ntube=BIG slot=H12")
 }
@@ -192,6 +192,25 @@ test "the limit on tubes counts each one once, whether it's collected, queued or
   expect store_within_100(edit state, "STORE d N5:50000+0 N6:5+0") fails :spent("N6")
   store_within_100(edit state, "STORE c N4:50000+0 TB000101+0")
   store_within_100(edit state, "STORE d TB000102+0")
+}
+
+// An earlier release accepted this STORE, which is why it's queued here without being checked.
+test "a queued STORE whose tubes can only afford a trip for one still goes in, and can be resent" {
+  var state = stocked(20)
+  _ = ask(edit state, "PICK p TB000101")
+  _ = run_until(edit state, "p", "at_hatch")
+  line = "STORE a W1:2640+0 W2:2640+0"
+  :command(:store(name, entries)) = protocol.parse(line) else panic("it's a STORE")
+  queue_store(edit state, name, entries)
+
+  for stage in ["queued", "loading", "shelving", "stored"] {
+    status = run_until(edit state, "a", stage)
+    expect ask(edit state, line) == status
+  }
+
+  expect exposure(edit state, "W1") == 400 and exposure(edit state, "W2") == 400
+  _ = ask(edit state, "PICK q TB000201 W1")
+  expect field(run_until(edit state, "q", "at_hatch"), "picked") == "2"
 }
 
 // The release before STORE saved this, for a PICK of two tubes that had got its first.

@@ -15,9 +15,9 @@ pub type Intake {
   pub readonly tray: Rack,
   pub readonly seconds_left: Size,
 }
-  // Every tube can afford the rest of the way in, and then to be fetched again.
+  // Every tube can afford the rest of the way in, and then to be fetched by itself.
   claim @seconds_left <= intake_seconds
-    and @tray.can_take(warmth_ahead(@seconds_left) + fetch_warmth())
+    and @tray.can_take(warmth_ahead(@seconds_left) + fetch_warmth(picks: 1))
 
 pub Intake is store.Row, Equal
 
@@ -26,18 +26,18 @@ fn warmth_ahead(seconds_left: Size) -> Int {
   at_hatch * hatch_degrees + (seconds_left - at_hatch) * bench_degrees
 }
 
-// What a tube needs to have left if it's to be taken in.
-fn warmth_to_store() -> Int { warmth_ahead(intake_seconds) + fetch_warmth() }
+// What a tube needs to have left if it's to come in, and then be fetched as one of so many picks.
+fn warmth_to_store(picks: Size) -> Int { warmth_ahead(intake_seconds) + fetch_warmth(picks) }
 
-expect warmth_to_store() == 2_640
+expect warmth_to_store(1) == 2_640 and warmth_to_store(96) == 6_440
 
 // Returns the tube as it would go on record, or says why it can't come in. `position` is what's on
-// record for its barcode now.
-pub fn arriving_tube(entry: Entry, position: Position?) -> Tube {
+// record for its barcode now, and `picks` is the size of the trip that it has to afford.
+pub fn arriving_tube(entry: Entry, position: Position?, picks: Size) -> Tube {
   // **Arriving.** Just the faultless entries are let in, each with just its figure added.
-  claim succeeds == can_come_in(entry, position)
+  claim succeeds == can_come_in(entry, position, picks)
   claim if succeeds {
-    arrives_as(entry, position, result) and result.can_take(2_640)
+    arrives_as(entry, position, result) and result.can_take(2_600 + 40 * picks)
   }
 
   var tube = match (position, entry.allowance) {
@@ -48,16 +48,21 @@ pub fn arriving_tube(entry: Entry, position: Position?) -> Tube {
     (none, some(allowance)) => Tube(entry.barcode, allowance)
   }
 
-  if not tube.can_take(entry.exposure + warmth_to_store()) { fail Rejection.spent(entry.barcode) }
+  if not tube.can_take(entry.exposure + warmth_to_store(picks)) {
+    fail Rejection.spent(entry.barcode)
+  }
+
   tube.warm(entry.exposure)
   tube
 }
 
-// It's new and unknown, or it's coming back and has been collected, and it has 2,640 left.
-pub spec fn can_come_in(entry: Entry, position: Position?) -> Bool {
+// It's new and unknown, or it's coming back and has been collected, and it has 2,600 left plus 40
+// for each pick.
+pub spec fn can_come_in(entry: Entry, position: Position?, picks: Int) -> Bool {
+  needed = 2_600 + 40 * picks
   match (position, entry.allowance) {
-    (none, some(allowance)) => entry.exposure + 2_640 <= allowance
-    (some(:collected(was)), none) => was.exposure + entry.exposure + 2_640 <= was.allowance
+    (none, some(allowance)) => entry.exposure + needed <= allowance
+    (some(:collected(was)), none) => was.exposure + entry.exposure + needed <= was.allowance
     else => false
   }
 }
@@ -75,7 +80,7 @@ pub spec fn arrives_as(entry: Entry, position: Position?, tube: Tube) -> Bool {
 }
 
 pub fn Intake.new(list: ListName, take tray: Rack) -> Intake {
-  if not tray.can_take(warmth_to_store()) { bug("a STORE with a spent tube is rejected") }
+  if not tray.can_take(warmth_to_store(picks: 1)) { bug("a STORE with a spent tube is rejected") }
   Intake { list, tray, seconds_left: intake_seconds }
 }
 

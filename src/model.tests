@@ -48,6 +48,8 @@ fn tray_name(list: Int) -> Text { "tray-{list + 1}" }
 
 fn Model.is_free(self, tube: Int) -> Bool { @tubes[tube].rack != "" and not @is_reserved(tube) }
 
+fn Model.is_lent(self, tube: Int) -> Bool { @tubes[tube].rack == "" and not @is_reserved(tube) }
+
 fn Model.is_reserved(self, tube: Int) -> Bool {
   @lists.any(list => {
     list.stage is not "collected" | "returned" | "refused" | "stored"
@@ -300,14 +302,17 @@ table Batch          | tubes: Int {
 type TubeNumber = Int where 0 <= it <= small_tubes
 type Seconds = Int where 1 <= it <= 150
 
-// What a tube has left when it's brought to the hatch.
-table Margin | left: Int {
-  plenty     | 12_000
-  full_wait  | 8_040
-  short_wait | 8_039
-  just_in    | 2_640
-  spent      | 2_639
+// What a tube has left when it's brought to the hatch, with so much more for each of its STORE's
+// entries.
+table Margin | base: Int | per_entry: Int {
+  plenty     | 12_000    | 0
+  full_wait  | 8_040     | 0
+  short_wait | 8_039     | 0
+  just_in    | 2_600     | 40
+  spent      | 2_599     | 40
 }
+
+fn Margin.left(self, entries: Int) -> Int { @base + @per_entry * entries }
 
 type Step =
   | pick(TubeNumber, TubeNumber)
@@ -355,15 +360,18 @@ fn Pair.pick(edit self, tubes: [Int]) {
 
 fn Pair.store(edit self, of_new: Margin, of_lent: Margin) {
   new_tube = @model.tubes.size
-  var brought: List<Brought> = [Brought { tube: new_tube, figure: 20_000 - of_new.left }]
+  lent = List.filled_by(new_tube, n => n).filter(n => @model.is_lent(n))
+  entries = 1 + lent.size
+  needed = 2_600 + 40 * entries
+  var brought: List<Brought> = [Brought { tube: new_tube, figure: 20_000 - of_new.left(entries) }]
   var line = "STORE {list_name(@model.lists.size)} N{new_tube}:20000+{brought[0].figure}"
-  var spent: Text? = if of_new.left < 2_640 { "N{new_tube}" } else { none }
-  for n, tube in @model.tubes {
-    if tube.rack != "" or @model.is_reserved(n) { continue }
-    figure = max(tube.allowance - tube.exposure - of_lent.left, 0)
+  var spent: Text? = if of_new.left(entries) < needed { "N{new_tube}" } else { none }
+  for n in lent {
+    tube = @model.tubes[n]
+    figure = max(tube.allowance - tube.exposure - of_lent.left(entries), 0)
     brought.push(Brought { tube: n, figure })
     line.add(" {tube.barcode}+{figure}")
-    if spent is none and tube.exposure + figure + 2_640 > tube.allowance { spent = tube.barcode }
+    if spent is none and tube.exposure + figure + needed > tube.allowance { spent = tube.barcode }
   }
 
   reply = ask(edit @state, line)

@@ -28,5 +28,5 @@ pub fn delivery_warmth(wait: HatchWait) -> Int {
   2 * door_seconds * bench_degrees + wait.seconds * hatch_degrees
 }
 
-// What a tube has to afford to be fetched at all: a trip by itself, and the short wait.
-pub fn fetch_warmth() -> Int { trip_warmth(1) + delivery_warmth(:short) }
+// What a tube has to afford to be fetched as one of so many picks: their trip, and the short wait.
+pub fn fetch_warmth(picks: Size) -> Int { trip_warmth(picks) + delivery_warmth(:short) }

@@ -9,7 +9,7 @@ pub type Rejection =
   | reserved(Text)  // This tube is on another list that isn't finished.
   | gone(Text)      // This tube has been collected.
   | present(Text)   // This tube is already in the freezer.
-  | spent(Text)     // This tube couldn't afford to come in and be fetched again.
+  | spent(Text)     // This tube couldn't afford to come in and be fetched with its whole tray.
   | away(Text)      // This list's tray isn't at the hatch.
   | full            // There are too many unfinished lists, or would be too many tubes.
 

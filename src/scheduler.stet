@@ -133,6 +133,8 @@ fn start_intake(edit state: State, name: ListName) {
   proof promises.loading_keeps_it_valid(old state, state, name)
 }
 
+// An earlier release may have queued tubes that can only afford a trip for one, and they still go
+// in.
 fn loaded_tray(list: TubeList, positions: store.Table<Barcode, Position>) -> Rack {
   claim result.name == list.tray() and result.can_take(2_640)
   claim every i in 0..list.entries.size { result.tubes.has(i) }
@@ -141,12 +143,14 @@ fn loaded_tray(list: TubeList, positions: store.Table<Barcode, Position>) -> Rac
   }
 
   claim before bug(_) {
-    any entry in list.entries { not can_come_in(entry, positions.row(entry.barcode)) }
+    any entry in list.entries {
+      not can_come_in(entry, positions.row(entry.barcode), picks: 1)
+    }
   }
 
   var tubes = Map<Slot, Tube>()
   for slot, entry in list.entries {
-    tubes[slot] = arriving_tube(entry, positions.get(entry.barcode)) catch _ {
+    tubes[slot] = arriving_tube(entry, positions.get(entry.barcode), picks: 1) catch _ {
       bug("a queued tube is reserved, so it's as it was when it was accepted")
     }
   }

@@ -6,8 +6,9 @@ import ./bugs { bug }
 import ./lists { all_lists, ListIndexes, ListName, TubeList, tray_number }
 import ./machine { Machine }
 import ./promises {
-  accepts_what_it_can_give_back, collects_nothing, counts_exposure, gives_trays_their_wait, hands_over_when_called, is_safe_step,
-  keeps_unfinished_lists, rests_racks, shelves_what_comes_in, takes_tubes_in_once,
+  accepts_what_it_can_give_back, collects_nothing, counts_exposure, gives_trays_their_wait,
+  hands_over_when_called, is_safe_step, keeps_unfinished_lists, rests_racks, shelves_what_comes_in,
+  takes_tubes_in_once,
 }
 import ./racks { Rack, RackName, Slot }
 import ./tubes { Barcode, Tube }

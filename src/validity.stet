@@ -230,14 +230,16 @@ spec fn items_are_in_place(state: State) -> Bool {
   }
 }
 
-// A queued STORE has no tray yet, and is still faultless. Once it's coming in, its tray holds its
-// tubes in its order, and no others.
+// A queued STORE has no tray yet, and each of its tubes can still come in and be fetched by itself,
+// which is all that earlier releases asked. Once it's coming in, its tray holds its tubes in its
+// order, and no others.
 spec fn entries_are_in_place(state: State, load: Load) -> Bool {
   every name: ListName {
     if state.lists.row(name) is some(list) {
       (if list.stage is :queued {
-        rack_named(state, load, list.tray()) is none
-          and every entry in list.entries { can_come_in(entry, state.positions.row(entry.barcode)) }
+        rack_named(state, load, list.tray()) is none and every entry in list.entries {
+          can_come_in(entry, state.positions.row(entry.barcode), picks: 1)
+        }
       })
         and if list.stage is :coming_in {
           load.tray_out is some(out) and holds_entries(out.tray, list.entries)
