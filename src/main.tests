@@ -328,6 +328,23 @@ test "whatever fails, a confirmed STORE is kept, and its figure is added once" {
   })
 }
 
+test "a STORE can't be resent while any one of its tubes is collected, even after a kill" {
+  with_server(() => {
+    line = "STORE a N1:50000+0 N2:50000+0"
+    expect send("before", line).starts_with("OK ")
+    while stage("before", "a") != "stored" { wait(2s) }
+    expect send("before", "PICK p N2").starts_with("OK ")
+    collect("before", "p")
+    expect send("before", line) == "ERR exists a"
+
+    kill()
+    start([])
+    expect send("after", line) == "ERR exists a"
+    expect field(send("after", "TUBE N1"), "place") == "vault"
+    expect field(send("after", "TUBE N2"), "place") == "collected"
+  })
+}
+
 test "when several callers bring the same tube back at once, it comes in once" {
   names: [Str; 3] = each(["b", "c", "d"], ["b", "b", "b"])
   with_server(() => {

@@ -75,10 +75,38 @@ test "a borrowed tube comes back with its history, and gains the figure just onc
 
   borrow(edit state, "c", "TB000103")
   expect exposure(edit state, "TB000103") == 2_100
-  expect field(ask(edit state, "STORE b TB000103+900"), "stage") == "stored"
+  expect ask(edit state, "STORE b TB000103+900") == "ERR exists b"
   run_for(edit state, 20)
   expect ask(edit state, "TUBE TB000103")
     == "tube=TB000103 exposure=2100 allowance=20000 place=collected"
+}
+
+test "a second return under the first one's name is refused, and goes in under a new name" {
+  var state = stocked(20)
+  first_return = "STORE back TB000301+900"
+  borrow(edit state, "p", "TB000301")
+  submit(edit state, first_return)
+  stored = run_until(edit state, "back", "stored")
+  expect exposure(edit state, "TB000301") == 1_700
+  expect ask(edit state, first_return) == stored
+
+  submit(edit state, "PICK q TB000301")
+  _ = run_until(edit state, "q", "at_hatch")
+  expect ask(edit state, first_return) == stored
+  submit(edit state, "COLLECT q")
+  expect ask(edit state, first_return) == stored
+  _ = run_until(edit state, "q", "collected")
+  expect ask(edit state, first_return) == "ERR exists back"
+  expect exposure(edit state, "TB000301") == 2_100
+  expect ask(edit state, "STATUS back") == stored
+
+  submit(edit state, "STORE back-2 TB000301+900")
+  expect ask(edit state, first_return) == "ERR exists back"
+  _ = run_until(edit state, "back-2", "stored")
+  expect exposure(edit state, "TB000301") == 3_400
+  expect ask(edit state, first_return) == stored
+  run_for(edit state, 20)
+  expect exposure(edit state, "TB000301") == 3_400
 }
 
 test "a tube with just 2,640 left can come in, be fetched and miss its short wait" {
