@@ -2,7 +2,7 @@
 // is rejected.
 import ./intakes { arriving_tube, can_come_in }
 import ./lists { count_new_tubes, Entry, Item, ListName, TubeList }
-import ./promises { can_be_held, is_awaited, keeps_promises, keeps_unfinished_lists }
+import ./promises { can_be_held, is_awaited, is_collected, keeps_promises, keeps_unfinished_lists }
 import ./protocol { Command }
 import ./rejection { Rejection }
 import ./reports
@@ -26,6 +26,11 @@ pub fn run(edit state: State, command: Command) -> List<Text> {
   // No other command changes how long a tray has.
   claim if command is not :hold(_) {
     state.machine.delivery?.seconds_left == (old state).machine.delivery?.seconds_left
+  }
+
+  // **Stored.** A STORE is never answered as stored while one of its tubes is collected.
+  claim if succeeds and command is :store(name, entries) and is_stored(state, name) {
+    every entry in entries { not is_collected(state, entry.barcode) }
   }
 
   match command {
@@ -161,6 +166,8 @@ fn submit_store(
   if state.lists.size() >= list_limit { forget_oldest_finished(edit state) }
   queue_store(edit state, name, entries)
 }
+
+spec fn is_stored(state: State, name: ListName) -> Bool { state.lists.row(name)?.stage == :stored }
 
 fn check_entries(state: State, entries: [Entry]) {
   // **Faults.** A STORE passes just when none of its entries is faulty.

@@ -102,10 +102,14 @@ fn Inspector.bring_back(edit self, figure: Int) {
   }
 }
 
+// A caller who's told that a tube is stored will find it in the freezer.
 fn Inspector.resend(edit self) {
   for name, entry in copy @stores {
     status = @ask("STATUS {name}")
-    expect @ask("STORE {name} {entry}") == status
+    is_lent_again = field(status, "stage") == "stored"
+      and field(@ask("TUBE {entry.cut('+').0}"), "place") == "collected"
+    expect @ask("STORE {name} {entry}") == if is_lent_again { "ERR exists {name}" } else { status }
+    expect @ask("STATUS {name}") == status
   }
 }
 

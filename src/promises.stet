@@ -177,7 +177,7 @@ pub spec fn collects_nothing(before: State, after: State) -> Bool {
   }
 }
 
-spec fn is_collected(state: State, barcode: Barcode) -> Bool {
+pub spec fn is_collected(state: State, barcode: Barcode) -> Bool {
   state.positions.row(barcode) is some(:collected(_))
 }
 
