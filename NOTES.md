@@ -17,6 +17,7 @@
 11. An accepted STORE is never lost, and ends with just its tubes in the vault.
 12. HOLD never shortens a wait. However often I send it, a list gains 60 seconds at most.
 13. The `seconds_left` in HOLD's reply is time that I really have, even if the server is killed and started again.
+14. A STORE never replies `stage=stored` while one of its tubes is collected.
 
 ## Other rules
 - The freezer's clock stands still while the server is down or can't save. Nothing warms, recovers or times out meanwhile, and afterward it makes up at most 10 ms of real time.

@@ -102,13 +102,15 @@ A PICK goes through `gathering`, `ready`, `delivering` and `at_hatch`. Then it's
 
 A STORE's entry is `BARCODE:ALLOWANCE+EXPOSURE` for a new tube, or `BARCODE+EXPOSURE` for a collected one that's coming back, whose figure is added to its record. A barcode is up to 16 of `A-Z` and `0-9`, and a number is one to nine digits.
 
+**Give each return a new name.** A second return can't be told from a late resend of the first. So once a STORE is `stored`, sending it again gets `ERR exists`, and changes nothing, while any of its tubes is at `place=collected`. After that error, STATUS shows that the earlier STORE went in.
+
 A STORE goes through `queued`, `loading`, `shelving` and `stored`. It's queued until the robot is free, the hatch is shut and no tray is out, and its tubes only go on record as loading starts. It goes ahead of picks, but they get a turn between two STOREs. Its tubes can be picked once the tray has recovered.
 
 | Error | Meaning |
 |-|-|
 | `args`, `bad WORD` | There are too few or too many words, or this one is malformed. |
 | `missing NAME` | There's no such tube, rack or list. |
-| `exists LIST` | A different list has that name. |
+| `exists LIST` | A different list has that name, or this STORE is already `stored` and one of its tubes is now `collected`. |
 | `repeated BARCODE`, `reserved BARCODE`, `gone BARCODE` | The tube is named twice, is on another unfinished list, or has been collected. |
 | `present BARCODE`, `spent BARCODE` | The tube to be stored is already in the freezer, or, counting your figure, has less than 2,600 left plus 40 for each entry in the STORE. |
 | `away LIST` | Its tray isn't at the hatch, or it's a STORE. |
@@ -130,7 +132,7 @@ A STORE goes through `queued`, `loading`, `shelving` and `stored`. It's queued u
 - A list isn't forgotten before it has finished. Until then, a tube that's picked or refused stays so, and the list keeps gathering while any is waiting.
 - If a wanted tube can safely be fetched by itself, the plan for its rack has a trip. That trip takes only wanted tubes, leaves out none that would still fit, and takes them all if one trip can afford that. Finding all the wanted tubes is only tested.
 - A list's picks from a rack are sorted with the least allowance left first, and none is dropped. The oldest ready tray is chosen for the hatch, and the oldest queued STORE for loading. That the robot follows these choices is only tested.
-- A STORE is saved with just the entries that were sent. Sending it again changes nothing while its list is remembered.
+- A STORE is saved with just the entries that were sent. Sending it again changes nothing while its list is remembered. It's then refused just when that list is stored and one of its tubes is collected, so no STORE is accepted as stored while that's so.
 - A new STORE is only accepted if each of its tubes can afford the way in, one trip for the whole tray and a short wait. That the first list to ask for them all then gets them all is only tested.
 - A queued STORE has no faulty entry, except that it may only afford a trip for one, as earlier releases allowed. Its tubes go on record just once, as its tray is loaded. A new tube gets the caller's figures, and one that comes back gains just the caller's figure. Nothing else changes a collected tube's record. That a faultless STORE is accepted, and that an accepted one joins the queue, are only tested.
 - Ten seconds after loading starts, the list is stored, and its tray is in the vault with just its tubes, in its order. No other rack or tray is out meanwhile. Any one of those tubes can then afford a trip by itself and a short wait, but fetching it may leave the others too little.

@@ -151,13 +151,17 @@ fn submit_store(
   // nothing.
   claim if succeeds { state.lists.row(name)?.entries == entries }
   claim if (old state).lists.row(name) is some(list) {
-    identical(state, old state) and succeeds == (list.entries == entries)
+    is_lent = is_stored(state, name) and any entry in entries { is_collected(state, entry.barcode) }
+    identical(state, old state) and succeeds == (list.entries == entries and not is_lent)
   }
 
   claim if is_valid(old state) and succeeds { is_valid(state) and keeps_promises(old state, state) }
 
   if state.lists.get(name) is some(list) {
-    if list.entries == entries { return }  // This may be a retry.
+    // This may be a retry. But once a tube has been lent, it could also be that tube's next return.
+    is_lent = list.stage is :stored
+      and list.entries.any(entry => state.positions.get(entry.barcode) is some(:collected(_)))
+    if list.entries == entries and not is_lent { return }
     fail Rejection.exists(name)
   }
 

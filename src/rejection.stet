@@ -4,7 +4,7 @@ pub type Rejection =
   | args            // It has the wrong number of arguments.
   | bad(Text)       // This word is malformed.
   | missing(Text)   // There's nothing by that name.
-  | exists(Text)    // A different list already has that name.
+  | exists(Text)    // A different list has that name, or this STORE's tubes have been lent since.
   | repeated(Text)  // The list names this tube twice.
   | reserved(Text)  // This tube is on another list that isn't finished.
   | gone(Text)      // This tube has been collected.
