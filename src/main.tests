@@ -436,6 +436,34 @@ test "a HOLD that races a COLLECT doesn't keep the tray from being handed over" 
   })
 }
 
+// ## Stopping
+
+fn seconds_left(connection: Str) -> Int {
+  field(send(connection, "STATUS p"), "seconds_left").to_int() else panic("it's a number")
+}
+
+test "a held tray keeps its time while the server waits for half a line after SIGTERM" {
+  scenarios.run(main, settings: ["--port", "8090", "--racks", "1", "--speed", "10"], () => {
+    expect send("before", "PICK p TB000101").starts_with("OK ")
+    while stage("before", "p") != "at_hatch" {}
+    expect send("before", "HOLD p").starts_with("OK ")
+    while seconds_left("before") > 31 {}
+
+    // Reading that reply took a second, so the tray has 30.
+    expect write_bytes("slow", "STAT", 1ms).bytes().is_empty()
+    send_sigterm()
+    start([])
+    expect send("after", "STATUS p").contains(" stage=at_hatch seconds_left=30 ")
+
+    if each(true, false) {
+      expect field(send("after", "COLLECT p"), "stage") == "handing_over"
+    } else {
+      while stage("after", "p") != "returned" {}
+      expect exposure("after", "TB000101") == 11_240
+    }
+  })
+}
+
 // ## The clock
 
 // Runs the scenario as a trip for a whole rack begins, which lasts 202 of the freezer's seconds.
