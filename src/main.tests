@@ -464,6 +464,67 @@ test "a held tray keeps its time while the server waits for half a line after SI
   })
 }
 
+// What another caller has done on a connection that it leaves open.
+table Bystander | sends: Str {
+  silent        | ""
+  idle          | "FREEZER\n"
+  half_a_line   | "STAT"
+  mid_pipeline  | "FREEZER\nSTAT"
+  stranger      | "HELLO\n"
+}
+
+// A tray can still be seen at the hatch, by a caller who takes 100 ms to read each reply.
+type PollableSpeed = Speed where it <= 50
+
+test "however the server is stopped, a tray keeps the time that it had" (
+  speed: PollableSpeed,
+  is_held: Bool,
+) {
+  set_time_limit(120s)
+  sim.set_max_delay(0ms)
+  scenarios.run(main, settings: ["--port", "8090", "--racks", "1", "--speed", "{speed}"], () => {
+    expect send("ann", "PICK p TB000101").starts_with("OK ")
+    while stage("ann", "p") != "at_hatch" { wait(1s / speed) }
+    if is_held { expect send("ann", "HOLD p").starts_with("OK ") }
+    _ = write_bytes("bystander", each(Bystander.all).sends, 1ms)
+
+    asked_at = checkpoint().at
+    had = seconds_left("ann")
+    seconds_since = ((checkpoint().at - asked_at) * speed).ceil_div(1_000)
+    match each("SIGTERM", "kill", "power") {
+      "SIGTERM" => send_sigterm()
+      "kill" => kill()
+      else => power_loss()
+    }
+
+    // One more second may have been under way.
+    start(["--port", "8090", "--speed", "1"])
+    expect had - seconds_since - 1 <= seconds_left("after") <= had
+  })
+}
+
+test "a line that's finished after SIGTERM is answered, though the clock stands still" {
+  scenarios.run(main, settings: ["--port", "8090", "--racks", "1", "--speed", "10"], () => {
+    expect send("ann", "PICK p TB000101").starts_with("OK ")
+    while stage("ann", "p") != "at_hatch" {}
+    _ = write_bytes("early", "STATUS", 1ms)
+    _ = write_bytes("late", "STATUS", 1ms)
+    _ = write_bytes("ann", "COLLECT", 1ms)
+    _ = tasks.all(send_sigterm, () => {
+      wait(100ms)
+      status = send("early", " p")
+      expect field(status, "stage") == "at_hatch"
+      wait(1s)
+      expect send("late", " p") == status
+      expect field(send("ann", " p"), "stage") == "handing_over"
+    })
+
+    start([])
+    wait(1s)
+    expect stage("after", "p") == "collected"
+  })
+}
+
 // ## The clock
 
 // Runs the scenario as a trip for a whole rack begins, which lasts 202 of the freezer's seconds.
