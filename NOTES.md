@@ -18,9 +18,11 @@
 12. HOLD never shortens a wait. However often I send it, a list gains 60 seconds at most.
 13. The `seconds_left` in HOLD's reply is time that I really have, even if the server is killed and started again.
 14. A STORE never replies `stage=stored` while one of its tubes is collected.
+15. However the server is stopped, my tray keeps the time that it had.
 
 ## Other rules
-- The freezer's clock stands still while the server is down or can't save. Nothing warms, recovers or times out meanwhile, and afterward it makes up at most 10 ms of real time.
+- The freezer's clock stands still while the server is down or can't save, and from SIGTERM or SIGINT on, though a second that's under way may finish. Nothing warms, recovers or times out meanwhile, and afterward it makes up at most 10 ms of real time.
+- A request that's answered while the server is stopping is saved as usual, and the robot only acts on it after the next start.
 - `--racks` is ignored once a freezer has been stocked, even if it has since been emptied.
 - A new freezer is stocked once. After that, tubes only come in by STORE.
 - A PICK that's rejected for one tube is rejected whole. Allowances are only judged later, when the rack's turn comes.

@@ -16,6 +16,8 @@ A TCP server that plays a biobank's automated freezer. You submit a list of barc
 
 Allow it 512 MB, since it keeps everything in memory. With all 200,000 tubes and 10,000 long lists it uses about 230 MB, or 260 MB if each tube was stored by itself. If memory runs short, a PICK or a STORE gets `ERR down` and the freezer's clock may stop.
 
+Stop it with SIGTERM or Ctrl-C. The freezer's clock stands still from then until the next start, so a tray at the hatch keeps its time. The server takes up to 4 seconds to answer requests that have begun to arrive.
+
 Take care when you copy the data. The server still starts from a log that has been cut short, so a bad copy can lose the latest lists and exposure. Data from before there was HOLD or STORE still opens, but keep a copy if you may want to go back, since those releases refuse what this one saves.
 
 Then connect, as with `nc 127.0.0.1 7000`. Your lines are marked with `>`. At this speed, the tray reaches the hatch after about 2 seconds and waits for 12.
@@ -160,7 +162,8 @@ A STORE goes through `queued`, `loading`, `shelving` and `stored`. It's queued u
 - That every list ends, and at the right stage: `collected` only if its tray was handed over, and `returned` only if it went to the hatch and came back.
 - That the clock runs at its speed (up to 250) while there's work to do.
 - That confirmed requests survive a crash, a power failure or a bad disk, and that a STORE then carries on from any stage.
-- That a tray's wait survives a restart, even if it was held, or was saved by an earlier release. The clock does run on for up to 4 real seconds after SIGTERM, while the server waits for busy connections and accepts no new ones.
+- That a tray's wait survives a restart, even if it was held, or was saved by an earlier release.
+- That a tray keeps its time however the server is stopped, apart from a second that's already under way.
 
 **The main tests:**
 - src/inspector.tests checks the rules every second against generated callers.
@@ -168,7 +171,7 @@ A STORE goes through `queued`, `loading`, `shelving` and `stored`. It's queued u
 - src/fragile.tests follows fragile tubes through both waits, over many lists.
 - src/holding.tests follows trays that are held, and those that can't be.
 - src/storing.tests follows new and borrowed tubes in.
-- test/largest.py runs the built server with 1,000 racks all on order, test/most_tubes.py with 200,000 tubes, and test/crowded.py with too many connections.
+- test/largest.py runs the built server with 1,000 racks all on order, test/most_tubes.py with 200,000 tubes, and test/crowded.py with too many connections. test/stopping.py stops it by real signals.
 
 ## The code
 - **tubes**, **racks**, **deliveries**, **intakes** and **machine** are the physical freezer, with its numbers in **physics** and its made-up tubes in **stock**.
