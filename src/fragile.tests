@@ -1,5 +1,5 @@
 // What becomes of fragile tubes, over several lists. Each test starts on a new freezer of 20 racks.
-import ./helpers { ask, exposure, field, run_for, run_until, stocked }
+import ./helpers { ask, borrow, exposure, field, run_for, run_until, stocked }
 import ./scheduler
 import ./state { State }
 
@@ -177,4 +177,72 @@ test "when a worn tube allows only ten picks, the hardiest that were asked for l
   expect status.lines()[0] == "list=a stage=at_hatch seconds_left=120 waiting=0 picked=10 refused=2"
   expect status.lines()[7] == "tube=TB001007 outcome=refused protects=TB001096"
   expect status.lines()[10] == "tube=TB001010 outcome=refused protects=TB001096"
+}
+
+// ## Picks that can never be made
+
+fn rack_out(edit state: State) -> Text { field(ask(edit state, "FREEZER"), "rack_out") }
+
+// Checks that the list's tray gets to the hatch in just this many seconds.
+fn arrives_in(edit state: State, list: Str, seconds: Int) {
+  since = state.machine.now
+  _ = run_until(edit state, list, "at_hatch")
+  expect state.machine.now - since == seconds
+}
+
+test "a pick that can never be made is refused as the trip for the others starts" {
+  var state = stocked(20)
+  pick(edit state, "p", "TB001001 TB001096")
+  run_for(edit state, 1)
+  expect rack_out(edit state) == "rack-10"
+  expect ask(edit state, "STATUS p") == """
+    list=p stage=gathering waiting=1 picked=0 refused=1
+    tube=TB001001 outcome=waiting
+    tube=TB001096 outcome=refused protects=TB001096
+    """
+  arrives_in(edit state, "p", 17)
+}
+
+test "it's refused even if the trip for the others has to wait for the hatch" {
+  var state = stocked(20)
+  pick(edit state, "p", "TB000101")
+  _ = run_until(edit state, "p", "at_hatch")
+  run_for(edit state, 110)
+  expect field(ask(edit state, "STATUS p"), "seconds_left") == "10"
+
+  pick(edit state, "q", "TB001001 TB001096")
+  run_for(edit state, 1)
+  expect ask(edit state, "STATUS q") == """
+    list=q stage=gathering waiting=1 picked=0 refused=1
+    tube=TB001001 outcome=waiting
+    tube=TB001096 outcome=refused protects=TB001096
+    """
+  expect rack_out(edit state) == "none"
+  _ = run_until(edit state, "p", "returned")
+  expect rack_out(edit state) == "rack-10" and exposure(edit state, "TB001001") == 0
+}
+
+test "a worn tube doesn't hold up its list while another caller asks for its neighbors" {
+  var state = stocked(20)
+  healthy = List.filled_by(15, i => "H{i + 1}:200000+0").join(" ")
+  _ = ask(edit state, "STORE s W:3240+0 {healthy}")
+  _ = run_until(edit state, "s", "stored")
+  for n in 1..=3 { borrow(edit state, "loan-{n}", "H{n}") }
+  expect exposure(edit state, "W") == 1_120
+
+  pick(edit state, "me", "W TB000101")
+  pick(edit state, "o", "H4")
+  while rack_out(edit state) != "tray-1" {
+    expect state.machine.now < 1_000
+    run_for(edit state, 1)
+  }
+
+  expect ask(edit state, "STATUS me") == """
+    list=me stage=ready waiting=0 picked=1 refused=1
+    tube=W outcome=refused protects=W
+    tube=TB000101 outcome=picked
+    """
+  arrives_in(edit state, "me", 17)
+  expect field(ask(edit state, "STATUS o"), "stage") == "ready"
+  expect exposure(edit state, "W") == 1_360
 }

@@ -50,6 +50,14 @@ pub fn run_until(edit state: State, list: Str, stage: Str) -> Text {
   panic("{list} never got to {stage}")
 }
 
+// Asks for a tube, and collects it as soon as it's at the hatch.
+pub fn borrow(edit state: State, list: Str, barcode: Str) {
+  expect ask(edit state, "PICK {list} {barcode}").starts_with("list=")
+  expect field(run_until(edit state, list, "at_hatch"), "seconds_left") == "120"
+  expect ask(edit state, "COLLECT {list}").starts_with("list=")
+  _ = run_until(edit state, list, "collected")
+}
+
 pub fn exposure(edit state: State, barcode: Str) -> Int? {
   field(ask(edit state, "TUBE {barcode}"), "exposure").to_int()
 }

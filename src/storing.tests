@@ -1,19 +1,11 @@
 // How tubes come in. Each test starts on a new freezer of 20 racks.
-import ./helpers { ask, exposure, field, run_for, run_until, stocked }
+import ./helpers { ask, borrow, exposure, field, run_for, run_until, stocked }
 import ./racks { Slot }
 import ./state { State }
 
 fn submit(edit state: State, line: Str) { expect ask(edit state, line).starts_with("list=") }
 
 fn stage(edit state: State, list: Str) -> Text { field(ask(edit state, "STATUS {list}"), "stage") }
-
-// Asks for a tube, and collects it as soon as it's at the hatch.
-fn borrow(edit state: State, list: Str, barcode: Str) {
-  submit(edit state, "PICK {list} {barcode}")
-  expect field(run_until(edit state, list, "at_hatch"), "seconds_left") == "120"
-  submit(edit state, "COLLECT {list}")
-  _ = run_until(edit state, list, "collected")
-}
 
 // ## The way in
 
