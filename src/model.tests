@@ -179,13 +179,15 @@ fn Model.start_trip(edit self) -> Bool {
 
   var picks = List<Int>()
   for tube in wanted {
-    if @is_harmless(rack, picks + [tube]) { picks.push(tube) }
+    if not @is_harmless(rack, [tube]) {
+      @settle(tube, "refused")
+    } else if @is_harmless(rack, picks + [tube]) {
+      picks.push(tube)
+    }
   }
 
   ends = @now + 10 + 2 * picks.size
-  if picks.is_empty() {
-    for tube in wanted { @settle(tube, "refused") }
-  } else if not (@delivery is some(out) and ends > out.leaves_hatch) {
+  if not picks.is_empty() and not (@delivery is some(out) and ends > out.leaves_hatch) {
     @trip = PlainTrip { rack, picks, began: @now, ends }
   }
 
@@ -527,6 +529,22 @@ test "they agree on which of a list's tubes is served first" {
   compare(
     [each(Hardiness.sturdy, :three_picks, :one_pick), :one_pick, :sturdy],
     [each(Step.pick(0, 1), :pick(1, 0)), :pick(2, 2), :attend(150)],
+  )
+}
+
+test "they agree on what's refused, when a trip starts, waits for the hatch or isn't needed" {
+  compare(
+    [:sturdy, :undeliverable, :one_pick, :sturdy, :undeliverable, :undeliverable],
+    [
+      :pick(6, 6),
+      :wait(each(1, 130)),
+      :pick(1, each(0, 1, 7)),
+      :pick(4, 2),
+      :pick(5, each(3, 5)),
+      :wait(1),
+      :wait(16),
+      :attend(150),
+    ],
   )
 }
 

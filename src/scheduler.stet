@@ -197,6 +197,16 @@ fn start_next_trip(edit state: State) {
   claim is_safe_step(old state, state)
   claim before bug(_) { not is_valid(old state) }
 
+  // **Refusing.** Of the picks that it finds for a rack, no list is left waiting for one that can
+  // never be made.
+  claim every wanted_slots(_, rack) returned wanted {
+    every slot in wanted {
+      if is_valid(old state) and is_wanted(state, rack.name, slot) {
+        planner.is_harmless(rack, [slot])
+      }
+    }
+  }
+
   rack = next_rack(state) else return
   wanted = wanted_slots(state, rack)
   prove every slot in wanted {
