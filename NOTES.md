@@ -2,6 +2,7 @@
 
 ## Open questions about the spec
 - **What should HOLD do when a tube can't afford the extra minute?** The ticket has it add 60 seconds to any tray at the hatch, but those cost each tube 3,600, and rule 1 comes first. So a tray is only held if each of its tubes had 11,000 left as it left the vault for the full wait, or 5,600 for the short one. Otherwise HOLD changes nothing, and replies as STATUS does. It could give part of the minute, but missing that tray would use up all that a tube has left, and lock in its neighbors. It could also get an error of its own.
+- **Should a trip that's waiting for the hatch keep its turn after a refusal?** The ticket says that refusals don't put the trip off, and a trip that can start does so in that same second. But the robot has never held a turn for one that must wait: it chooses again each second. So a tray that the refusal made ready goes to the hatch first, and if the oldest list no longer wants that rack, its other racks go first.
 
 ## Rules that must always hold
 1. A rack isn't pulled if the trip would put any tube in it over its allowance, and nothing else puts a tube over it either, whichever wait its tray gets, whether or not it's held, and whether or not anyone comes.
@@ -25,7 +26,7 @@
 - A request that's answered while the server is stopping is saved as usual, and the robot only acts on it after the next start.
 - `--racks` is ignored once a freezer has been stocked, even if it has since been emptied.
 - A new freezer is stocked once. After that, tubes only come in by STORE.
-- A PICK that's rejected for one tube is rejected whole. Allowances are only judged later, when the rack's turn comes.
+- A PICK that's rejected for one tube is rejected whole. Allowances are only judged later, each time that the robot turns to the rack.
 - A STORE is rejected whole. A malformed word is reported first, then a name that's in use, then the first faulty entry, and `full` last.
 - An entry's fault is the first that fits of `repeated`, `reserved`, `present`, `gone`, `missing` and `spent`.
 - A STORE is the same one again if it has the same entries in the same order. Leading zeros in a figure make no difference.
@@ -37,7 +38,8 @@
 - When the hatch is free and no STORE goes, the oldest ready tray goes first. Otherwise the robot fetches the first recovered rack of the oldest list that has one, and picks from it for every list.
 - Picks are tried oldest list first. Within one list, the tube with the least allowance left is tried first, and ties go in the order asked.
 - The allowance covers the hatch too. A tube may be picked if it can afford its trip and then the 2,000 of a missed short wait.
-- A trip takes all the picks that fit, and isn't made smaller to save a full wait. A pick is refused only when a trip for it alone would put a tube over its allowance.
+- A trip takes all the picks that fit, and isn't made smaller to save a full wait. A pick that could go by itself, but doesn't fit, waits for the rack's next turn.
+- A pick is refused only when a trip for it alone would put a tube over its allowance. Every such pick from a rack, on every list, is refused in the second that the robot turns to that rack, whether a trip for the others starts, has to wait for the hatch or isn't needed. A trip that can start still does so in that second, ahead of a tray that the refusals made ready.
 - A rack may be stuck for good, once one of its tubes can't afford the shortest trip. There's no override of an allowance.
 - A picked tube is warmed for the whole trip, like its neighbors. It then waits on its list's tray, in the vault, in the slot that matches its place in the list.
 - A tray's wait is settled as it leaves the vault, and a restart doesn't change it. It's the full 120 seconds if every tube on it has at least 7,400 left, and otherwise the short 30. There's nothing in between.

@@ -100,7 +100,7 @@ A request is one line of ASCII words. The reply is `OK n` and then n lines of `k
 | `RACK name` | A rack or a tray, how many more seconds it's `recovering`, and its tubes. |
 | `FREEZER` | Both doors, what's out of the vault, and how many racks and unfinished lists there are. |
 
-A PICK goes through `gathering`, `ready`, `delivering` and `at_hatch`. Then it's `handing_over` and `collected`, or if nobody comes, `returning` and `returned`. If nothing could be picked, it ends as `refused`.
+A PICK goes through `gathering`, `ready`, `delivering` and `at_hatch`. Then it's `handing_over` and `collected`, or if nobody comes, `returning` and `returned`. If nothing could be picked, it ends as `refused`. A tube that a trip by itself couldn't fetch is refused as soon as the robot turns to its rack.
 
 A STORE's entry is `BARCODE:ALLOWANCE+EXPOSURE` for a new tube, or `BARCODE+EXPOSURE` for a collected one that's coming back, whose figure is added to its record. A barcode is up to 16 of `A-Z` and `0-9`, and a number is one to nine digits.
 
@@ -133,6 +133,7 @@ A STORE goes through `queued`, `loading`, `shelving` and `stored`. It's queued u
 - A new PICK of free tubes is accepted if there's room, and is saved with just those tubes. Its tray goes to the hatch with those that were picked and no others.
 - A list isn't forgotten before it has finished. Until then, a tube that's picked or refused stays so, and the list keeps gathering while any is waiting.
 - If a wanted tube can safely be fetched by itself, the plan for its rack has a trip. That trip takes only wanted tubes, leaves out none that would still fit, and takes them all if one trip can afford that. Finding all the wanted tubes is only tested.
+- When the robot turns to a rack, no list is left waiting for a tube that it found wanted there and that can't be fetched by itself. No other pick is refused then.
 - A list's picks from a rack are sorted with the least allowance left first, and none is dropped. The oldest ready tray is chosen for the hatch, and the oldest queued STORE for loading. That the robot follows these choices is only tested.
 - A STORE is saved with just the entries that were sent. Sending it again changes nothing while its list is remembered. It's then refused just when that list is stored and one of its tubes is collected, so no STORE is accepted as stored while that's so.
 - A new STORE is only accepted if each of its tubes can afford the way in, one trip for the whole tray and a short wait. That the first list to ask for them all then gets them all is only tested.
@@ -158,7 +159,7 @@ A STORE goes through `queued`, `loading`, `shelving` and `stored`. It's queued u
 
 **Also only tested:**
 - The limits on lines, connections, lists and tubes.
-- The order of trips and picks, how STOREs take turns with them, and which tube a refusal names.
+- The order of trips and picks, how STOREs take turns with them, that refusals don't put off a trip that can start, and which tube a refusal names.
 - That every list ends, and at the right stage: `collected` only if its tray was handed over, and `returned` only if it went to the hatch and came back.
 - That the clock runs at its speed (up to 250) while there's work to do.
 - That confirmed requests survive a crash, a power failure or a bad disk, and that a STORE then carries on from any stage.

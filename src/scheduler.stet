@@ -215,8 +215,9 @@ fn start_next_trip(edit state: State) {
     validity.wanted_tube_is_there(state, rack.name, slot)
   }
 
+  refuse_impossible_picks(edit state, rack, wanted)
   picks = planner.choose_picks(rack, wanted)
-  if picks.is_empty() { return refuse_picks(edit state, rack, wanted) }
+  if picks.is_empty() { return }
 
   // Shorter trips mustn't go ahead meanwhile, or their trays could keep a long one waiting forever.
   if not state.machine.has_time_for_trip(picks.size) { return }
@@ -228,11 +229,10 @@ fn pull_rack(edit state: State, take rack: Rack, take picks: List<Slot>) {
   proved require state.machine.is_robot_free() and state.machine.has_time_for_trip(picks.size)
   proved require rack.recovered_at <= state.machine.now
   proved require planner.is_harmless(rack, picks) and planner.has_no_repeats(picks)
-  proved require if is_valid(state) {
-    can_be_pulled(state, rack) and every slot in picks { can_be_picked(state, rack.name, slot) }
+  claim if can_be_pulled(old state, rack)
+      and (every slot in picks { can_be_picked(old state, rack.name, slot) }) {
+    is_safe_step(old state, state)
   }
-
-  claim is_safe_step(old state, state)
 
   state.vault.remove(rack.name)
   state.machine.start_trip(rack, picks)
@@ -276,20 +276,31 @@ fn wanted_slots(state: State, rack: Rack) -> List<Slot> {
   slots
 }
 
-// A refusal is final, because exposure never goes down.
-fn refuse_picks(edit state: State, rack: Rack, slots: [Slot]) {
-  proved require planner.has_no_repeats(slots)
-  proved require every slot in slots { not is_valid(state) or can_be_refused(state, rack, slot) }
-  claim is_safe_step(old state, state)
+// Refuses each pick that a trip by itself couldn't afford. That's final, because exposure never
+// goes down.
+fn refuse_impossible_picks(edit state: State, rack: Rack, wanted: [Slot]) {
+  proved require planner.has_no_repeats(wanted)
+  proved require if is_valid(state) {
+    can_be_pulled(state, rack) and every slot in wanted { can_be_picked(state, rack.name, slot) }
+  }
+
+  claim is_safe_step(old state, state) and identical(state.machine, old state.machine)
+  claim if is_valid(old state) {
+    can_be_pulled(state, rack) and every slot in wanted { is_judged(state, rack, slot) }
+  }
+
   claim before bug(_) { not is_valid(old state) }
 
-  for done, slot in slots {
-    invariant is_safe_step(old state, state)
+  for done, slot in wanted {
+    invariant is_safe_step(old state, state) and identical(state.machine, old state.machine)
     invariant if is_valid(old state) {
-      every i in done..slots.size { can_be_refused(state, rack, slots[i]) }
+      can_be_pulled(state, rack)
+        and (every i in 0..done { is_judged(state, rack, wanted[i]) })
+        and every i in done..wanted.size { can_be_picked(state, rack.name, wanted[i]) }
     }
 
-    refuse_pick(edit state, rack, slot)
+    protects = planner.obstacle(rack, [slot]) else continue
+    refuse_pick(edit state, rack, slot, protects)
   }
 }
 
@@ -301,26 +312,33 @@ spec fn can_be_pulled(state: State, rack: Rack) -> Bool {
     and not is_tray_in_use(state, rack.name)
 }
 
-spec fn can_be_refused(state: State, rack: Rack, slot: Slot) -> Bool {
-  can_be_pulled(state, rack)
-    and can_be_picked(state, rack.name, slot)
-    and not planner.is_harmless(rack, [slot])
+// The pick stands if it could go by itself, and otherwise no list is waiting for it.
+spec fn is_judged(state: State, rack: Rack, slot: Slot) -> Bool {
+  if planner.is_harmless(rack, [slot]) {
+    can_be_picked(state, rack.name, slot)
+  } else {
+    not is_wanted(state, rack.name, slot)
+  }
 }
 
-fn refuse_pick(edit state: State, rack: Rack, slot: Slot) {
+fn refuse_pick(edit state: State, rack: Rack, slot: Slot, protects: Barcode) {
+  proved require not planner.is_harmless(rack, [slot])
   claim if can_be_pulled(old state, rack) {
-    can_be_pulled(state, rack) and is_safe_step(old state, state)
+    can_be_pulled(state, rack) and is_safe_step(old state, state) and is_judged(state, rack, slot)
   }
 
   claim identical(state.machine, old state.machine)
-  claim before bug(_) { not can_be_refused(old state, rack, slot) }
+  claim before bug(_) {
+    not (can_be_pulled(old state, rack) and can_be_picked(old state, rack.name, slot))
+  }
+
   claim every other: Slot {
-    if can_be_pulled(old state, rack) and other != slot and can_be_refused(old state, rack, other) {
-      can_be_refused(state, rack, other)
+    if can_be_pulled(old state, rack) and other != slot {
+      can_be_picked(state, rack.name, other) == can_be_picked(old state, rack.name, other)
+        and if is_wanted(state, rack.name, other) { is_wanted(old state, rack.name, other) }
     }
   }
 
-  protects = planner.obstacle(rack, [slot]) else bug("a harmless pick gets a trip")
   barcode = rack.barcode_at(slot)
   state.edit_list(state.list_reserving(barcode), list => list.settle(barcode, :refused(protects)))
 }
