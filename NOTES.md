@@ -1,7 +1,6 @@
 # Notes
 
 ## Open questions about the spec
-- **What should HOLD do when a tube can't afford the extra minute?** The ticket has it add 60 seconds to any tray at the hatch, but those cost each tube 3,600, and rule 1 comes first. So a tray is only held if each of its tubes had 11,000 left as it left the vault for the full wait, or 5,600 for the short one. Otherwise HOLD changes nothing, and replies as STATUS does. It could give part of the minute, but missing that tray would use up all that a tube has left, and lock in its neighbors. It could also get an error of its own.
 - **Should a trip that's waiting for the hatch keep its turn after a refusal?** The ticket says that refusals don't put the trip off, and a trip that can start does so in that same second. But the robot has never held a turn for one that must wait: it chooses again each second. So a tray that the refusal made ready goes to the hatch first, and if the oldest list no longer wants that rack, its other racks go first.
 
 ## Rules that must always hold
@@ -43,7 +42,7 @@
 - A rack may be stuck for good, once one of its tubes can't afford the shortest trip. There's no override of an allowance.
 - A picked tube is warmed for the whole trip, like its neighbors. It then waits on its list's tray, in the vault, in the slot that matches its place in the list.
 - A tray's wait is settled as it leaves the vault, and a restart doesn't change it. It's the full 120 seconds if every tube on it has at least 7,400 left, and otherwise the short 30. There's nothing in between.
-- Only HOLD lengthens a wait: by 60 seconds, once, while the list is `at_hatch`, and if every tube can afford those, the rest of the wait and the way back. A HOLD that comes too early isn't remembered.
+- Only HOLD lengthens a wait: by 60 seconds, once, while the list is `at_hatch`, and if every tube can afford those, the rest of the wait and the way back. If a tube can't, HOLD adds nothing, not even part of the minute, and still replies as STATUS does. A HOLD that comes too early isn't remembered.
 - The hatch holds one tray. While it waits, the robot only starts a trip that will end before the tray has to go back, counting a minute that HOLD has added, and doesn't skip ahead to a shorter one.
 - Anyone who knows a list's name may collect it or hold it.
 - After a COLLECT, the robot starts nothing until the tray has been handed over and the hatch has shut.
@@ -53,6 +52,6 @@
 - The server remembers 10,000 lists of both kinds together, and forgets the oldest finished one to make room, which frees its name.
 - It never forgets a tube, and knows at most 200,000, counting collected and queued ones. At that limit, tubes can still come back.
 - A connection is closed if it's silent for five minutes, or takes over 30 seconds to send one line.
-- The server may need 512 MB. With less, it can accept lists that it has no room to gather, and its clock then stops.
-- It still starts from a log that has been cut short, and logs a line. Whatever was cut off is lost.
+- The server may need 512 MB. With less, it can accept lists that it has no room to gather, and its clock then stops. With far too little, the clock can run on while nobody is answered.
+- After a kill, it still starts from a log that has been cut short, and logs a line. Whatever was cut off is lost. After a clean stop, such a log makes it exit with 4.
 - Data from before there was HOLD, STORE or two waits still opens. A tray that's out in it keeps the time that it had, and can be held.

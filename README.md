@@ -14,11 +14,11 @@ A TCP server that plays a biobank's automated freezer. You submit a list of barc
 | `--racks N` | How many racks a new freezer is stocked with, up to 1,000 (20). |
 | `--speed N` | How many times faster than real time it runs, up to 1,000 if the disk keeps up (1). |
 
-Allow it 512 MB, since it keeps everything in memory. With all 200,000 tubes and 10,000 long lists it uses about 230 MB, or 260 MB if each tube was stored by itself. If memory runs short, a PICK or a STORE gets `ERR down` and the freezer's clock may stop.
+Allow it 512 MB, since it keeps everything in memory. With all 200,000 tubes and 10,000 long lists it uses about 230 MB, or 260 MB if each tube was stored by itself. If memory runs short, a PICK or a STORE gets `ERR down` and the freezer's clock may stop. With far too little memory, the clock can run on while nobody is answered, so a tray can be missed.
 
 Stop it with SIGTERM or Ctrl-C. The freezer's clock stands still from then until the next start, so a tray at the hatch keeps its time. The server takes up to 4 seconds to answer requests that have begun to arrive.
 
-Take care when you copy the data. The server still starts from a log that has been cut short, so a bad copy can lose the latest lists and exposure. Data from before there was HOLD or STORE still opens, but keep a copy if you may want to go back, since those releases refuse what this one saves.
+Don't move or replace the data of a running server, which can lose a confirmed request. Take care when you copy it, too. A log that's cut short gives exit code 4 if the server had stopped cleanly. After a kill, the server still starts from it, so a bad copy can lose the latest lists and exposure. Data from before there was HOLD or STORE still opens, but keep a copy if you may want to go back, since those releases may refuse what this one saves.
 
 Then connect, as with `nc 127.0.0.1 7000`. Your lines are marked with `>`. At this speed, the tray reaches the hatch after about 2 seconds and waits for 12.
 
@@ -84,6 +84,8 @@ A missed tray costs each of its tubes 7,400 after the full wait and 2,000 after 
 
 **Store a worn tube by itself.** A tube is taken in if it has 2,600 left, plus 40 for each entry in its STORE. That's 2,640 for one tube and 6,440 for 96, and pays for the way in, one trip for the whole tray and a short wait. So if the first list to want those tubes asks for them all, it gets them all. But a STORE's tray becomes one rack, and every trip warms all of it. So fetching just some of its neighbors can use up a worn tube, which then locks in the rest of its tray for good.
 
+**Ask for a worn tube by itself too.** A missed tray becomes one rack as well, so a worn tube on it can lock healthy ones in with it.
+
 The racks are `rack-1`, `rack-2` and so on, with 96 slots from A1 to H12. A stocked tube's barcode is `TB`, four digits for the rack and two for the slot that it started in. Allowances are 200,000, 50,000 and 20,000 in turn. The last tube of every tenth rack is worn, with only 600 left, so try those racks to see refusals.
 
 ## The protocol
@@ -103,6 +105,8 @@ A request is one line of ASCII words. The reply is `OK n` and then n lines of `k
 A PICK goes through `gathering`, `ready`, `delivering` and `at_hatch`. Then it's `handing_over` and `collected`, or if nobody comes, `returning` and `returned`. If nothing could be picked, it ends as `refused`. A tube that a trip by itself couldn't fetch is refused as soon as the robot turns to its rack.
 
 A STORE's entry is `BARCODE:ALLOWANCE+EXPOSURE` for a new tube, or `BARCODE+EXPOSURE` for a collected one that's coming back, whose figure is added to its record. A barcode is up to 16 of `A-Z` and `0-9`, and a number is one to nine digits.
+
+**Check a list before you send it.** A STORE can't be corrected, and no list can be canceled.
 
 **Give each return a new name.** A second return can't be told from a late resend of the first. So once a STORE is `stored`, sending it again gets `ERR exists`, and changes nothing, while any of its tubes is at `place=collected`. After that error, STATUS shows that the earlier STORE went in.
 
@@ -133,7 +137,7 @@ A STORE goes through `queued`, `loading`, `shelving` and `stored`. It's queued u
 - A new PICK of free tubes is accepted if there's room, and is saved with just those tubes. Its tray goes to the hatch with those that were picked and no others.
 - A list isn't forgotten before it has finished. Until then, a tube that's picked or refused stays so, and the list keeps gathering while any is waiting.
 - If a wanted tube can safely be fetched by itself, the plan for its rack has a trip. That trip takes only wanted tubes, leaves out none that would still fit, and takes them all if one trip can afford that. Finding all the wanted tubes is only tested.
-- When the robot turns to a rack, no list is left waiting for a tube that it found wanted there and that can't be fetched by itself. No other pick is refused then.
+- Of the picks that the robot finds as it turns to a rack, none is left waiting if a trip by itself couldn't afford it. That no other pick is ever refused is only tested.
 - A list's picks from a rack are sorted with the least allowance left first, and none is dropped. The oldest ready tray is chosen for the hatch, and the oldest queued STORE for loading. That the robot follows these choices is only tested.
 - A STORE is saved with just the entries that were sent. Sending it again changes nothing while its list is remembered. It's then refused just when that list is stored and one of its tubes is collected, so no STORE is accepted as stored while that's so.
 - A new STORE is only accepted if each of its tubes can afford the way in, one trip for the whole tray and a short wait. That the first list to ask for them all then gets them all is only tested.
@@ -169,9 +173,9 @@ A STORE goes through `queued`, `loading`, `shelving` and `stored`. It's queued u
 **The main tests:**
 - src/inspector.tests checks the rules every second against generated callers.
 - src/model.tests compares the robot's work, second by second, with a plain model.
-- src/fragile.tests follows fragile tubes through both waits, over many lists.
+- src/fragile.tests follows fragile tubes through both waits, over many lists, and picks that can never be made.
 - src/holding.tests follows trays that are held, and those that can't be.
-- src/storing.tests follows new and borrowed tubes in.
+- src/storing.tests follows new and borrowed tubes in, and asks for whole trays back.
 - test/largest.py runs the built server with 1,000 racks all on order, test/most_tubes.py with 200,000 tubes, and test/crowded.py with too many connections. test/stopping.py stops it by real signals.
 
 ## The code
