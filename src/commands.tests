@@ -1,6 +1,6 @@
 import bytes
 import codec
-import ./helpers { ask, exposure, field, run_for, run_until, stocked }
+import ./helpers { ask, exposure, field, first_tubes, run_for, run_until, stocked, stocked_tube }
 import ./protocol
 
 test "a new list waits for all of its tubes" {
@@ -44,7 +44,7 @@ test "a rejected list is told why, and reserves nothing" {
 
 test "a list has to fit on one tray" {
   var state = stocked(2)
-  whole_rack = List.filled_by(96, i => "TB0001{(i + 1).zero_pad(2)}").join(" ")
+  whole_rack = first_tubes(1, 96)
   expect ask(edit state, "PICK a {whole_rack} TB000201") == "ERR args"
   expect ask(edit state, "PICK a {whole_rack}").starts_with("list=a stage=gathering waiting=96 ")
 }
@@ -68,7 +68,7 @@ test "the server remembers 10,000 lists, and is full if none of them has finishe
   set_time_limit(120s)
   var state = stocked(105)
   for n in 0..10_000 {
-    barcode = Barcode("TB{(n / 96 + 1).zero_pad(4)}{(n % 96 + 1).zero_pad(2)}")
+    barcode = Barcode(stocked_tube(n / 96 + 1, n % 96))
     _ = run(edit state, :pick(ListName("list-{n}"), [barcode]))
   }
 

@@ -1,23 +1,10 @@
 // What becomes of fragile tubes, over several lists. Each test starts on a new freezer of 20 racks.
-import ./helpers { ask, borrow, exposure, field, run_for, run_until, stocked }
+import ./helpers {
+  ask, borrow, exposure, field, first_tubes, miss, rack_out, run_for, run_until, stage, stocked,
+  submit,
+}
 import ./scheduler
 import ./state { State }
-
-// Returns the barcodes of a rack's first tubes.
-fn first_tubes(rack: Int, count: Size) -> Text {
-  List.filled_by(count, i => "TB{rack.zero_pad(4)}{(i + 1).zero_pad(2)}").join(" ")
-}
-
-fn pick(edit state: State, list: Str, barcodes: Str) {
-  expect ask(edit state, "PICK {list} {barcodes}").starts_with("list={list} stage=gathering ")
-}
-
-// Lets the list's tray come and go, and returns its STATUS as it arrived.
-fn miss(edit state: State, list: Str) -> Text {
-  arrival = run_until(edit state, list, "at_hatch")
-  _ = run_until(edit state, list, "returned")
-  arrival
-}
 
 // ## The two waits
 
@@ -29,12 +16,12 @@ test "a tube that's missed again and again gets two full waits, two short ones, 
     ("c", 30, 17_520),
     ("d", 30, 19_760),
   ] {
-    pick(edit state, list, "TB000103")
+    submit(edit state, "PICK {list} TB000103")
     expect field(miss(edit state, list), "seconds_left") == "{wait}"
     expect exposure(edit state, "TB000103") == total
   }
 
-  pick(edit state, "e", "TB000103")
+  submit(edit state, "PICK e TB000103")
   expect field(run_until(edit state, "e", "refused"), "protects") == "TB000103"
   expect exposure(edit state, "TB000103") == 19_760
 }
@@ -43,10 +30,10 @@ test "exactly 7,400 is enough for the full wait, and no pick is left out to save
   set_time_limit(120s)
   (count, wait, total) = each((60, 120, 20_000), (61, 30, 14_680))
   var state = stocked(20)
-  pick(edit state, "a", first_tubes(1, count))
+  submit(edit state, "PICK a {first_tubes(1, count)}")
   _ = miss(edit state, "a")
 
-  pick(edit state, "b", first_tubes(1, count))
+  submit(edit state, "PICK b {first_tubes(1, count)}")
   expect miss(edit state, "b").lines()[0]
     == "list=b stage=at_hatch seconds_left={wait} waiting=0 picked={count} refused=0"
   expect exposure(edit state, "TB000103") == total
@@ -55,10 +42,10 @@ test "exactly 7,400 is enough for the full wait, and no pick is left out to save
 test "a whole rack that was missed comes again, and can be collected in its last second" {
   set_time_limit(120s)
   var state = stocked(20)
-  pick(edit state, "a", first_tubes(1, 96))
+  submit(edit state, "PICK a {first_tubes(1, 96)}")
   _ = miss(edit state, "a")
 
-  pick(edit state, "b", first_tubes(1, 96))
+  submit(edit state, "PICK b {first_tubes(1, 96)}")
   expect run_until(edit state, "b", "at_hatch").lines()[0]
     == "list=b stage=at_hatch seconds_left=30 waiting=0 picked=96 refused=0"
   run_for(edit state, 29)
@@ -82,13 +69,13 @@ test "a whole rack that was missed comes again, and can be collected in its last
 fn with_trip_behind_short_wait(picks: Size) -> State {
   var state = stocked(20)
   for list in ["a", "b"] {
-    pick(edit state, list, "TB000103")
+    submit(edit state, "PICK {list} TB000103")
     _ = miss(edit state, list)
   }
 
-  pick(edit state, "c", "TB000103")
+  submit(edit state, "PICK c TB000103")
   _ = run_until(edit state, "c", "delivering")
-  pick(edit state, "d", first_tubes(2, picks))
+  submit(edit state, "PICK d {first_tubes(2, picks)}")
   state
 }
 
@@ -96,7 +83,7 @@ test "a trip only starts during a short wait if it will be over in time" {
   (picks, starts_when) = each((10, "at_hatch"), (11, "returned"))
   var state = with_trip_behind_short_wait(picks)
   _ = run_until(edit state, "c", starts_when)
-  expect field(ask(edit state, "FREEZER"), "rack_out") == "rack-2"
+  expect rack_out(edit state) == "rack-2"
   expect exposure(edit state, "TB000201") == 0
 
   _ = run_until(edit state, "c", "returned")
@@ -124,7 +111,7 @@ fn after_74_lists() -> State {
   var state = stocked(20)
   for barcode in first_tubes(1, 74).words() {
     list = barcode.lower_ascii()
-    pick(edit state, list, barcode)
+    submit(edit state, "PICK {list} {barcode}")
 
     // These 10,000 seconds skip the audit, which would take most of a minute.
     while state.machine.delivery?.is_at_hatch() != true {
@@ -144,7 +131,7 @@ fn after_74_lists() -> State {
 test "a list's most fragile tube is picked first, and the tray is still in the list's order" {
   set_time_limit(120s)
   var state = after_74_lists()
-  pick(edit state, "x", "TB000176 TB000175")
+  submit(edit state, "PICK x TB000176 TB000175")
   while field(ask(edit state, "STATUS x"), "waiting") == "2" { run_for(edit state, 1) }
   expect ask(edit state, "STATUS x") == """
     list=x stage=gathering waiting=1 picked=1 refused=0
@@ -164,15 +151,15 @@ test "a list's most fragile tube is picked first, and the tray is still in the l
 test "an older list still goes before a newer one's fragile tube" {
   set_time_limit(120s)
   var state = after_74_lists()
-  pick(edit state, "x", "TB000176")
-  pick(edit state, "y", "TB000175")
+  submit(edit state, "PICK x TB000176")
+  submit(edit state, "PICK y TB000175")
   expect field(run_until(edit state, "x", "at_hatch"), "outcome") == "picked"
   expect field(run_until(edit state, "y", "refused"), "protects") == "TB000175"
 }
 
 test "when a worn tube allows only ten picks, the hardiest that were asked for last are refused" {
   var state = stocked(20)
-  pick(edit state, "a", first_tubes(10, 12))
+  submit(edit state, "PICK a {first_tubes(10, 12)}")
   status = run_until(edit state, "a", "at_hatch")
   expect status.lines()[0] == "list=a stage=at_hatch seconds_left=120 waiting=0 picked=10 refused=2"
   expect status.lines()[7] == "tube=TB001007 outcome=refused protects=TB001096"
@@ -180,8 +167,6 @@ test "when a worn tube allows only ten picks, the hardiest that were asked for l
 }
 
 // ## Picks that can never be made
-
-fn rack_out(edit state: State) -> Text { field(ask(edit state, "FREEZER"), "rack_out") }
 
 // Checks that the list's tray gets to the hatch in just this many seconds.
 fn arrives_in(edit state: State, list: Str, seconds: Int) {
@@ -192,7 +177,7 @@ fn arrives_in(edit state: State, list: Str, seconds: Int) {
 
 test "a pick that can never be made is refused as the trip for the others starts" {
   var state = stocked(20)
-  pick(edit state, "p", "TB001001 TB001096")
+  submit(edit state, "PICK p TB001001 TB001096")
   run_for(edit state, 1)
   expect rack_out(edit state) == "rack-10"
   expect ask(edit state, "STATUS p") == """
@@ -205,12 +190,12 @@ test "a pick that can never be made is refused as the trip for the others starts
 
 test "it's refused even if the trip for the others has to wait for the hatch" {
   var state = stocked(20)
-  pick(edit state, "p", "TB000101")
+  submit(edit state, "PICK p TB000101")
   _ = run_until(edit state, "p", "at_hatch")
   run_for(edit state, 110)
   expect field(ask(edit state, "STATUS p"), "seconds_left") == "10"
 
-  pick(edit state, "q", "TB001001 TB001096")
+  submit(edit state, "PICK q TB001001 TB001096")
   run_for(edit state, 1)
   expect ask(edit state, "STATUS q") == """
     list=q stage=gathering waiting=1 picked=0 refused=1
@@ -230,8 +215,8 @@ test "a worn tube doesn't hold up its list while another caller asks for its nei
   for n in 1..=3 { borrow(edit state, "loan-{n}", "H{n}") }
   expect exposure(edit state, "W") == 1_120
 
-  pick(edit state, "me", "W TB000101")
-  pick(edit state, "o", "H4")
+  submit(edit state, "PICK me W TB000101")
+  submit(edit state, "PICK o H4")
   while rack_out(edit state) != "tray-1" {
     expect state.machine.now < 1_000
     run_for(edit state, 1)
@@ -243,6 +228,6 @@ test "a worn tube doesn't hold up its list while another caller asks for its nei
     tube=TB000101 outcome=picked
     """
   arrives_in(edit state, "me", 17)
-  expect field(ask(edit state, "STATUS o"), "stage") == "ready"
+  expect stage(edit state, "o") == "ready"
   expect exposure(edit state, "W") == 1_360
 }

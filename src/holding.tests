@@ -1,10 +1,8 @@
 // Asking for another minute at the hatch. Each test starts on a new freezer of 20 racks.
-import ./helpers { ask, exposure, field, run_for, run_until, stocked }
+import ./helpers {
+  ask, exposure, field, first_tubes, rack_out, run_for, run_until, stage, stocked, submit,
+}
 import ./state { State }
-
-fn submit(edit state: State, line: Str) { expect ask(edit state, line).starts_with("list=") }
-
-fn stage(edit state: State, list: Str) -> Text { field(ask(edit state, "STATUS {list}"), "stage") }
 
 // This and the next return the `seconds_left` that the caller is told.
 fn arrive(edit state: State, list: Str) -> Text {
@@ -110,13 +108,13 @@ test "a rejected HOLD is told why, and isn't remembered" {
 
 test "the robot counts the extra minute when it judges a trip" {
   var state = with_tray_at_hatch()
-  submit(edit state, "PICK q {List.filled_by(60, i => "TB0002{(i + 1).zero_pad(2)}").join(" ")}")
+  submit(edit state, "PICK q {first_tubes(2, 60)}")
   submit(edit state, "STORE a N1:50000+0")
   run_for(edit state, 20)
   expect hold(edit state, "p") == "160"
-  expect field(ask(edit state, "FREEZER"), "rack_out") == "none"
+  expect rack_out(edit state) == "none"
   run_for(edit state, 1)
-  expect field(ask(edit state, "FREEZER"), "rack_out") == "rack-2"
+  expect rack_out(edit state) == "rack-2"
 
   _ = run_until(edit state, "q", "ready")
   expect field(ask(edit state, "STATUS p"), "seconds_left") == "29"

@@ -4,7 +4,7 @@ import tasks
 import server/scenarios {
   checkpoint, kill, power_loss, send_sigterm, set_disk_fault, start, wait, write_bytes,
 }
-import ./helpers { field }
+import ./helpers { field, first_tubes }
 import ./pacer { Speed }
 
 with scenarios
@@ -30,10 +30,6 @@ fn collect(connection: Str, list: Str) {
 
 fn exposure(connection: Str, barcode: Str) -> Int {
   field(send(connection, "TUBE {barcode}"), "exposure").to_int() else panic("it's a number")
-}
-
-fn whole_rack() -> Text {
-  List.filled_by(96, i => "TB0001{(i + 1).zero_pad(2)}").join(" ")
 }
 
 test "a new freezer is stocked with full racks" {
@@ -245,7 +241,7 @@ test "whatever fails, a confirmed COLLECT hands the tray over" {
 
 test "a freezer that has been emptied isn't stocked again" {
   scenarios.run(main, settings: ["--port", "8090", "--racks", "1", "--speed", "10"], () => {
-    expect send("before", "PICK a {whole_rack()}").starts_with("OK 97\n")
+    expect send("before", "PICK a {first_tubes(1, 96)}").starts_with("OK 97\n")
     collect("before", "a")
 
     send_sigterm()
@@ -531,7 +527,7 @@ test "a line that's finished after SIGTERM is answered, though the clock stands 
 fn on_long_trip(speed: Speed, scenario: fn()) {
   sim.set_max_delay(0ms)  // These tests say for themselves how slow the disk is.
   scenarios.run(main, settings: ["--port", "8090", "--racks", "1", "--speed", "{speed}"], () => {
-    expect send("ann", "PICK a {whole_rack()}").starts_with("OK ")
+    expect send("ann", "PICK a {first_tubes(1, 96)}").starts_with("OK ")
     wait(1s / speed)
     scenario()
   })

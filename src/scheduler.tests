@@ -1,9 +1,6 @@
-import ./helpers { ask, run_for, stocked }
-import ./tubes { Barcode }
+import ./helpers { ask, exposure, first_tubes, run_for, stocked }
 
 fn summary(edit state: State, list: Str) -> Text { ask(edit state, "STATUS {list}").lines()[0] }
-
-fn exposure(state: State, barcode: Str) -> Int? { state.tube(Barcode(barcode))?.exposure }
 
 test "a picked tube goes on its list's tray, and its neighbors warm with it" {
   var state = stocked(2)
@@ -25,8 +22,8 @@ test "lists that want the same rack share one trip" {
   _ = ask(edit state, "PICK a TB000101 TB000201 TB000102")
   _ = ask(edit state, "PICK b TB000202 TB000103")
   run_for(edit state, 300)
-  expect exposure(state, "TB000196") == (10 + 3 * 2) * 20
-  expect exposure(state, "TB000296") == (10 + 2 * 2) * 20
+  expect exposure(edit state, "TB000196") == (10 + 3 * 2) * 20
+  expect exposure(edit state, "TB000296") == (10 + 2 * 2) * 20
 }
 
 test "while a rack recovers, the robot fetches others" {
@@ -47,16 +44,15 @@ test "while a rack recovers, the robot fetches others" {
 
 test "a worn tube limits its rack's trip, and the other picks are refused" {
   var state = stocked(10)
-  eleven = List.filled_by(11, i => "TB0010{(i + 1).zero_pad(2)}")
-  _ = ask(edit state, "PICK a {eleven[..10].join(" ")}")
-  _ = ask(edit state, "PICK b {eleven[10]}")
+  _ = ask(edit state, "PICK a {first_tubes(10, 10)}")
+  _ = ask(edit state, "PICK b TB001011")
   run_for(edit state, 300)
   expect summary(edit state, "a").ends_with("waiting=0 picked=10 refused=0")
   expect ask(edit state, "STATUS b") == """
     list=b stage=refused waiting=0 picked=0 refused=1
     tube=TB001011 outcome=refused protects=TB001096
     """
-  expect exposure(state, "TB001096") == 20_000
+  expect exposure(edit state, "TB001096") == 20_000
 }
 
 test "a rack isn't pulled for a tube that couldn't be delivered" {
@@ -64,7 +60,7 @@ test "a rack isn't pulled for a tube that couldn't be delivered" {
   _ = ask(edit state, "PICK a TB001096")
   run_for(edit state, 1)
   expect ask(edit state, "STATUS a").ends_with("outcome=refused protects=TB001096")
-  expect exposure(state, "TB001001") == 0
+  expect exposure(edit state, "TB001001") == 0
   expect is_at_rest(state)
 }
 
@@ -112,13 +108,10 @@ test "an uncollected tray is shelved, and its tubes can be asked for once it has
 test "a trip that's longer than a tray's wait goes first once the hatch is clear" {
   var state = stocked(3)
   _ = ask(edit state, "PICK a TB000101")
-  _ = ask(
-    edit state,
-    "PICK long {List.filled_by(96, i => "TB0002{(i + 1).zero_pad(2)}").join(" ")}",
-  )
+  _ = ask(edit state, "PICK long {first_tubes(2, 96)}")
   _ = ask(edit state, "PICK short TB000301")
   run_for(edit state, 142)
-  expect exposure(state, "TB000201") == 0 and exposure(state, "TB000301") == 0
+  expect exposure(edit state, "TB000201") == 0 and exposure(edit state, "TB000301") == 0
 
   run_for(edit state, 1)
   expect state.machine.trip?.picks.size == 96

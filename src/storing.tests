@@ -1,11 +1,9 @@
 // How tubes come in. Each test starts on a new freezer of 20 racks.
-import ./helpers { ask, borrow, exposure, field, run_for, run_until, stocked }
+import ./helpers {
+  ask, borrow, exposure, field, first_tubes, rack_out, run_for, run_until, stage, stocked, submit,
+}
 import ./racks { Slot }
 import ./state { State }
-
-fn submit(edit state: State, line: Str) { expect ask(edit state, line).starts_with("list=") }
-
-fn stage(edit state: State, list: Str) -> Text { field(ask(edit state, "STATUS {list}"), "stage") }
 
 // ## The way in
 
@@ -39,9 +37,9 @@ test "new tubes are loaded and shelved, and can be picked once their tray has re
 
   submit(edit state, "PICK p N2")
   run_for(edit state, 119)
-  expect field(ask(edit state, "FREEZER"), "rack_out") == "none"
+  expect rack_out(edit state) == "none"
   run_for(edit state, 1)
-  expect field(ask(edit state, "FREEZER"), "rack_out") == "tray-1"
+  expect rack_out(edit state) == "tray-1"
   run_for(edit state, 12)
   expect exposure(edit state, "N1") == 640
 }
@@ -226,7 +224,7 @@ fn timeline(edit state: State, lists: [Str], seconds: Int) -> Text {
   for second in 0..=seconds {
     if second > 0 { run_for(edit state, 1) }
     var shown = lists.map(list => (Text(list), stage(edit state, list)))
-    shown.push(("out", field(ask(edit state, "FREEZER"), "rack_out")))
+    shown.push(("out", rack_out(edit state)))
     for (name, now) in shown {
       if seen.put(name, now) != now { changes.push("{second}:{name}={now}") }
     }
@@ -237,8 +235,7 @@ fn timeline(edit state: State, lists: [Str], seconds: Int) -> Text {
 
 test "a STORE goes ahead of a ready tray, but two in a row don't" {
   var state = stocked(20)
-  ten = List.filled_by(10, i => "TB0001{(i + 1).zero_pad(2)}").join(" ")
-  submit(edit state, "PICK p {ten}")
+  submit(edit state, "PICK p {first_tubes(1, 10)}")
   submit(edit state, "PICK q TB000201")
   run_for(edit state, 1)
   submit(edit state, "STORE a N1:50000+0")
