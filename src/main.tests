@@ -9,8 +9,16 @@ import ./pacer { Speed }
 
 with scenarios
 
-fn with_server(scenario: fn()) {
-  scenarios.run(main, settings: ["--port", "8090", "--racks", "10"], scenario)
+// An option that's none is left to the server's default.
+fn settings(racks: Int? = none, speed: Int? = none) -> List<Text> {
+  var words: List<Text> = ["--port", "8090"]
+  if racks is some(count) { words += ["--racks", "{count}"] }
+  if speed is some(factor) { words += ["--speed", "{factor}"] }
+  words
+}
+
+fn with_server(racks: Int? = 10, speed: Int? = none, scenario: fn()) {
+  scenarios.run(main, settings: settings(racks, speed), scenario)
 }
 
 // Sends a request on the named connection, which stays open. Returns the reply, which is empty if
@@ -31,6 +39,8 @@ fn collect(connection: Str, list: Str) {
 fn exposure(connection: Str, barcode: Str) -> Int {
   field(send(connection, "TUBE {barcode}"), "exposure").to_int() else panic("it's a number")
 }
+
+// ## Stocking
 
 test "a new freezer is stocked with full racks" {
   with_server(() => {
@@ -54,6 +64,19 @@ test "a tube is found by its barcode" {
     expect send("ann", "TUBE tb000314") == "ERR bad tb000314"
   })
 }
+
+test "a freezer that has been emptied isn't stocked again" {
+  with_server(racks: 1, speed: 10, () => {
+    expect send("before", "PICK a {first_tubes(1, 96)}").starts_with("OK 97\n")
+    collect("before", "a")
+
+    send_sigterm()
+    start([])
+    expect field(send("after", "FREEZER"), "racks_in_vault") == "0"
+  })
+}
+
+// ## Connections
 
 test "a line that isn't a command closes the connection, and the lines after it aren't run" {
   with_server(() => {
@@ -95,15 +118,7 @@ test "a line that takes over 30 seconds to arrive closes the connection" {
   })
 }
 
-test "a shutdown doesn't wait for an idle client" {
-  with_server(() => {
-    expect send("ann", "RACK") == "ERR args"
-    since = checkpoint()
-    send_sigterm()
-    expect since.exit_codes() == [0]
-    expect checkpoint().at - since.at < 1000
-  })
-}
+// ## Callers who race
 
 test "when several callers ask for the same tube at once, one gets it" {
   with_server(() => {
@@ -114,6 +129,43 @@ test "when several callers ask for the same tube at once, one gets it" {
     })
   })
 }
+
+test "callers who work at the same time each get their own tubes" {
+  with_server(() => {
+    simulate(only: [], () => {
+      _ = tasks.map_index(3, i => {
+        expect send("caller-{i}", "PICK list-{i} TB00010{i + 1} TB00020{i + 1}").starts_with("OK ")
+        collect("caller-{i}", "list-{i}")
+      })
+    })
+
+    for barcode in ["TB000101", "TB000102", "TB000103", "TB000201", "TB000202", "TB000203"] {
+      expect field(send("ann", "TUBE {barcode}"), "place") == "collected"
+    }
+
+    expect field(send("ann", "RACK rack-1"), "tubes") == "93"
+    expect exposure("ann", "TB000196") == (10 + 3 * 2) * 20
+  })
+}
+
+test "a COLLECT that races the tray's return either gets the tray or is told that it's away" {
+  with_server(racks: 1, speed: 5, () => {
+    expect send("ann", "PICK a TB000101").starts_with("OK ")
+    wait(26s)
+    while field(send("ann", "STATUS a"), "seconds_left") != "2" {}
+
+    // The last of these waits is just too long.
+    wait(each(0ms, 100ms, 200ms, 300ms))
+    replies = simulate(only: [], () => tasks.map(["ann", "bob"], name => send(name, "COLLECT a")))
+
+    was_accepted = replies.any(reply => reply.starts_with("OK "))
+    if not was_accepted { expect replies == ["ERR away a", "ERR away a"] }
+    wait(2s)
+    expect stage("ann", "a") == if was_accepted { "collected" } else { "returned" }
+  })
+}
+
+// ## Crashes and bad disks
 
 test "after a power failure, the robot finishes the trip that it was on" {
   with_server(() => {
@@ -169,41 +221,6 @@ test "the freezer stands still while it can't save, and then carries on" {
   })
 }
 
-test "callers who work at the same time each get their own tubes" {
-  with_server(() => {
-    simulate(only: [], () => {
-      _ = tasks.map_index(3, i => {
-        expect send("caller-{i}", "PICK list-{i} TB00010{i + 1} TB00020{i + 1}").starts_with("OK ")
-        collect("caller-{i}", "list-{i}")
-      })
-    })
-
-    for barcode in ["TB000101", "TB000102", "TB000103", "TB000201", "TB000202", "TB000203"] {
-      expect field(send("ann", "TUBE {barcode}"), "place") == "collected"
-    }
-
-    expect field(send("ann", "RACK rack-1"), "tubes") == "93"
-    expect exposure("ann", "TB000196") == (10 + 3 * 2) * 20
-  })
-}
-
-test "a COLLECT that races the tray's return either gets the tray or is told that it's away" {
-  scenarios.run(main, settings: ["--port", "8090", "--racks", "1", "--speed", "5"], () => {
-    expect send("ann", "PICK a TB000101").starts_with("OK ")
-    wait(26s)
-    while field(send("ann", "STATUS a"), "seconds_left") != "2" {}
-
-    // The last of these waits is just too long.
-    wait(each(0ms, 100ms, 200ms, 300ms))
-    replies = simulate(only: [], () => tasks.map(["ann", "bob"], name => send(name, "COLLECT a")))
-
-    was_accepted = replies.any(reply => reply.starts_with("OK "))
-    if not was_accepted { expect replies == ["ERR away a", "ERR away a"] }
-    wait(2s)
-    expect stage("ann", "a") == if was_accepted { "collected" } else { "returned" }
-  })
-}
-
 // This runs many times, each with a different fault inside `simulate`: a crash, a power loss, a
 // full disk or a failed sync.
 test "whatever fails, a confirmed list is kept, and its rack makes exactly one trip" {
@@ -239,16 +256,7 @@ test "whatever fails, a confirmed COLLECT hands the tray over" {
   })
 }
 
-test "a freezer that has been emptied isn't stocked again" {
-  scenarios.run(main, settings: ["--port", "8090", "--racks", "1", "--speed", "10"], () => {
-    expect send("before", "PICK a {first_tubes(1, 96)}").starts_with("OK 97\n")
-    collect("before", "a")
-
-    send_sigterm()
-    start([])
-    expect field(send("after", "FREEZER"), "racks_in_vault") == "0"
-  })
-}
+// ## Racks' recovery
 
 test "in an idle freezer, a tray that has been stored still finishes recovering" {
   with_server(() => {
@@ -395,7 +403,7 @@ test "a held tray keeps its time through a restart, and gains no more" {
 // One of the two HOLDs changes nothing, and mustn't be confirmed before the other has been saved.
 test "whatever fails, a confirmed HOLD is kept, and a list gains just one minute" {
   set_time_limit(120s)
-  scenarios.run(main, settings: ["--port", "8090", "--racks", "1"], () => {
+  with_server(racks: 1, () => {
     wait_at_hatch("before", 118)
     replies = simulate(() => tasks.map(["ann", "bob"], name => send(name, "HOLD p")))
 
@@ -408,7 +416,7 @@ test "whatever fails, a confirmed HOLD is kept, and a list gains just one minute
 }
 
 test "a HOLD that races the tray's return either gets its minute or is told that it's away" {
-  scenarios.run(main, settings: ["--port", "8090", "--racks", "1"], () => {
+  with_server(racks: 1, () => {
     wait_at_hatch("ann", 1)
 
     // The last of these waits is too long.
@@ -434,12 +442,22 @@ test "a HOLD that races a COLLECT doesn't keep the tray from being handed over" 
 
 // ## Stopping
 
+test "a shutdown doesn't wait for an idle client" {
+  with_server(() => {
+    expect send("ann", "RACK") == "ERR args"
+    since = checkpoint()
+    send_sigterm()
+    expect since.exit_codes() == [0]
+    expect checkpoint().at - since.at < 1000
+  })
+}
+
 fn seconds_left(connection: Str) -> Int {
   field(send(connection, "STATUS p"), "seconds_left").to_int() else panic("it's a number")
 }
 
 test "a held tray keeps its time while the server waits for half a line after SIGTERM" {
-  scenarios.run(main, settings: ["--port", "8090", "--racks", "1", "--speed", "10"], () => {
+  with_server(racks: 1, speed: 10, () => {
     expect send("before", "PICK p TB000101").starts_with("OK ")
     while stage("before", "p") != "at_hatch" {}
     expect send("before", "HOLD p").starts_with("OK ")
@@ -478,7 +496,7 @@ test "however the server is stopped, a tray keeps the time that it had" (
 ) {
   set_time_limit(120s)
   sim.set_max_delay(0ms)
-  scenarios.run(main, settings: ["--port", "8090", "--racks", "1", "--speed", "{speed}"], () => {
+  with_server(racks: 1, speed: speed, () => {
     expect send("ann", "PICK p TB000101").starts_with("OK ")
     while stage("ann", "p") != "at_hatch" { wait(1s / speed) }
     if is_held { expect send("ann", "HOLD p").starts_with("OK ") }
@@ -494,13 +512,13 @@ test "however the server is stopped, a tray keeps the time that it had" (
     }
 
     // One more second may have been under way.
-    start(["--port", "8090", "--speed", "1"])
+    start(settings(speed: 1))
     expect had - seconds_since - 1 <= seconds_left("after") <= had
   })
 }
 
 test "a line that's finished after SIGTERM is answered, though the clock stands still" {
-  scenarios.run(main, settings: ["--port", "8090", "--racks", "1", "--speed", "10"], () => {
+  with_server(racks: 1, speed: 10, () => {
     expect send("ann", "PICK p TB000101").starts_with("OK ")
     while stage("ann", "p") != "at_hatch" {}
     _ = write_bytes("early", "STATUS", 1ms)
@@ -526,7 +544,7 @@ test "a line that's finished after SIGTERM is answered, though the clock stands 
 // Runs the scenario as a trip for a whole rack begins, which lasts 202 of the freezer's seconds.
 fn on_long_trip(speed: Speed, scenario: fn()) {
   sim.set_max_delay(0ms)  // These tests say for themselves how slow the disk is.
-  scenarios.run(main, settings: ["--port", "8090", "--racks", "1", "--speed", "{speed}"], () => {
+  with_server(racks: 1, speed: speed, () => {
     expect send("ann", "PICK a {first_tubes(1, 96)}").starts_with("OK ")
     wait(1s / speed)
     scenario()
@@ -584,7 +602,7 @@ test "the clock doesn't rush to make up for a time when it couldn't save" {
 }
 
 test "the clock doesn't rush to make up for a time when it was idle" {
-  scenarios.run(main, settings: ["--port", "8090", "--racks", "1"], () => {
+  with_server(racks: 1, () => {
     wait(1m)
     expect send("ann", "PICK a TB000101").starts_with("OK ")
     wait(3s)
