@@ -1,6 +1,8 @@
 import bytes
 import codec
-import ./helpers { ask, exposure, field, first_tubes, run_for, run_until, stocked, stocked_tube }
+import ./helpers {
+  ask, borrow, exposure, field, first_tubes, miss, run_for, run_until, stocked, stocked_tube,
+}
 import ./protocol
 
 test "a new list waits for all of its tubes" {
@@ -19,6 +21,27 @@ test "sending a list again changes nothing" {
   first = ask(edit state, "PICK a TB000101")
   expect ask(edit state, "PICK a TB000101") == first
   expect state.lists_submitted == 1
+}
+
+test "a PICK that's sent again after it has finished fetches nothing, even once its tube has gone" {
+  var state = stocked(20)
+  _ = ask(edit state, "PICK p TB000101")
+  _ = miss(edit state, "p")
+  expect field(ask(edit state, "PICK p TB000101"), "stage") == "returned"
+  run_for(edit state, 200)
+  expect ask(edit state, "TUBE TB000101")
+    == "tube=TB000101 exposure=7640 allowance=200000 place=vault rack=tray-1 slot=A1"
+
+  borrow(edit state, "q", "TB000101")
+  expect field(ask(edit state, "PICK p TB000101"), "stage") == "returned"
+  expect field(ask(edit state, "PICK q TB000101"), "stage") == "collected"
+}
+
+test "a list's name has at most 64 characters" {
+  var state = stocked(20)
+  longest = "a".repeat(64)
+  expect ask(edit state, "PICK {longest}a TB000101") == "ERR bad {longest}a"
+  expect field(ask(edit state, "PICK {longest} TB000101"), "list") == longest
 }
 
 test "a rejected list is told why, and reserves nothing" {

@@ -39,6 +39,30 @@ test "exactly 7,400 is enough for the full wait, and no pick is left out to save
   expect exposure(edit state, "TB000103") == total
 }
 
+test "a newer list that shares my trip can leave my tray the short wait" {
+  (is_shared, wait, total) = each((false, 120, 8_040), (true, 30, 2_720))
+  var state = stocked(20)
+  submit(edit state, "STORE a F:8100+0 H1:200000+0 H2:200000+0")
+  _ = run_until(edit state, "a", "stored")
+  submit(edit state, "PICK me F")
+  if is_shared { submit(edit state, "PICK other H1 H2") }
+  expect field(miss(edit state, "me"), "seconds_left") == "{wait}"
+  expect exposure(edit state, "F") == total
+}
+
+test "a worn tube on a missed tray locks the healthy ones in with it" {
+  var state = stocked(20)
+  submit(edit state, "STORE a W:2640+0")
+  _ = run_until(edit state, "a", "stored")
+  submit(edit state, "PICK p W TB000101 TB000104")
+  _ = miss(edit state, "p")
+  expect exposure(edit state, "W") == 2_640 and exposure(edit state, "TB000101") == 2_280
+
+  submit(edit state, "PICK q TB000101")
+  expect field(run_until(edit state, "q", "refused"), "protects") == "W"
+  expect exposure(edit state, "W") == 2_640 and exposure(edit state, "TB000101") == 2_280
+}
+
 test "a whole rack that was missed comes again, and can be collected in its last second" {
   set_time_limit(120s)
   var state = stocked(20)
@@ -188,13 +212,18 @@ test "a pick that can never be made is refused as the trip for the others starts
   arrives_in(edit state, "p", 17)
 }
 
-test "it's refused even if the trip for the others has to wait for the hatch" {
+// List p's tray has ten seconds left at the hatch, which is too few for any trip.
+fn with_no_time_for_a_trip() -> State {
   var state = stocked(20)
   submit(edit state, "PICK p TB000101")
   _ = run_until(edit state, "p", "at_hatch")
   run_for(edit state, 110)
   expect field(ask(edit state, "STATUS p"), "seconds_left") == "10"
+  state
+}
 
+test "it's refused even if the trip for the others has to wait for the hatch" {
+  var state = with_no_time_for_a_trip()
   submit(edit state, "PICK q TB001001 TB001096")
   run_for(edit state, 1)
   expect ask(edit state, "STATUS q") == """
@@ -230,4 +259,48 @@ test "a worn tube doesn't hold up its list while another caller asks for its nei
   arrives_in(edit state, "me", 17)
   expect stage(edit state, "o") == "ready"
   expect exposure(edit state, "W") == 1_360
+}
+
+// ## A trip that waits for the hatch holds no turn
+
+// Checks that the rack stays in the vault for just this many seconds more.
+fn goes_out_in(edit state: State, rack: Str, seconds: Int) {
+  for _ in 0..seconds {
+    expect rack_out(edit state) != rack
+    run_for(edit state, 1)
+  }
+
+  expect rack_out(edit state) == rack
+}
+
+test "a ready tray goes ahead of a trip that was waiting for the hatch" {
+  var state = stocked(20)
+  submit(edit state, "PICK p TB000101")
+  _ = run_until(edit state, "p", "at_hatch")
+  submit(edit state, "PICK q TB000201")
+  run_for(edit state, 110)
+  expect field(ask(edit state, "STATUS p"), "seconds_left") == "10"
+
+  submit(edit state, "PICK r TB001001 TB001096")
+  run_for(edit state, 1)
+  expect ask(edit state, "STATUS r").contains("tube=TB001096 outcome=refused ")
+
+  _ = run_until(edit state, "p", "returned")
+  expect ask(edit state, "FREEZER").contains(" rack_out=none tray_out=tray-2 ")
+  goes_out_in(edit state, "rack-10", 5)
+  expect field(ask(edit state, "STATUS q"), "seconds_left") == "120"
+}
+
+test "once the oldest list no longer wants a rack, its other racks go first" {
+  var state = with_no_time_for_a_trip()
+  submit(edit state, "PICK q TB001096 TB000201")
+  submit(edit state, "PICK r TB001001")
+  run_for(edit state, 1)
+  expect ask(edit state, "STATUS q").contains("tube=TB001096 outcome=refused ")
+  expect rack_out(edit state) == "none"
+
+  _ = run_until(edit state, "p", "returned")
+  expect rack_out(edit state) == "rack-2"
+  goes_out_in(edit state, "rack-10", 17)
+  expect field(ask(edit state, "STATUS q"), "seconds_left") == "120"
 }

@@ -65,6 +65,18 @@ test "a tube is found by its barcode" {
   })
 }
 
+test "a freezer keeps its racks when it's started again with more" {
+  with_server(racks: 2, () => {
+    since = checkpoint()
+    send_sigterm()
+    expect since.exit_codes() == [0]
+
+    start(settings(racks: 5))
+    expect field(send("ann", "FREEZER"), "racks_in_vault") == "2"
+    expect send("ann", "RACK rack-3") == "ERR missing rack-3"
+  })
+}
+
 test "a freezer that has been emptied isn't stocked again" {
   with_server(racks: 1, speed: 10, () => {
     expect send("before", "PICK a {first_tubes(1, 96)}").starts_with("OK 97\n")
@@ -78,9 +90,17 @@ test "a freezer that has been emptied isn't stocked again" {
 
 // ## Connections
 
+test "a line may have extra spaces, and end in CR LF" {
+  with_server(() => {
+    expect send("ann", "  TUBE   TB000101  \r")
+      == "OK 1\ntube=TB000101 exposure=0 allowance=200000 place=vault rack=rack-1 slot=A1"
+  })
+}
+
 test "a line that isn't a command closes the connection, and the lines after it aren't run" {
   with_server(() => {
-    reply = write_bytes("stranger", "{each("HELLO", "", "RACK a\tb", "RACK é")}\nRACK x\n", 1s)
+    line = each("HELLO", "", "tube TB000101", "RACK a\tb", "RACK é")
+    reply = write_bytes("stranger", "{line}\nRACK x\n", 1s)
     expect reply.bytes() == "ERR unknown\n"
     expect reply.is_closed()
   })
