@@ -330,6 +330,14 @@ pub spec fn is_wanted(state: State, rack: RackName, slot: Slot) -> Bool {
   }
 }
 
+// The rack is in the vault, and isn't a tray that's in use.
+pub spec fn can_be_pulled(state: State, rack: Rack) -> Bool {
+  is_valid(state)
+    and state.machine.trip is none
+    and identical(state.vault.row(rack.name), some(rack))
+    and not is_tray_in_use(state, rack.name)
+}
+
 // The slot holds a tube that a list has reserved, and isn't in a tray that's in use.
 pub spec fn can_be_picked(state: State, rack: RackName, slot: Slot) -> Bool {
   not is_tray_in_use(state, rack)
