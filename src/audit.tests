@@ -85,7 +85,7 @@ test "a collected tube can only come back through the hatch, with its allowance 
     after.machine.start_intake("a", rack_of("tray", [(0, tube)]))
   }
 
-  if way == "vault" { after.shelve(rack_of("tray", [(0, tube)])) }
+  if way == "vault" { after.put_in_vault(rack_of("tray", [(0, tube)])) }
   after.positions.put(
     "LENT",
     if way == "stays out" { :collected(tube) } else { :in_rack("tray", 0) },

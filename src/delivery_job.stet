@@ -44,13 +44,12 @@ fn record_collected(edit positions: store.Table<Barcode, Position>, tray: Rack) 
 }
 
 // From now on it's a rack like any other, and a new list can ask for its tubes.
-pub fn shelve_tray(edit state: State, delivery: FinishedDelivery) {
+pub fn return_missed_tray(edit state: State, delivery: FinishedDelivery) {
   proved require delivery.tray.recovered_at == state.machine.now + recovery_seconds
   claim ends_delivery(old state, state, delivery)
   claim delivery.tray.tubes.is_empty() or is_just_back(state, delivery.tray.name)
 
-  state.all_recovered_at = delivery.tray.recovered_at
-  state.shelve(delivery.tray)
+  state.put_in_vault(delivery.tray)
   state.edit_list(delivery.list, list => { list.stage = :returned })
 }
 

@@ -71,7 +71,6 @@ pub fn finish_intake(edit state: State, intake: FinishedIntake) {
   claim is_safe_step_with(old state, was, state, Load { trip: none, tray_out: none })
   claim if is_valid_with(old state, was) { is_just_stored(state, intake.list) }
 
-  state.all_recovered_at = intake.tray.recovered_at
-  state.shelve(intake.tray)
+  state.put_in_vault(intake.tray)
   state.edit_list(intake.list, list => { list.stage = :stored })
 }

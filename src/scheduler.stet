@@ -1,7 +1,7 @@
 // Runs the freezer: each second it puts away what the robot has brought back, and chooses the
 // robot's next job. trip_job, delivery_job and intake_job start and finish the jobs.
 import ./bugs { bug }
-import ./delivery_job { hand_over, shelve_tray, start_delivery }
+import ./delivery_job { hand_over, return_missed_tray, start_delivery }
 import ./intake_job { finish_intake, start_intake }
 import ./lists { ListName }
 import ./machine { Finished, Machine }
@@ -30,16 +30,16 @@ pub fn tick(edit state: State) {
     if is_valid(old state) { tray.can_take(delivery_warmth(:short)) }
   }
 
-  was_coming_in = state.machine.intake is not none
-  pass_second(edit state)
+  finished = pass_second(edit state)
   spec middle = state
   if state.machine.is_robot_free() {
-    start_next_job(edit state, has_just_stored: was_coming_in)
+    start_next_job(edit state, has_just_stored: finished.intake is not none)
     proof promises.starting_a_job_keeps_them(old state, middle, state)
   }
 }
 
-fn pass_second(edit state: State) {
+// Returns the jobs that this second finished, which have been put away.
+fn pass_second(edit state: State) -> Finished {
   claim if is_valid(old state) { is_valid(state) and keeps_promises(old state, state) }
   claim if is_valid(old state) { keeps_lists(old state, state) }
 
@@ -48,6 +48,7 @@ fn pass_second(edit state: State) {
   proof validity.warming_keeps_it_valid(old state, ticked, load_after(state.machine, finished))
   put_away(edit state, finished)
   proof promises.a_second_keeps_them(old state, ticked, finished, state)
+  finished
 }
 
 fn put_away(edit state: State, finished: Finished) {
@@ -57,7 +58,7 @@ fn put_away(edit state: State, finished: Finished) {
   spec tray_out = load_after(state.machine, finished).tray_out
   if finished.trip is some(trip) { finish_trip(edit state, trip, proof_only(tray_out)) }
   if finished.delivery is some(out) {
-    if out.was_collected { hand_over(edit state, out) } else { shelve_tray(edit state, out) }
+    if out.was_collected { hand_over(edit state, out) } else { return_missed_tray(edit state, out) }
   }
 
   if finished.intake is some(intake) { finish_intake(edit state, intake) }

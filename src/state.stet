@@ -120,8 +120,10 @@ pub fn State.rack(self, name: RackName) -> Rack? {
   @vault.get(name) else @machine.racks().first_where(rack => rack.name == name)
 }
 
-// Puts a rack or a tray in the vault. An empty one isn't kept.
-pub fn State.shelve(edit self, rack: Rack) {
+// Puts a rack or a tray in the vault, and keeps the clock running until it has recovered. An empty
+// one isn't kept.
+pub fn State.put_in_vault(edit self, rack: Rack) {
+  @all_recovered_at = max(@all_recovered_at, rack.recovered_at)
   if not rack.tubes.is_empty() { @vault.put(rack.name, rack) }
 }
 

@@ -160,8 +160,7 @@ pub fn finish_trip(edit state: State, trip: FinishedTrip, tray_out: ProofOnly<Tr
     move_to_tray(edit state, edit rack, slot, proof_only(trip.picks[done..]), tray_out)
   }
 
-  state.all_recovered_at = rack.recovered_at
-  state.shelve(rack)
+  state.put_in_vault(rack)
 }
 
 // A list's tray stays in the vault while it's being filled, and has the tubes in the list's order.
@@ -200,7 +199,7 @@ fn move_to_tray(
   move_tube(edit rack, slot, edit tray, tray_slot)
   state.positions.put(barcode, :in_rack(tray.name, tray_slot))
   prove tray.tubes.has(tray_slot)
-  state.shelve(tray)
+  state.put_in_vault(tray)
   state.edit_list(name, stored => stored.settle(barcode, :picked))
 
   spec load = unloading(rack, picks[1..], tray_out)
