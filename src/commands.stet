@@ -1,6 +1,6 @@
 // The commands that write. Each one edits a draft of the State, which is discarded if the command
 // is rejected.
-import ./intakes { arriving_tube, can_come_in }
+import ./intakes { arriving_tube, can_be_accepted, warmth_to_accept }
 import ./lists { count_new_tubes, Entry, Item, ListName, TubeList }
 import ./promises { can_be_held, is_awaited, is_collected, keeps_promises, keeps_unfinished_lists }
 import ./protocol { Command }
@@ -177,18 +177,19 @@ fn check_entries(state: State, entries: [Entry]) {
   // **Faults.** A STORE passes just when none of its entries is faulty.
   claim succeeds == is_faultless(state, entries)
 
+  needed = warmth_to_accept(entries.size)
   for i, entry in entries {
     barcode = entry.barcode
     if entries[..i].any(earlier => earlier.barcode == barcode) { fail Rejection.repeated(barcode) }
     check_unreserved(state, barcode)
-    _ = arriving_tube(entry, state.positions.get(barcode), picks: entries.size)
+    _ = arriving_tube(entry, state.positions.get(barcode), needed)
   }
 }
 
 spec fn is_faultless(state: State, entries: [Entry]) -> Bool {
   has_no_repeated_entry(entries) and every entry in entries {
     not is_reserved(state, entry.barcode)
-      and can_come_in(entry, state.positions.row(entry.barcode), picks: entries.size)
+      and can_be_accepted(entry, state.positions.row(entry.barcode), entries.size)
   }
 }
 

@@ -2,7 +2,10 @@
 // then shelved.
 import server/store
 import ./bugs { bug }
-import ./intakes { arrives_as, arriving_tube, can_come_in }
+import ./intakes {
+  arrives_as, arriving_tube, can_be_loaded, least_left_when_loaded, least_left_when_shelved,
+  warmth_to_load,
+}
 import ./lists { ListName, TubeList }
 import ./machine { FinishedIntake }
 import ./physics { recovery_seconds }
@@ -28,24 +31,20 @@ pub fn start_intake(edit state: State, name: ListName) {
   proof promises.loading_keeps_it_valid(old state, state, name)
 }
 
-// An earlier release may have queued tubes that can only afford a trip for one, and they still go
-// in.
 fn loaded_tray(list: TubeList, positions: store.Table<Barcode, Position>) -> Rack {
-  claim result.name == list.tray() and result.can_take(2_640)
+  claim result.name == list.tray() and result.can_take(least_left_when_loaded())
   claim every i in 0..list.entries.size { result.tubes.has(i) }
   claim every slot, tube in result.tubes {
     list.entries.get(slot) is some(entry) and arrives_as(entry, positions.row(entry.barcode), tube)
   }
 
   claim before bug(_) {
-    any entry in list.entries {
-      not can_come_in(entry, positions.row(entry.barcode), picks: 1)
-    }
+    any entry in list.entries { not can_be_loaded(entry, positions.row(entry.barcode)) }
   }
 
   var tubes = Map<Slot, Tube>()
   for slot, entry in list.entries {
-    tubes[slot] = arriving_tube(entry, positions.get(entry.barcode), picks: 1) catch _ {
+    tubes[slot] = arriving_tube(entry, positions.get(entry.barcode), warmth_to_load) catch _ {
       bug("a queued tube is reserved, so it's as it was when it was accepted")
     }
   }
@@ -66,7 +65,7 @@ pub fn finish_intake(edit state: State, intake: FinishedIntake) {
   }
 
   proved require intake.tray.recovered_at == state.machine.now + recovery_seconds
-  proved require intake.tray.can_take(2_240)
+  proved require intake.tray.can_take(least_left_when_shelved())
   claim identical(state.machine, old state.machine) and collects_nothing(old state, state)
   claim is_safe_step_with(old state, was, state, Load { trip: none, tray_out: none })
   claim if is_valid_with(old state, was) { is_just_stored(state, intake.list) }

@@ -4,7 +4,7 @@ part promises_lemmas
 
 import server/store
 import ./deliveries { Delivery }
-import ./intakes { arrives_as }
+import ./intakes { arrives_as, least_left_when_shelved }
 import ./lists { Entry, has_entry, ListName, TubeList }
 import ./machine { Finished, Machine }
 import ./racks { Rack, RackName, Slot }

@@ -20,7 +20,7 @@ pub spec fn is_fresh_from(machine: Machine, finished: Finished) -> Bool {
         and machine.delivery is none
         and machine.intake is none
         and intake.tray.recovered_at == machine.now + 120
-        and intake.tray.can_take(2_240)
+        and intake.tray.can_take(least_left_when_shelved())
     }
 }
 

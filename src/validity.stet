@@ -1,7 +1,7 @@
 // What's true of every State that the server saves. None of this runs: it's only for proofs.
 part validity_lemmas
 
-import ./intakes { can_come_in }
+import ./intakes { can_be_loaded }
 import ./lists { Entry, Item, ListName, tray_number }
 import ./machine { Finished, Machine }
 import ./physics { bench_degrees, delivery_warmth, hatch_degrees, recovery_seconds }
@@ -230,15 +230,14 @@ spec fn items_are_in_place(state: State) -> Bool {
   }
 }
 
-// A queued STORE has no tray yet, and each of its tubes can still come in and be fetched by itself,
-// which is all that earlier releases asked. Once it's coming in, its tray holds its tubes in its
-// order, and no others.
+// A queued STORE has no tray yet, and each of its tubes can still be loaded. Once it's coming in,
+// its tray holds its tubes in its order, and no others.
 spec fn entries_are_in_place(state: State, load: Load) -> Bool {
   every name: ListName {
     if state.lists.row(name) is some(list) {
       (if list.stage is :queued {
         rack_named(state, load, list.tray()) is none and every entry in list.entries {
-          can_come_in(entry, state.positions.row(entry.barcode), picks: 1)
+          can_be_loaded(entry, state.positions.row(entry.barcode))
         }
       })
         and if list.stage is :coming_in {
