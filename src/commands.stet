@@ -1,7 +1,7 @@
 // The commands that write. Each one edits a draft of the State, which is discarded if the command
 // is rejected.
 import ./intakes { arriving_tube, can_be_accepted, warmth_to_accept }
-import ./lists { count_new_tubes, Entry, Item, ListName, TubeList }
+import ./lists { count_new_tubes, Entry, Item, ListName, NewList }
 import ./promises { can_be_held, is_awaited, is_collected, keeps_promises, keeps_unfinished_lists }
 import ./protocol { Command }
 import ./rejection { Rejection }
@@ -19,7 +19,7 @@ const max_lists = 10_000
 // No tube is ever forgotten, so a STORE can't add new ones past this.
 const max_tubes = 200_000
 
-// Returns the lines of the reply.
+// Returns the lines of the reply, which for every command is its list's STATUS.
 pub fn run(edit state: State, command: Command) -> List<Text> {
   claim if is_valid(old state) and succeeds { is_valid(state) and keeps_promises(old state, state) }
 
@@ -34,26 +34,18 @@ pub fn run(edit state: State, command: Command) -> List<Text> {
   }
 
   match command {
-    :pick(name, barcodes) => {
-      submit(edit state, name, barcodes, max_lists)
-      reports.list_report(state, name)
-    }
-    :store(name, entries) => {
-      submit_store(edit state, name, entries, max_lists, max_tubes)
-      reports.list_report(state, name)
-    }
-    :collect(name) => {
-      collect(edit state, name)
-      reports.list_report(state, name)
-    }
-    :hold(name) => {
-      hold(edit state, name)
-      reports.list_report(state, name)
-    }
+    :pick(name, barcodes) => submit_pick(edit state, name, barcodes, max_lists)
+    :store(name, entries) => submit_store(edit state, name, entries, max_lists, max_tubes)
+    :collect(name) => collect(edit state, name)
+    :hold(name) => hold(edit state, name)
   }
+
+  reports.list_report(state, command.list_name())
 }
 
-fn submit(edit state: State, name: ListName, barcodes: [Barcode], list_limit: Size) {
+// ## PICK
+
+fn submit_pick(edit state: State, name: ListName, barcodes: [Barcode], list_limit: Size) {
   // **Submitting.** The list that's saved asks for just these tubes.
   claim if succeeds {
     state.lists.row(name) is some(list) and list.items.map(item => item.barcode) == barcodes
@@ -78,29 +70,7 @@ fn submit(edit state: State, name: ListName, barcodes: [Barcode], list_limit: Si
   }
 
   items = items_for(state, barcodes)
-  if state.lists.size() >= list_limit { forget_oldest_finished(edit state) }
-  add_list(edit state, name, items)
-}
-
-fn add_list(edit state: State, name: ListName, take items: List<Item>) {
-  claim if is_valid(old state)
-      and has_no_repeated_tube(items)
-      and (every item in items { is_new_item(old state, item) }) {
-    is_valid(state)
-  }
-
-  list = TubeList { number: state.lists_submitted + 1, items }
-  prove list.items.size > 0
-  prove if (every item in list.items { is_new_item(state, item) }) {
-    list.items[0].outcome is :waiting
-  }
-
-  prove if is_valid(state) {
-    rack_named(state, load_of(state.machine), list.tray()) is none
-  }
-
-  state.lists_submitted += 1
-  state.lists.insert(name, list)
+  add_list(edit state, name, :pick(items), list_limit)
 }
 
 fn items_for(state: State, barcodes: [Barcode]) -> List<Item> {
@@ -119,16 +89,6 @@ fn items_for(state: State, barcodes: [Barcode]) -> List<Item> {
   items
 }
 
-spec fn is_free(state: State, barcode: Barcode) -> Bool {
-  state.positions.row(barcode) is some(:in_rack(_, _)) and not is_reserved(state, barcode)
-}
-
-spec fn is_new_item(state: State, item: Item) -> Bool {
-  item.outcome is :waiting
-    and state.positions.row(item.barcode) == :in_rack(item.rack, item.slot)
-    and every name: ListName { not is_reserved_by(state, name, item.barcode) }
-}
-
 fn item_for(state: State, barcode: Barcode) -> Item {
   claim if succeeds { result.barcode == barcode and is_new_item(state, result) }
 
@@ -139,6 +99,8 @@ fn item_for(state: State, barcode: Barcode) -> Item {
     :collected(_) => fail Rejection.gone(barcode)
   }
 }
+
+// ## STORE
 
 fn submit_store(
   edit state: State,
@@ -167,11 +129,8 @@ fn submit_store(
 
   check_entries(state, entries)
   if state.tubes_known() + count_new_tubes(entries) > tube_limit { fail Rejection.full }
-  if state.lists.size() >= list_limit { forget_oldest_finished(edit state) }
-  queue_store(edit state, name, entries)
+  add_list(edit state, name, :store(entries), list_limit)
 }
-
-spec fn is_stored(state: State, name: ListName) -> Bool { state.lists.row(name)?.stage == :stored }
 
 fn check_entries(state: State, entries: [Entry]) {
   // **Faults.** A STORE passes just when none of its entries is faulty.
@@ -186,27 +145,31 @@ fn check_entries(state: State, entries: [Entry]) {
   }
 }
 
-spec fn is_faultless(state: State, entries: [Entry]) -> Bool {
-  has_no_repeated_entry(entries) and every entry in entries {
-    not is_reserved(state, entry.barcode)
-      and can_be_accepted(entry, state.positions.row(entry.barcode), entries.size)
-  }
+// ## What PICK and STORE share
+
+fn check_unreserved(state: State, barcode: Barcode) {
+  if state.lists.find(it => it.reserved, barcode) is not none { fail Rejection.reserved(barcode) }
 }
 
-fn queue_store(edit state: State, name: ListName, take entries: List<Entry>) {
-  claim if is_valid(old state) and is_faultless(old state, entries) { is_valid(state) }
+// Makes room for a list that has been checked, gives it the next number, and saves it.
+fn add_list(edit state: State, name: ListName, take new_list: NewList, list_limit: Size) {
+  claim if is_valid(old state) and can_be_added(old state, new_list) and succeeds {
+    is_valid(state)
+  }
 
-  list = TubeList { number: state.lists_submitted + 1, items: [], stage: :queued, entries }
+  if state.lists.size() >= list_limit { forget_oldest_finished(edit state) }
+  prove if can_be_added(old state, new_list) { can_be_added(state, new_list) }
+  list = new_list.numbered(state.lists_submitted + 1)
+  prove if can_be_added(state, old new_list) and list.stage is :gathering {
+    list.items.size > 0 and list.items[0].outcome is :waiting
+  }
+
   prove if is_valid(state) {
     rack_named(state, load_of(state.machine), list.tray()) is none
   }
 
   state.lists_submitted += 1
   state.lists.insert(name, list)
-}
-
-fn check_unreserved(state: State, barcode: Barcode) {
-  if state.lists.find(it => it.reserved, barcode) is not none { fail Rejection.reserved(barcode) }
 }
 
 fn forget_oldest_finished(edit state: State) {
@@ -221,6 +184,8 @@ fn forget_oldest_finished(edit state: State) {
   [oldest] = state.lists.all_by(it => it.finished).limit(1).keys() else fail Rejection.full
   state.lists.remove(oldest)
 }
+
+// ## COLLECT and HOLD
 
 fn collect(edit state: State, name: ListName) {
   // **Calling.** A caller whose tray is at the hatch is heard, and one who's told so is awaited.
@@ -257,6 +222,34 @@ fn hold(edit state: State, name: ListName) {
   if list.stage is :collected { return }
   if not state.machine.hold(name) { fail Rejection.away(name) }
 }
+
+// ## Terms for the claims
+
+spec fn can_be_added(state: State, new_list: NewList) -> Bool {
+  match new_list {
+    :pick(items) => has_no_repeated_tube(items) and every item in items { is_new_item(state, item) }
+    :store(entries) => is_faultless(state, entries)
+  }
+}
+
+spec fn is_free(state: State, barcode: Barcode) -> Bool {
+  state.positions.row(barcode) is some(:in_rack(_, _)) and not is_reserved(state, barcode)
+}
+
+spec fn is_new_item(state: State, item: Item) -> Bool {
+  item.outcome is :waiting
+    and state.positions.row(item.barcode) == :in_rack(item.rack, item.slot)
+    and every name: ListName { not is_reserved_by(state, name, item.barcode) }
+}
+
+spec fn is_faultless(state: State, entries: [Entry]) -> Bool {
+  has_no_repeated_entry(entries) and every entry in entries {
+    not is_reserved(state, entry.barcode)
+      and can_be_accepted(entry, state.positions.row(entry.barcode), entries.size)
+  }
+}
+
+spec fn is_stored(state: State, name: ListName) -> Bool { state.lists.row(name)?.stage == :stored }
 
 spec fn is_at_hatch(state: State, name: ListName) -> Bool {
   state.machine.delivery is some(out) and out.list == name and out.is_at_hatch()

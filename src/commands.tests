@@ -3,6 +3,7 @@ import codec
 import ./helpers {
   ask, borrow, exposure, field, first_tubes, miss, run_for, run_until, stocked, stocked_tube,
 }
+import ./lists { TubeList }
 import ./protocol
 
 test "a new list waits for all of its tubes" {
@@ -74,16 +75,16 @@ test "a list has to fit on one tray" {
 
 test "only finished lists are forgotten to make room, and the oldest goes first" {
   var state = stocked(1)
-  submit(edit state, "z", ["TB000101"], 3)
-  submit(edit state, "y", ["TB000102"], 3)
-  submit(edit state, "x", ["TB000103"], 3)
-  expect submit(edit state, "w", ["TB000104"], 3) fails :full
+  submit_pick(edit state, "z", ["TB000101"], 3)
+  submit_pick(edit state, "y", ["TB000102"], 3)
+  submit_pick(edit state, "x", ["TB000103"], 3)
+  expect submit_pick(edit state, "w", ["TB000104"], 3) fails :full
 
   for name in ["x", "y"] {
     _ = state.lists.update(ListName(name), list => { list.stage = :refused })
   }
 
-  submit(edit state, "w", ["TB000104"], 3)
+  submit_pick(edit state, "w", ["TB000104"], 3)
   expect state.lists.all().keys() == ["w", "x", "z"]
 }
 
@@ -184,11 +185,11 @@ test "both kinds of list count toward the limit, and are forgotten in one order"
   _ = ask(edit state, "STORE z N1:50000+0")
   _ = ask(edit state, "PICK y TB000101")
   expect submit_store(edit state, "x", entries, 2, max_tubes) fails :full
-  expect submit(edit state, "x", ["TB000102"], 2) fails :full
+  expect submit_pick(edit state, "x", ["TB000102"], 2) fails :full
 
   _ = state.lists.update("y", list => { list.stage = :refused })
   _ = state.lists.update("z", list => { list.stage = :stored })
-  submit(edit state, "x", ["TB000102"], 2)
+  submit_pick(edit state, "x", ["TB000102"], 2)
   expect state.lists.all().keys() == ["x", "y"]
   submit_store(edit state, "w", entries, 2, max_tubes)
   expect state.lists.all().keys() == ["w", "x"]
@@ -224,7 +225,7 @@ test "a queued STORE whose tubes can only afford a trip for one still goes in, a
   _ = run_until(edit state, "p", "at_hatch")
   line = "STORE a W1:2640+0 W2:2640+0"
   :command(:store(name, entries)) = protocol.parse(line) else panic("it's a STORE")
-  queue_store(edit state, name, entries)
+  add_list(edit state, name, :store(entries), max_lists)
 
   for stage in ["queued", "loading", "shelving", "stored"] {
     status = run_until(edit state, "a", stage)

@@ -49,6 +49,16 @@ pub data TubeList {
   entries: List<Entry> = [],
 } where (items.size == 0 or entries.size == 0) and 1 <= items.size + entries.size <= slots_per_rack
 
+// A list that has been accepted, and has yet to be given its number.
+pub type NewList = pick(List<Item>) | store(List<Entry>)
+
+pub fn NewList.numbered(take self, number: Int) -> TubeList {
+  match take self {
+    :pick(items) => TubeList { number, items, stage: :gathering }
+    :store(entries) => TubeList { number, items: [], stage: :queued, entries }
+  }
+}
+
 pub fn TubeList.is_store(self) -> Bool { not @entries.is_empty() }
 
 pub fn TubeList.tray(self) -> RackName {

@@ -14,6 +14,12 @@ pub type Command =
   | collect(ListName)
   | hold(ListName)
 
+pub fn Command.list_name(self) -> read ListName {
+  match self {
+    :pick(name, _) | :store(name, _) | :collect(name) | :hold(name) => name
+  }
+}
+
 const max_figure_digits = 9
 
 pub fn parse(line: [u8]) -> Request {
