@@ -1,4 +1,5 @@
 // What callers are told. Each report is a list of lines, made of `key=value` fields.
+import ./deliveries { Delivery }
 import ./lists { Item, ListName, TubeList }
 import ./protocol { Query }
 import ./racks { RackName, slot_label, slots_per_rack }
@@ -53,19 +54,31 @@ fn pick_report(state: State, name: ListName, list: TubeList) -> List<Text> {
   [summary] + list.items.map(item => item_line(item))
 }
 
+// A saved stage is shown by its own name, except while the list's tray is out. Then the machine
+// says how far the tray has got.
 fn stage_fields(state: State, list: TubeList) -> Text {
-  if list.stage is :coming_in {
-    return if state.machine.is_tray_at_hatch() { "stage=loading" } else { "stage=shelving" }
+  match list.stage {
+    :gathering | :ready | :collected | :returned | :refused | :queued | :stored =>
+      "stage={list.stage.name}"
+    :delivering => {
+      delivery =
+        state.machine.delivery else panic("the machine has the tray that's being delivered")
+      delivery_fields(delivery)
+    }
+    :coming_in => if state.machine.is_tray_at_hatch() { "stage=loading" } else { "stage=shelving" }
   }
+}
 
-  if list.stage is not :delivering { return "stage={list.stage.name}" }
-  delivery = state.machine.delivery else panic("the machine has the tray that's being delivered")
-  if delivery.is_called_for { return "stage=handing_over" }
-  if delivery.is_at_hatch() {
-    return "stage=at_hatch seconds_left={delivery.seconds_to_collect()}"
+fn delivery_fields(delivery: Delivery) -> Text {
+  if delivery.is_called_for {
+    "stage=handing_over"
+  } else if delivery.is_at_hatch() {
+    "stage=at_hatch seconds_left={delivery.seconds_to_collect()}"
+  } else if delivery.is_returning() {
+    "stage=returning"
+  } else {
+    "stage=delivering"
   }
-
-  if delivery.is_returning() { "stage=returning" } else { "stage=delivering" }
 }
 
 fn item_line(item: Item) -> Text {
