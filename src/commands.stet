@@ -2,7 +2,9 @@
 // is rejected.
 import ./intakes { arriving_tube, can_be_accepted, warmth_to_accept }
 import ./lists { count_new_tubes, Entry, Item, ListName, NewList }
-import ./promises { can_be_held, is_awaited, is_collected, keeps_promises, keeps_unfinished_lists }
+import ./promises {
+  can_be_held, forgets_no_unfinished_list, is_collected, is_tray_called_for, keeps_promises,
+}
 import ./protocol { Command }
 import ./rejection { Rejection }
 import ./reports
@@ -60,7 +62,7 @@ fn submit_pick(edit state: State, name: ListName, barcodes: [Barcode], list_limi
     succeeds
   }
 
-  claim keeps_unfinished_lists(old state, state)
+  claim forgets_no_unfinished_list(old state, state)
   claim if is_valid(old state) and succeeds { is_valid(state) }
 
   if state.lists.get(name) is some(list) {
@@ -191,7 +193,7 @@ fn collect(edit state: State, name: ListName) {
   // **Calling.** A caller whose tray is at the hatch is heard, and one who's told so is awaited.
   claim if is_valid(old state) and is_at_hatch(old state, name) { succeeds }
   claim if succeeds {
-    is_awaited(state, name) or state.lists.row(name)?.stage == :collected
+    is_tray_called_for(state, name) or state.lists.row(name)?.stage == :collected
   }
 
   claim if is_valid(old state) { is_valid(state) }

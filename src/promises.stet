@@ -17,7 +17,7 @@ import ./validity {
 pub spec fn keeps_promises(before: State, after: State) -> Bool {
   counts_exposure(before, after)
     and rests_racks(before, after)
-    and keeps_unfinished_lists(before, after)
+    and forgets_no_unfinished_list(before, after)
     and hands_over_when_called(before, after)
     and gives_trays_their_wait(before, after)
     and accepts_what_it_can_give_back(before, after)
@@ -63,7 +63,7 @@ pub spec fn counts_exposure(before: State, after: State) -> Bool {
 pub spec fn warms_tubes(before: State, after: State, load: Load) -> Bool {
   every barcode: Barcode {
     if not is_arriving(before, after, barcode) {
-      stays_collected(before, after, barcode)
+      keeps_record_if_collected(before, after, barcode)
         and if tube_of(before, load_of(before.machine), barcode) is some(was) {
           tube_of(after, load, barcode) is some(tube)
             and tube.allowance == was.allowance
@@ -73,25 +73,25 @@ pub spec fn warms_tubes(before: State, after: State, load: Load) -> Bool {
   }
 }
 
-spec fn keeps_collected(before: State, after: State) -> Bool {
-  every barcode: Barcode { stays_collected(before, after, barcode) }
+spec fn keeps_all_collected_records(before: State, after: State) -> Bool {
+  every barcode: Barcode { keeps_record_if_collected(before, after, barcode) }
 }
 
-spec fn stays_collected(before: State, after: State, barcode: Barcode) -> Bool {
+spec fn keeps_record_if_collected(before: State, after: State, barcode: Barcode) -> Bool {
   if before.positions.row(barcode) is some(:collected(tube)) {
     after.positions.row(barcode) == :collected(tube)
   }
 }
 
-// A rack or a tray that comes back is marked as recovering for 120 seconds, and stays in the vault
-// untouched until they've passed.
+// A rack or a tray that comes back has 120 seconds to recover, and stays in the vault untouched
+// until they've passed.
 pub spec fn rests_racks(before: State, after: State) -> Bool {
-  keeps_marks(before, after)
-    and marks_rack_on_return(before, after)
-    and marks_tray_on_return(before, after)
+  leaves_recovering_racks_alone(before, after)
+    and rack_recovers_on_return(before, after)
+    and tray_recovers_on_return(before, after)
 }
 
-pub spec fn keeps_marks(before: State, after: State) -> Bool {
+pub spec fn leaves_recovering_racks_alone(before: State, after: State) -> Bool {
   every name: RackName {
     if before.vault.row(name) is some(rack) and rack.recovered_at > after.machine.now {
       identical(after.vault.row(name), some(rack))
@@ -100,7 +100,7 @@ pub spec fn keeps_marks(before: State, after: State) -> Bool {
 }
 
 // A rack that has had every tube picked isn't kept.
-spec fn marks_rack_on_return(before: State, after: State) -> Bool {
+spec fn rack_recovers_on_return(before: State, after: State) -> Bool {
   was = before.machine.trip else return true
   is_still_out = after.machine.trip is some(trip)
     and trip.rack.name == was.rack.name
@@ -108,7 +108,7 @@ spec fn marks_rack_on_return(before: State, after: State) -> Bool {
   is_still_out or is_emptied(was.rack, was.picks) or is_just_back(after, was.rack.name)
 }
 
-spec fn marks_tray_on_return(before: State, after: State) -> Bool {
+spec fn tray_recovers_on_return(before: State, after: State) -> Bool {
   was = before.machine.delivery else return true
   is_still_out = after.machine.delivery is some(out)
     and out.tray.name == was.tray.name
@@ -129,7 +129,7 @@ pub spec fn is_just_back(state: State, name: RackName) -> Bool {
 }
 
 // An unfinished list isn't forgotten, and goes on asking for the same tubes.
-pub spec fn keeps_unfinished_lists(before: State, after: State) -> Bool {
+pub spec fn forgets_no_unfinished_list(before: State, after: State) -> Bool {
   every name: ListName {
     if before.lists.row(name) is some(was) and not was.stage.is_finished {
       after.lists.row(name) is some(list) and is_same_list(was, list)
@@ -153,14 +153,15 @@ spec fn is_same_list(was: TubeList, list: TubeList) -> Bool {
 pub spec fn hands_over_when_called(before: State, after: State) -> Bool {
   if before.machine.delivery is some(was)
       and was.is_called_for
-      and not is_awaited(after, was.list) {
+      and not is_tray_called_for(after, was.list) {
     after.machine.is_hatch_open() and collects(before, after, was.list, was.tray)
   } else {
     collects_nothing(before, after)
   }
 }
 
-pub spec fn is_awaited(state: State, list: ListName) -> Bool {
+// This list's COLLECT has been accepted, and its tray has yet to be handed over.
+pub spec fn is_tray_called_for(state: State, list: ListName) -> Bool {
   state.machine.delivery is some(out) and out.list == list and out.is_called_for
 }
 
@@ -306,13 +307,14 @@ pub spec fn is_just_stored(state: State, name: ListName) -> Bool {
 
 // Tubes may have been moved, but each is just as it was.
 pub spec fn keeps_tubes(before: State, was: Load, after: State, load: Load) -> Bool {
-  keeps_collected(before, after) and every barcode: Barcode {
+  keeps_all_collected_records(before, after) and every barcode: Barcode {
     if tube_of(before, was, barcode) is some(tube) { tube_of(after, load, barcode) == tube }
   }
 }
 
-// They're the same lists, and no STORE has started loading or been reopened.
-pub spec fn keeps_lists(before: State, after: State) -> Bool {
+// No list has been added or forgotten, even a finished one, and no STORE has started loading or
+// been reopened.
+pub spec fn has_same_lists_and_queue(before: State, after: State) -> Bool {
   every name: ListName {
     if before.lists.row(name) is some(was) {
       after.lists.row(name) is some(list)
@@ -331,8 +333,8 @@ pub spec fn is_safe_step_with(before: State, was: Load, after: State, load: Load
     and if is_valid_with(before, was) {
       is_valid_with(after, load)
         and keeps_tubes(before, was, after, load)
-        and keeps_marks(before, after)
-        and keeps_lists(before, after)
+        and leaves_recovering_racks_alone(before, after)
+        and has_same_lists_and_queue(before, after)
     }
 }
 

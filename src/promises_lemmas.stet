@@ -1,7 +1,7 @@
 // Why a tick keeps the promises.
 part of promises
 
-// ## The tick as a whole
+// ## Passing a second
 
 // This is what the machine has just brought back.
 pub spec fn is_fresh_from(machine: Machine, finished: Finished) -> Bool {
@@ -24,29 +24,24 @@ pub spec fn is_fresh_from(machine: Machine, finished: Finished) -> Bool {
     }
 }
 
+// What the machine brought back is now recovering in the vault, unless it was emptied or collected.
 pub spec fn is_put_away(before: State, finished: Finished, after: State) -> Bool {
+  was = load_after(before.machine, finished)
   identical(after.machine, before.machine)
-    and is_safe_step_with(
-      before,
-      load_after(before.machine, finished),
-      after,
-      load_of(after.machine),
-    )
-    and if is_valid_with(before, load_after(before.machine, finished)) {
+    and is_safe_step_with(before, was, after, load_of(after.machine))
+    and if is_valid_with(before, was) {
       (if finished.trip is some(trip) {
         is_emptied(trip.rack, trip.picks) or is_just_back(after, trip.rack.name)
       })
         and (if finished.intake is some(intake) { is_just_stored(after, intake.list) })
-        and if finished.delivery is some(out) {
+        and (if finished.delivery is some(out) {
           out.was_collected or out.tray.tubes.is_empty() or is_just_back(after, out.tray.name)
+        })
+        and if finished.delivery is some(out) and out.was_collected {
+          collects(before, after, out.list, out.tray)
+        } else {
+          collects_nothing(before, after)
         }
-    }
-    and if is_valid_with(before, load_after(before.machine, finished)) {
-      if finished.delivery is some(out) and out.was_collected {
-        collects(before, after, out.list, out.tray)
-      } else {
-        collects_nothing(before, after)
-      }
     }
 }
 
@@ -84,82 +79,23 @@ pub proof fn a_second_keeps_them(before: State, ticked: State, finished: Finishe
   require has_ticked(before, ticked, finished)
   require is_put_away(ticked, finished, after)
   claim if is_valid(before) { is_valid(after) and keeps_promises(before, after) }
-  claim if is_valid(before) { keeps_lists(before, after) }
+  claim if is_valid(before) { has_same_lists_and_queue(before, after) }
 
   if is_valid(before) {
     load = load_after(ticked.machine, finished)
     validity.warming_keeps_it_valid(before, ticked, load)
     prove warms_tubes(before, ticked, load)
     prove counts_exposure(before, after)
-    prove keeps_marks(before, after)
-    prove marks_rack_on_return(before, after)
-    prove marks_tray_on_return(before, after)
+    prove leaves_recovering_racks_alone(before, after)
+    prove rack_recovers_on_return(before, after)
+    prove tray_recovers_on_return(before, after)
     prove hands_over_when_called(before, after)
     prove takes_tubes_in_once(before, after)
     prove shelves_what_comes_in(before, after)
   }
 }
 
-pub proof fn starting_a_job_keeps_them(before: State, middle: State, after: State) {
-  require middle.machine.is_robot_free() and starts_a_job(middle, after)
-  require middle.machine.now == before.machine.now + 1
-  require collects_nothing(middle, after) and gives_trays_their_wait(middle, after)
-  require if middle.machine.delivery is some(was) { identical(after.machine.delivery, some(was)) }
-  require if is_valid(before) { is_valid(middle) and keeps_lists(before, middle) }
-  claim if is_valid(before) and keeps_promises(before, middle) { keeps_promises(before, after) }
-
-  if is_valid(before) and keeps_promises(before, middle) {
-    prove every barcode: Barcode { not is_arriving(before, middle, barcode) }
-    prove keeps_collected(before, middle)
-    if after.machine.intake is some(intake) {
-      loading_keeps_them(before, middle, after, intake.list)
-    } else {
-      prove counts_exposure(before, after)
-      prove keeps_marks(before, after)
-      prove keeps_unfinished_lists(before, after)
-      prove hands_over_when_called(before, after)
-      prove takes_tubes_in_once(before, after)
-      prove shelves_what_comes_in(before, after)
-    }
-  }
-}
-
-proof fn loading_keeps_them(before: State, middle: State, after: State, name: ListName) {
-  require is_valid(before) and is_valid(middle) and middle.machine.now == before.machine.now + 1
-  require keeps_promises(before, middle)
-    and keeps_lists(before, middle)
-    and keeps_collected(before, middle)
-  require middle.machine.is_robot_free()
-    and loads(middle, after, name)
-    and collects_nothing(middle, after)
-  claim keeps_promises(before, after)
-
-  loading_touches_only_its_own(middle, after, name)
-  prove every barcode: Barcode {
-    is_arriving(before, after, barcode) == validity.is_reserved_by(middle, name, barcode)
-  }
-
-  prove every barcode: Barcode {
-    if is_arriving(before, after, barcode) {
-      middle.positions.row(barcode) == before.positions.row(barcode)
-    }
-  }
-
-  prove every barcode: Barcode {
-    if not is_arriving(before, after, barcode) {
-      tube_of(after, load_of(after.machine), barcode)
-        == tube_of(middle, load_of(middle.machine), barcode)
-    }
-  }
-
-  prove counts_exposure(before, after)
-  prove keeps_marks(before, after)
-  prove keeps_unfinished_lists(before, after)
-  prove hands_over_when_called(before, after)
-  prove before.lists.row(name) is some(list) and is_loaded(before, after, name, list)
-  prove takes_tubes_in_once(before, after)
-  prove shelves_what_comes_in(before, after)
-}
+// ## Starting a job
 
 // Like a safe step, except that a queued STORE may have been loaded.
 pub spec fn starts_a_job(before: State, after: State) -> Bool {
@@ -167,6 +103,35 @@ pub spec fn starts_a_job(before: State, after: State) -> Bool {
   after.machine.now == before.machine.now
     and if is_valid(before) { is_valid(after) and loads(before, after, intake.list) }
 }
+
+pub proof fn starting_a_job_keeps_them(before: State, middle: State, after: State) {
+  require middle.machine.is_robot_free() and starts_a_job(middle, after)
+  require middle.machine.now == before.machine.now + 1
+  require collects_nothing(middle, after) and gives_trays_their_wait(middle, after)
+  require if middle.machine.delivery is some(was) { identical(after.machine.delivery, some(was)) }
+  require if is_valid(before) {
+    is_valid(middle) and has_same_lists_and_queue(before, middle)
+  }
+
+  claim if is_valid(before) and keeps_promises(before, middle) { keeps_promises(before, after) }
+
+  if is_valid(before) and keeps_promises(before, middle) {
+    prove every barcode: Barcode { not is_arriving(before, middle, barcode) }
+    prove keeps_all_collected_records(before, middle)
+    if after.machine.intake is some(intake) {
+      loading_keeps_them(before, middle, after, intake.list)
+    } else {
+      prove counts_exposure(before, after)
+      prove leaves_recovering_racks_alone(before, after)
+      prove forgets_no_unfinished_list(before, after)
+      prove hands_over_when_called(before, after)
+      prove takes_tubes_in_once(before, after)
+      prove shelves_what_comes_in(before, after)
+    }
+  }
+}
+
+// ## Loading a STORE
 
 // This STORE's tubes have gone on record, on the tray that's coming in, and nothing else has
 // changed.
@@ -208,6 +173,18 @@ pub spec fn records_arrival(
   }
 }
 
+// Only the records of this STORE's own tubes change, and none of those was in the freezer.
+proof fn loading_touches_only_its_own(before: State, after: State, name: ListName) {
+  require is_valid(before) and loads(before, after, name)
+  claim every barcode: Barcode {
+    if validity.is_reserved_by(before, name, barcode) {
+      before.positions.row(barcode) is none | some(:collected(_))
+    } else {
+      after.positions.row(barcode) == before.positions.row(barcode)
+    }
+  }
+}
+
 pub proof fn loading_keeps_it_valid(before: State, after: State, name: ListName) {
   claim if is_valid(before) and loads(before, after, name) { is_valid(after) }
 
@@ -232,19 +209,44 @@ pub proof fn loading_keeps_it_valid(before: State, after: State, name: ListName)
   }
 }
 
-// Only the records of this STORE's own tubes change, and none of those was in the freezer.
-proof fn loading_touches_only_its_own(before: State, after: State, name: ListName) {
-  require is_valid(before) and loads(before, after, name)
-  claim every barcode: Barcode {
-    if validity.is_reserved_by(before, name, barcode) {
-      before.positions.row(barcode) is none | some(:collected(_))
-    } else {
-      after.positions.row(barcode) == before.positions.row(barcode)
+proof fn loading_keeps_them(before: State, middle: State, after: State, name: ListName) {
+  require is_valid(before) and is_valid(middle) and middle.machine.now == before.machine.now + 1
+  require keeps_promises(before, middle)
+    and has_same_lists_and_queue(before, middle)
+    and keeps_all_collected_records(before, middle)
+  require middle.machine.is_robot_free()
+    and loads(middle, after, name)
+    and collects_nothing(middle, after)
+  claim keeps_promises(before, after)
+
+  loading_touches_only_its_own(middle, after, name)
+  prove every barcode: Barcode {
+    is_arriving(before, after, barcode) == validity.is_reserved_by(middle, name, barcode)
+  }
+
+  prove every barcode: Barcode {
+    if is_arriving(before, after, barcode) {
+      middle.positions.row(barcode) == before.positions.row(barcode)
     }
   }
+
+  prove every barcode: Barcode {
+    if not is_arriving(before, after, barcode) {
+      tube_of(after, load_of(after.machine), barcode)
+        == tube_of(middle, load_of(middle.machine), barcode)
+    }
+  }
+
+  prove counts_exposure(before, after)
+  prove leaves_recovering_racks_alone(before, after)
+  prove forgets_no_unfinished_list(before, after)
+  prove hands_over_when_called(before, after)
+  prove before.lists.row(name) is some(list) and is_loaded(before, after, name, list)
+  prove takes_tubes_in_once(before, after)
+  prove shelves_what_comes_in(before, after)
 }
 
-// ## Moving tubes
+// ## Picking and handing over
 
 pub proof fn picking_keeps_promises(
   before: State,
@@ -257,11 +259,11 @@ pub proof fn picking_keeps_promises(
   claim if is_valid_with(before, was)
       and validity.is_picked(before, was, after, load, name, index) {
     keeps_tubes(before, was, after, load)
-      and keeps_marks(before, after)
-      and keeps_lists(before, after)
+      and leaves_recovering_racks_alone(before, after)
+      and has_same_lists_and_queue(before, after)
   }
 
-  validity.pick_is_awaited(before, was, name, index)
+  validity.next_pick_is_wanted(before, was, name, index)
 }
 
 // The tray's tubes are recorded as collected, and no other record changes.

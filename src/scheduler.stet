@@ -7,8 +7,8 @@ import ./lists { ListName }
 import ./machine { Finished, Machine }
 import ./physics { delivery_warmth }
 import ./promises {
-  collects_nothing, gives_trays_their_wait, is_fresh_from, is_put_away, keeps_lists, keeps_promises,
-  starts_a_job,
+  collects_nothing, gives_trays_their_wait, has_same_lists_and_queue, is_fresh_from, is_put_away,
+  keeps_promises, starts_a_job,
 }
 import ./racks { Rack, RackName }
 import ./state { State }
@@ -41,7 +41,7 @@ pub fn tick(edit state: State) {
 // Returns the jobs that this second finished, which have been put away.
 fn pass_second(edit state: State) -> Finished {
   claim if is_valid(old state) { is_valid(state) and keeps_promises(old state, state) }
-  claim if is_valid(old state) { keeps_lists(old state, state) }
+  claim if is_valid(old state) { has_same_lists_and_queue(old state, state) }
 
   finished = state.machine.tick()
   spec ticked = state

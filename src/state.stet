@@ -6,8 +6,8 @@ import ./bugs { bug }
 import ./lists { all_lists, ListIndexes, ListName, TubeList, tray_number }
 import ./machine { Machine }
 import ./promises {
-  accepts_what_it_can_give_back, collects_nothing, counts_exposure, gives_trays_their_wait,
-  hands_over_when_called, is_safe_step, keeps_unfinished_lists, rests_racks, shelves_what_comes_in,
+  accepts_what_it_can_give_back, collects_nothing, counts_exposure, forgets_no_unfinished_list,
+  gives_trays_their_wait, hands_over_when_called, is_safe_step, rests_racks, shelves_what_comes_in,
   takes_tubes_in_once,
 }
 import ./racks { Rack, RackName, Slot }
@@ -52,7 +52,7 @@ pub State is saved_state.Stored {
 
       // **Lists.** A list that was accepted is kept until it's finished, and its outcomes are
       // final.
-      proved require if is_valid(before) { keeps_unfinished_lists(before, after) }
+      proved require if is_valid(before) { forgets_no_unfinished_list(before, after) }
 
       // **Collecting.** Tubes only leave on a tray that's been called for, which never goes back.
       proved require if is_valid(before) { hands_over_when_called(before, after) }

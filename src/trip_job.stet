@@ -193,7 +193,7 @@ fn move_to_tray(
   name = state.list_reserving(barcode)
   list = state.list(name)
   tray_slot = list.index_of(barcode)
-  proof validity.pick_is_awaited(state, was, name, tray_slot)
+  proof validity.next_pick_is_wanted(state, was, name, tray_slot)
 
   var tray = state.vault.get(list.tray()) else Rack(list.tray())
   move_tube(edit rack, slot, edit tray, tray_slot)

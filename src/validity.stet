@@ -65,7 +65,7 @@ pub spec fn is_valid_with(state: State, load: Load) -> Bool {
     and trays_hold_their_picks(state, load)
     and tray_out_fits_its_list(state, load)
     and trip_fits_the_lists(state, load)
-    and marks_are_in_range(state)
+    and recovery_times_are_in_range(state)
 }
 
 pub proof fn new_state_is_valid() { claim is_valid(State {}) }
@@ -149,7 +149,7 @@ spec fn records_lead_to_tubes(state: State, load: Load) -> Bool {
 
 // No rack recovers later than `all_recovered_at`, and a tray that's being filled has never been
 // out.
-spec fn marks_are_in_range(state: State) -> Bool {
+spec fn recovery_times_are_in_range(state: State) -> Bool {
   state.machine.now >= 0
     and 0 <= state.all_recovered_at <= state.machine.now + recovery_seconds
     and every name: RackName {

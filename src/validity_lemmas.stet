@@ -78,7 +78,7 @@ pub spec fn is_next_pick(state: State, load: Load, name: ListName, index: Slot) 
 }
 
 // The list is waiting for that tube, and its tray has room for it.
-pub proof fn pick_is_awaited(state: State, load: Load, name: ListName, index: Slot) {
+pub proof fn next_pick_is_wanted(state: State, load: Load, name: ListName, index: Slot) {
   claim if is_valid_with(state, load) and is_next_pick(state, load, name, index) {
     state.lists.row(name) is some(list)
       and list.stage is :gathering
@@ -158,7 +158,7 @@ pub proof fn picking_keeps_it_valid(
   }
 
   if is_valid_with(before, was) and is_picked(before, was, after, load, name, index) {
-    pick_is_awaited(before, was, name, index)
+    next_pick_is_wanted(before, was, name, index)
     prove racks_are_apart(after, load)
     prove tubes_are_recorded(after, load)
     prove records_lead_to_tubes(after, load)
