@@ -1,5 +1,5 @@
-// Helpers for tests that work on a State, with no disk or network. Every change goes through the
-// same rules as a saved one.
+// Helpers for tests that work on a State, with no disk or network. `ask` and `run_for` put each
+// change through the same rules as a saved one.
 import server/saved_state
 import ./commands
 import ./protocol

@@ -1,5 +1,7 @@
-// An inspector watches a small, busy freezer through the protocol alone, and checks the rules in
-// NOTES.md every second. Its numbers come from README.md, and it shares no logic with the freezer.
+// An inspector watches a small, busy freezer through the protocol alone, and checks its tubes,
+// doors and waits every second, and its lists at the end. It never stops a server, so main.tests
+// has the rules on stops and crashes. Its numbers come from README.md, and it shares no logic with
+// the freezer.
 import ./helpers { ask, field, freezer_of, run_for }
 import ./racks { Rack, Slot }
 import ./state { State }

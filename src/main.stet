@@ -37,8 +37,7 @@ fn serve(options: Options) {
   if not has_listened { tasks.quit(1) }
 }
 
-// The exit code is 2 for a bad option, 3 if the data is in use, 4 if it's damaged, and 1 for any
-// other failure.
+// README.md lists the exit codes, most of which the server library chooses.
 fn main() {
   system.private_file_modes()
   options = cli.read<Options>("freezer")

@@ -1,4 +1,5 @@
-// A rack of tubes, in eight rows of twelve slots. A tray is a rack that starts empty.
+// A rack of tubes, in eight rows of twelve slots. A tray is a rack too: a PICK's starts empty, and
+// a STORE's comes in with its tubes.
 import server/store
 import ./bugs { bug }
 import ./tubes { Barcode, Tube, Warmth }

@@ -121,7 +121,7 @@ fn next_store(state: State, has_just_stored: Bool) -> ListName? {
   if has_just_stored and is_picking_due(state) { none } else { oldest }
 }
 
-// With no tray out, a rack that's wanted and has recovered gets either a trip or a refusal.
+// With no tray out, a rack that's wanted and has recovered gets a trip, a refusal or both.
 fn is_picking_due(state: State) -> Bool {
   proved require state.machine.is_robot_free()
   claim before bug(_) { not is_valid(state) }

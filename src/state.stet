@@ -21,7 +21,7 @@ pub type Position =
 pub type State {
   pub vault: store.Table<RackName, Rack> = store.Table(),
   pub machine: Machine = Machine(),
-  pub all_recovered_at: Int = 0,
+  pub all_recovered_at: Int = 0,  // `put_in_vault` keeps this.
   pub positions: store.Table<Barcode, Position> = store.Table(),
   pub lists: store.Table<ListName, TubeList, store.InMemory, ListIndexes> = store.Table(),
   pub lists_submitted: Int = 0,

@@ -1,4 +1,4 @@
-// How tubes come in. Each test starts on a new freezer of 20 racks.
+// How tubes come in, and how STOREs take turns with picks.
 import ./helpers {
   ask, borrow, exposure, field, first_tubes, rack_out, run_for, run_until, stage, stocked, submit,
 }

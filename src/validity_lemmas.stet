@@ -1,4 +1,4 @@
-// Why the scheduler's larger steps keep a State valid.
+// Why a tick's larger steps keep a State valid.
 part of validity
 
 pub proof fn wanted_tube_is_there(state: State, rack: RackName, slot: Slot) {

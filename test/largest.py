@@ -1,5 +1,5 @@
 #!/usr/bin/env python3
-"""Runs the built server at its largest: 1,000 racks, with every tube on a list at once."""
+"""Runs the built server with its largest stock, 1,000 racks, and every tube on a list at once."""
 import os
 import socket
 import subprocess

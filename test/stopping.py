@@ -1,5 +1,5 @@
 #!/usr/bin/env python3
-"""Stops the built server by each real signal, and checks that a tray at the hatch keeps its time."""
+"""Stops the built server by three real signals, and checks that a waiting tray keeps its time."""
 import os
 import signal
 import socket
