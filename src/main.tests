@@ -40,6 +40,24 @@ fn exposure(connection: Str, barcode: Str) -> Int {
   field(send(connection, "TUBE {barcode}"), "exposure").to_int() else panic("it's a number")
 }
 
+// ## A first visit
+
+test "README.md's example gives its figures, however soon or late the tray is collected" {
+  with_server(racks: none, speed: 5, () => {
+    expect field(send("ann", "PICK study-7 TB000101 TB000102 TB001096"), "waiting") == "3"
+    wait(each(5s, 25s))
+    expect send("ann", "COLLECT study-7").lines()[1]
+      == "list=study-7 stage=handing_over waiting=0 picked=2 refused=1"
+    expect exposure("ann", "TB000103") == 280
+
+    wait(1s)
+    expect field(send("ann", "STORE back-7 TB000101+900 N1:50000+0"), "stage") == "queued"
+    wait(5s)
+    expect stage("ann", "back-7") == "stored"
+    expect exposure("ann", "N1") == 400
+  })
+}
+
 // ## Stocking
 
 test "a new freezer is stocked with full racks" {
