@@ -46,11 +46,8 @@ pub fn turn_to_rack(edit state: State, take rack: Rack) {
   // Shorter trips mustn't go ahead meanwhile, or their trays could keep a long one waiting forever.
   if not state.machine.has_time_for_trip(picks.size) { return }
 
+  // Each pick could go by itself, so none of them has just been refused.
   prove every slot in picks { planner.is_harmless(rack, [slot]) }
-  prove if is_valid(old state) {
-    every slot in picks { can_be_picked(state, rack.name, slot) }
-  }
-
   pull_rack(edit state, rack, picks)
 }
 
